@@ -1,0 +1,13 @@
+// The drink is a slice through the middle of the glass, cut into cells. A cell is a millimeter
+// wide, and is a millimeter high once the glass is full. There are always as many rows, so they
+// stretch as the level rises. Row 0 is at the surface.
+
+pub const columns = 72
+pub const rows = 136
+pub const cell_count = columns * rows
+
+pub type Column = Int where 0 <= it < columns
+pub type Row = Int where 0 <= it < rows
+pub type CellIndex = Int where 0 <= it < cell_count
+
+pub inline fn cell_at(column: Column, row: Row) -> CellIndex { row * columns + column }
