@@ -11,3 +11,9 @@ pub type Row = Int where 0 <= it < rows
 pub type CellIndex = Int where 0 <= it < cell_count
 
 pub inline fn cell_at(column: Column, row: Row) -> CellIndex { row * columns + column }
+
+// The currents are kept at the cells' corners, of which there's one more in each direction.
+pub const corners_across = columns + 1
+pub const corner_count = corners_across * (rows + 1)
+
+pub inline fn corner_at(x: Int, y: Int) -> Int { y * corners_across + x }
