@@ -18,33 +18,47 @@ pub type Currents {
   pub readonly stream: List<F32>,
   pub readonly rightward: List<F32>,
   pub readonly downward: List<F32>,
+  spare: List<F32>,
 }
 
 pub fn Currents.new() -> Currents {
   still = List.filled(corner_count, F32(0))
-  Currents { spin: still, stream: still, rightward: still, downward: still }
+  Currents { spin: still, stream: still, rightward: still, downward: still, spare: still }
 }
 
 // `weights` has the downward pull on each cell, in mm/s².
 pub fn Currents.advance(edit self, weights: [F32], cell_height: F32, seconds: F32) {
-  @spin = carried(@spin, @rightward, 1, seconds)
-  @spin = carried(@spin, @downward, corners_across, seconds / cell_height)
-  @spin = after_friction(@spin, cell_height, seconds)
+  carry(edit @spare, @spin, @rightward, 1, seconds)
+  carry(edit @spin, @spare, @downward, corners_across, seconds / cell_height)
+  apply_friction(edit @spare, @spin, cell_height, seconds)
+  swap(edit @spin, edit @spare)
   @tip(weights, seconds)
   poisson.solve(edit @stream, @spin, cell_height)
   @cling_to_glass(cell_height)
   @find_velocities(cell_height)
 }
 
-// How many cells the fastest liquid crosses in a second.
+// Speeds up the liquid that passes down between corners (x, y) and (x + 1, y).
+pub fn Currents.push_down(edit self, x: Int, y: Int, speed: F32) {
+  @spin[corner_at(x, y)] += speed
+  @spin[corner_at(x + 1, y)] -= speed
+}
+
+// `left_of(x)` is the net flow down through the surface, between the left wall and x.
+pub fn Currents.set_inflow(edit self, left_of: fn(Int) -> F32) {
+  for x in 1..columns { @stream[x] = -left_of(x) }
+}
+
+// The most cells' worth of liquid that crosses any cell's side in a second.
 pub fn Currents.top_speed(self, cell_height: F32) -> F32 {
-  max(largest(@rightward), largest(@downward) / cell_height)
+  max(largest_difference(@stream, 1), largest_difference(@stream, corners_across)) / cell_height
 }
 
 // Positive floats are in the same order as their bits, which are much quicker to compare.
-simd fn largest(values: [F32]) -> F32 {
+simd fn largest_difference(values: [F32], stride: Size) -> F32 {
+  (earlier, later) = (values[..values.size - stride], values[stride..])
   var most: u32 = 0
-  for value in values { most = max(most, value.abs().bits()) }
+  for i in 0..earlier.size { most = max(most, (later[i] - earlier[i]).abs().bits()) }
   F32.from_bits(most)
 }
 
@@ -53,9 +67,15 @@ inline fn inner(field: [F32], y: Int, offset: Int = 0) -> [F32] {
   field[corner_at(1, y) + offset..][..columns - 1]
 }
 
-simd fn carried(spin: [F32], velocities: [F32], stride: Size, cells_per_speed: F32) -> List<F32> {
+simd fn carry(
+  edit moved: [F32],
+  spin: [F32],
+  velocities: [F32],
+  stride: Size,
+  cells_per_speed: F32,
+) {
   slopes = upwind.slopes(spin, stride, corners_across)
-  var moved: List<F32> = spin
+  moved.copy_from(spin)
   for y in 1..rows {
     (before, here, after) = (inner(spin, y, -stride), inner(spin, y), inner(spin, y, stride))
     (slope_before, slope_after) = (inner(slopes, y, -stride), inner(slopes, y, stride))
@@ -68,12 +88,10 @@ simd fn carried(spin: [F32], velocities: [F32], stride: Size, cells_per_speed: F
       row[x] += share * (entering - leaving)
     }
   }
-
-  moved
 }
 
-simd fn after_friction(spin: [F32], cell_height: F32, seconds: F32) -> List<F32> {
-  var slowed: List<F32> = spin
+simd fn apply_friction(edit slowed: [F32], spin: [F32], cell_height: F32, seconds: F32) {
+  slowed.copy_from(spin)
   squash = 1 / (cell_height * cell_height)
   for y in 1..rows {
     (left, here, right) = (inner(spin, y, -1), inner(spin, y), inner(spin, y, 1))
@@ -86,8 +104,6 @@ simd fn after_friction(spin: [F32], cell_height: F32, seconds: F32) -> List<F32>
       row[x] = (here[x] + viscosity * curvature * seconds) / (1 + drag * seconds)
     }
   }
-
-  slowed
 }
 
 // Wherever heavy liquid lies beside light, the two begin to roll over.
