@@ -1,5 +1,6 @@
 // The whole glass, moved on one step at a time.
 import ./blend { Blend }
+import ./cooling { Touches }
 import ./currents { Currents }
 import ./drink { Drink, full_cell }
 import ./grid { cell_count }
@@ -14,7 +15,7 @@ const longest_disturbed_step: F32 = 0.005
 const step_growth: F32 = 1.004
 
 // What's being done to the glass.
-pub data Handling { pour: Pour? = none }
+pub data Handling { pour: Pour? = none, touches: Touches = Touches {} }
 
 pub type Latte {
   pub readonly drink: Drink,
@@ -40,6 +41,7 @@ pub fn Latte.step(edit self, handling: Handling) {
   var flow = Flow.of(@currents, @cell_height(), seconds)
   if stream is some(pour) { pour.land(edit @drink, edit flow) }
   flow.carry(edit @drink, @currents.spin)
+  cooling.cool(edit @drink, handling.touches, @cell_height(), seconds)
   @seconds += F64(seconds)
 }
 

@@ -1,0 +1,26 @@
+import ./grid { cell_at }
+
+fn losses(drink: Drink, touches: Touches) -> List<Int> {
+  var cooled = copy drink
+  cool(edit cooled, touches, 0.75, 0.05)
+  List.filled_by(drink.cells.size, i => drink.cells[i].heat - cooled.cells[i].heat)
+}
+
+test "the cells at the sides and the surface cool, and no others" {
+  for i, lost in losses(Drink(), Touches {}) {
+    expect if i < 72 or i % 72 == 0 or i % 72 == 71 { lost > 0 } else { lost == 0 }
+  }
+}
+
+test "ice chills the right wall where it's held" {
+  lost = losses(Drink(), Touches { ice: 27 })
+  expect lost[cell_at(71, 100)] > 10 * lost[cell_at(0, 100)]
+  expect lost[cell_at(71, 36)] == lost[cell_at(0, 36)]
+}
+
+test "a hand warms the left wall, but only if the drink is cooler than it is" {
+  var drink = Drink()
+  expect losses(drink, Touches { hand: 27 })[cell_at(0, 100)] > 0
+  drink.lose_heat(:left_wall(100), 5 * full_cell)
+  expect losses(drink, Touches { hand: 27 })[cell_at(0, 100)] < 0
+}
