@@ -10,6 +10,8 @@ pub type Column = Int where 0 <= it < columns
 pub type Row = Int where 0 <= it < rows
 pub type CellIndex = Int where 0 <= it < cell_count
 
+pub const all_columns: List<Column> = List.filled_by(columns, column => column)
+
 pub inline fn cell_at(column: Column, row: Row) -> CellIndex { row * columns + column }
 
 // The currents are kept at the cells' corners, of which there's one more in each direction.

@@ -1,0 +1,51 @@
+// What it means for the density to have a step, and for a step to run across the glass.
+import ../physics/grid { Column, Row, all_columns, cell_at, cell_count, columns, rows }
+
+// Each cell's weight, in hundredths of a mm/s².
+pub type Densities = List<i32> where it.size == cell_count
+
+// This is as much as a difference of 0.4% in the coffee, or of a tenth of a degree.
+const least_rise = 60
+
+// A step has to level out within this many rows.
+const reach = 7
+
+// An unbroken line from wall to wall, given by its row in each column.
+pub type Seam = List<Row>
+  where it.size == columns and every x in 1..columns { (it[x] - it[x - 1]).abs() <= 1 }
+
+// How much denser the liquid is just below a cell than just above it.
+pub fn rise(densities: Densities, column: Column, row: Int) -> Int {
+  require 0 < row < rows - 1
+
+  Int(densities[cell_at(column, row + 1)]) - densities[cell_at(column, row - 1)]
+}
+
+// At a step, the density rises at least twice as fast as it does a little above and a little below.
+pub fn is_step(densities: Densities, column: Column, row: Row) -> Bool {
+  if row == 0 or row == rows - 1 { return false }
+  here = rise(densities, column, row)
+  here >= least_rise
+    and (any above in max(row - reach, 1)..row { 2 * rise(densities, column, above) <= here })
+    and (any below in row + 1..min(row + reach + 1, rows - 1) {
+      2 * rise(densities, column, below) <= here
+    })
+}
+
+// In how many columns the seam lies on a step.
+pub fn breadth(densities: Densities, seam: Seam) -> Int {
+  all_columns.count(column => is_step(densities, column, seam[column]))
+}
+
+// However steep a blend is, it has no step where it's even.
+pub proof fn an_even_blend_has_no_step(densities: Densities, column: Column, row: Row, slope: Int) {
+  require every y in 1..rows - 1 { rise(densities, column, y) == slope }
+  claim not is_step(densities, column, row)
+}
+
+// Heavy liquid on top of light is about to fall, and is never taken for a step.
+pub proof fn a_step_is_denser_below(densities: Densities, column: Column, row: Row) {
+  require is_step(densities, column, row)
+  claim 0 < row < rows - 1
+    and densities[(row + 1) * columns + column] > densities[(row - 1) * columns + column]
+}

@@ -1,0 +1,74 @@
+// Looks for the seams that follow steps best. It only proposes them, and the census decides.
+import ../physics/grid { Column, Row, all_columns, cell_at, cell_count, columns, rows }
+import ./steps { Densities, Seam, is_step, rise }
+
+const most_seams = 24
+
+// A seam scores for each column where it's on a step, and pays for bending or touching another.
+const on_step = 10
+const on_crest = 13
+const bend = -2
+const taken = -100
+
+// The seams come in order from the top of the glass.
+pub fn find_seams(densities: Densities) -> List<Seam> {
+  var scores = List.filled_by(cell_count, i => score(densities, i % columns, i / columns))
+  var seams = List<Seam>()
+  while seams.size < most_seams {
+    seam = best_seam(scores)
+    if all_columns.count(x => scores[cell_at(x, seam[x])] > 0) < columns / 2 { break }
+    for column, row in seam { strike_out(edit scores, column, row) }
+    seams.push(seam)
+  }
+
+  seams.sorted_by(seam => seam.sum())
+}
+
+fn score(densities: Densities, column: Column, row: Row) -> Int {
+  if not is_step(densities, column, row) { return 0 }
+  beside = max(rise(densities, column, row - 1), rise(densities, column, row + 1))
+  if rise(densities, column, row) >= beside { on_crest } else { on_step }
+}
+
+fn best_seam(scores: [Int]) -> Seam {
+  // A cell's total is the best that a seam can score from there to the right wall.
+  var totals = List.filled(cell_count, 0)
+  for column in reverse 0..columns {
+    for row in 0..rows {
+      onward = if column + 1 < columns { best_move(totals, column + 1, row).1 } else { 0 }
+      totals[cell_at(column, row)] = scores[cell_at(column, row)] + onward
+    }
+  }
+
+  var row: Row = 0
+  for start in 1..rows {
+    if totals[cell_at(0, start)] > totals[cell_at(0, row)] { row = start }
+  }
+
+  var seam: List<Row> = [row]
+  for column in 1..columns {
+    row = best_move(totals, column, row).0
+    seam.push(row)
+  }
+
+  seam
+}
+
+// The best row at which to enter a column from `row` of the one before, and what that scores.
+inline fn best_move(totals: [Int], column: Column, row: Row) -> (Row, Int) {
+  var best: (Row, Int) = (row, totals[cell_at(column, row)])
+  for next in [max(row - 1, 0), min(row + 1, rows - 1)] {
+    total = totals[cell_at(column, next)] + bend
+    if total > best.1 { best = (next, total) }
+  }
+
+  best
+}
+
+// Takes the whole thickness of a step, so that no other seam follows it too.
+fn strike_out(edit scores: [Int], column: Column, row: Row) {
+  var top: Int = row, bottom: Int = row
+  while top > 0 and scores[cell_at(column, top - 1)] > 0 { top -= 1 }
+  while bottom < rows - 1 and scores[cell_at(column, bottom + 1)] > 0 { bottom += 1 }
+  for y in top..=bottom { scores[cell_at(column, y)] = taken }
+}
