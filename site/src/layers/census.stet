@@ -1,0 +1,99 @@
+// Counts the layers. They're parted by steps in density that run across most of the glass, and that
+// have been there at every survey for a while.
+import ../physics/grid { cell_count, columns }
+import ./steps { Densities, Seam, breadth }
+
+pub const lasting_ms = 30_000
+
+// Depths are summed over the columns, so this is two rows.
+const most_drift = 2 * columns
+
+// A step has to be this broad until it's counted, so that one on the margin doesn't come and go.
+const breadth_to_qualify = columns * 5 / 6
+
+// `depth` is the sum of the seam's rows.
+pub data Boundary { seam: Seam, depth: Int, age_ms: Int }
+
+pub fn Boundary.is_counted(self) -> Bool { @age_ms >= lasting_ms }
+
+fn Boundary.is_near(self, depth: Int) -> Bool { (@depth - depth).abs() <= most_drift }
+
+// A layer is born when a new boundary is counted, and two merge when the one between them goes.
+pub type Change = birth | merger
+pub data Event { change: Change, depth: Int }
+
+// `densities` are those of the latest survey.
+pub type Census { densities: Densities, pub readonly boundaries: List<Boundary> = [] }
+  claim every boundary in @boundaries { runs_across(@densities, boundary) }
+  claim are_distinct(@boundaries)
+
+spec fn runs_across(densities: Densities, boundary: Boundary) -> Bool {
+  2 * breadth(densities, boundary.seam) > columns and boundary.depth == boundary.seam.sum()
+}
+
+// Each is over four rows below the last, on average.
+spec fn are_distinct(boundaries: [Boundary]) -> Bool {
+  every i in 1..boundaries.size { boundaries[i].depth - boundaries[i - 1].depth > 4 * columns }
+}
+
+// A boundary is new, or else it's one from the last survey that has stayed where it was.
+spec fn has_earned_its_age(boundary: Boundary, before: [Boundary], elapsed_ms: Int) -> Bool {
+  boundary.age_ms == 0 or any earlier in before {
+    (earlier.depth - boundary.depth).abs() <= 2 * columns
+      and boundary.age_ms == earlier.age_ms + elapsed_ms
+  }
+}
+
+pub fn Census.new() -> Census { Census { densities: List.filled(cell_count, i32(0)) } }
+
+// A drink with no boundary in it isn't layered at all.
+pub fn Census.layer_count(self) -> Int {
+  spec lasting = @boundaries.count(boundary => boundary.age_ms >= 30_000)
+  claim result == (if lasting == 0 { 0 } else { lasting + 1 })
+
+  counted = @boundaries.count(boundary => boundary.is_counted())
+  if counted == 0 { 0 } else { counted + 1 }
+}
+
+// Keeps those of the proposed seams that are boundaries, and returns what has changed.
+pub fn Census.survey(
+  edit self,
+  take densities: Densities,
+  proposed: [Seam],
+  elapsed_ms: Size,
+) -> List<Event> {
+  claim @densities == densities
+  claim every boundary in @boundaries { has_earned_its_age(boundary, old @boundaries, elapsed_ms) }
+
+  var found = List<Boundary>()
+  for seam in proposed {
+    boundary = follow(seam, @boundaries, elapsed_ms)
+    if found.last() is some(above) and boundary.depth - above.depth <= 2 * most_drift { continue }
+    needed = if boundary.is_counted() { columns / 2 + 1 } else { breadth_to_qualify }
+    if breadth(densities, seam) >= needed { found.push(boundary) }
+  }
+
+  events = unmatched(found, @boundaries, :birth) + unmatched(@boundaries, found, :merger)
+  self = Census { densities, boundaries: found }
+  events
+}
+
+fn follow(seam: Seam, before: [Boundary], elapsed_ms: Size) -> Boundary {
+  depth = seam.sum()
+  earlier = before.find_where(boundary => boundary.is_near(depth))
+  Boundary {
+    seam,
+    depth,
+    age_ms: if earlier is some(i) { before[i].age_ms + elapsed_ms } else { 0 },
+  }
+}
+
+// An event for each boundary that's counted in `these` and not in `those`.
+fn unmatched(these: [Boundary], those: [Boundary], change: Change) -> List<Event> {
+  these
+    .filter(
+      one => one.is_counted()
+        and not those.any(other => other.is_counted() and other.is_near(one.depth))
+    )
+    .map(one => Event { change, depth: one.depth })
+}

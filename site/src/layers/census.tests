@@ -1,0 +1,65 @@
+import ./samples { densities_by }
+import ./tracing
+
+// Surveys a drink ten seconds on, in which each step is under a row and has a width.
+fn look(edit census: Census, ledges: [(Int, Int)]) -> List<Change> {
+  densities = densities_by((x, y) => 500 * ledges.count(((row, width)) => y > row and x < width))
+  census.survey(densities, tracing.find_seams(densities), 10_000).map(event => event.change)
+}
+
+fn settled(ledges: [(Int, Int)]) -> Census {
+  var census = Census()
+  for _ in 0..4 { _ = look(edit census, ledges) }
+  census
+}
+
+test "a step makes two layers once it has lasted thirty seconds" {
+  var census = Census()
+  for _ in 0..3 {
+    expect look(edit census, [(40, 72)]).is_empty()
+    expect census.layer_count() == 0
+  }
+
+  expect look(edit census, [(40, 72)]) == [:birth]
+  expect census.layer_count() == 2
+  expect look(edit census, [(42, 72)]).is_empty()
+}
+
+test "a step that flickers or wanders is never counted" {
+  var flickering = Census(), wandering = Census()
+  for turn in 0..12 {
+    expect look(edit flickering, [(40, if turn % 4 == 0 { 0 } else { 72 })]).is_empty()
+    expect look(edit wandering, [(40 + 3 * turn, 72)]).is_empty()
+  }
+}
+
+test "a step needs five sixths of the glass to be counted, and over half to stay so" {
+  expect settled([(40, 59)]).layer_count() == 0
+  var census = settled([(40, 60), (90, 72)])
+  expect look(edit census, [(40, 37), (90, 72)]).is_empty()
+  expect census.layer_count() == 3
+  expect look(edit census, [(40, 36), (90, 72)]) == [:merger]
+  expect census.layer_count() == 2
+}
+
+test "a layer merges away when its boundaries close in on each other" {
+  var census = settled([(40, 72), (46, 72)])
+  expect look(edit census, [(41, 72), (45, 72)]) == [:merger]
+  expect census.layer_count() == 2
+}
+
+type Nudge = Int where -3 <= it <= 3
+type Nudges = List<(Nudge, Nudge)> where it.size <= 6
+
+test "births less mergers is always the number of counted boundaries" (nudges: Nudges) {
+  set_time_limit(2m)
+  var census = Census(), upper = 40, lower = 46, tally = 0
+  for (one, other) in nudges {
+    (upper, lower) = (upper + one, lower + other)
+    densities = densities_by((_, y) => 500 * (Int(y > upper) + Int(y > lower)))
+    seams: List<Seam> = [List.filled(columns, upper), List.filled(columns, lower)]
+    tally += census.survey(densities, seams, 30_000)
+      .sum(event => if event.change is :birth { 1 } else { -1 })
+    expect tally == max(census.layer_count() - 1, 0)
+  }
+}
