@@ -1,0 +1,81 @@
+// The latte and its census together. This is the part that runs as Wasm, so the page makes only a
+// few calls on it for each frame.
+import ./layers/census { Census, Change }
+import ./layers/tracing
+import ./physics/blend { Blend }
+import ./physics/drink { milk_served, shot }
+import ./physics/grid { columns, rows }
+import ./physics/latte { Handling, Latte }
+
+// At the usual pace there are 60 ticks a second.
+const steps_per_tick = 3
+pub const ticks_per_survey = 12
+
+pub unique type Simulation { latte: Latte, census: Census, surveyed_at_ms: Int = 0 }
+
+// Here and below, a height is in millimeters above the bottom of the drink.
+pub data Happening { change: Change, height: F32 }
+
+pub data Survey {
+  layer_count: Int,
+  // The heights of the counted boundaries, from the top down.
+  boundaries: List<F32>,
+  happenings: List<Happening>,
+  // Each row's median strength and temperature.
+  profile: Blend,
+  degrees: F64,
+  seconds: F64,
+}
+
+// All that's needed to draw the drink. `stream` is as in Currents.
+pub data Snapshot { blend: Blend, stream: List<F32>, level: F32, jug_share: F32, seconds: F64 }
+
+export fn start() -> Simulation { Simulation { latte: Latte(), census: Census() } }
+
+export fn Simulation.tick(edit self, handling: Handling) {
+  for _ in 0..steps_per_tick { @latte.step(handling) }
+}
+
+export fn Simulation.snapshot(self) -> Snapshot {
+  Snapshot {
+    blend: Blend.of(@latte.drink.cells),
+    stream: copy @latte.currents.stream,
+    level: F32(rows) * @latte.cell_height(),
+    jug_share: F32(@latte.drink.in_jug) / F32(shot),
+    seconds: @latte.seconds,
+  }
+}
+
+export fn Simulation.survey(edit self) -> Survey {
+  blend = Blend.of(@latte.drink.cells)
+  densities = blend.weights().map(weight => i32((weight * 100).to_int_clamped()))
+  now_ms = (@latte.seconds * 1000.0).to_int_clamped()
+  events = @census.survey(densities, tracing.find_seams(densities), now_ms - @surveyed_at_ms)
+  @surveyed_at_ms = now_ms
+
+  Survey {
+    layer_count: @census.layer_count(),
+    boundaries: @census.boundaries
+      .filter(one => one.is_counted())
+      .map(one => @height_at(one.depth)),
+    happenings: events.map(event => Happening {
+      change: event.change,
+      height: @height_at(event.depth),
+    }),
+    profile: Blend { strengths: row_medians(blend.strengths), degrees: row_medians(blend.degrees) },
+    degrees: F64(@latte.drink.cells.sum(cell => cell.heat))
+      / F64(milk_served + shot - @latte.drink.in_jug),
+    seconds: @latte.seconds,
+  }
+}
+
+fn Simulation.height_at(self, depth: Int) -> F32 {
+  (F32(rows) - 0.5 - F32(depth) / F32(columns)) * @latte.cell_height()
+}
+
+fn row_medians(values: [F32]) -> List<F32> {
+  List.filled_by(
+    rows,
+    row => values[row * columns..][..columns].sorted_by(value => value.ordered_bits())[columns / 2],
+  )
+}
