@@ -1,0 +1,28 @@
+// Shapes are given by the distance to their outlines, which is negative inside them.
+import gpu
+import graphics { RenderPass }
+import shading { Quad, Rgb, Rgba, Vec2, abs, exp, saturate, vec2 }
+
+// Draws one thing, whose shader gives a premultiplied color for each place inside its bounds.
+pub inline fn draw_within(edit pass: RenderPass, bounds: Quad, color_at: pure fn(Vec2) -> Rgba) {
+  pass.draw_quads(
+    gpu.Buffer.of([bounds]),
+    :premultiplied,
+    quad => quad,
+    (pixel, _) => color_at(pixel.position_2d()),
+  )
+}
+
+pub fn rounded_box(at: Vec2, half_size: Vec2, radius: F32) -> F32 {
+  beyond = at.map(abs) - half_size + radius
+  vec2(max(beyond.x, 0), max(beyond.y, 0)).length() + min(max(beyond.x, beyond.y), 0) - radius
+}
+
+// How much of a pixel a shape covers. A pixel is about a third of a millimeter.
+pub fn coverage(distance: F32) -> F32 { saturate(0.5 - distance * 3) }
+
+// A soft peak, which is 1 where the distance is 0.
+pub fn glow(distance: F32, width: F32) -> F32 { exp(-distance * distance / (width * width)) }
+
+// Paints over a premultiplied color.
+pub fn paint(under: Rgba, color: Rgb, alpha: F32) -> Rgba { under.mix(color.opaque(), alpha) }
