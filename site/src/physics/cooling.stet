@@ -10,7 +10,7 @@ data Outside { degrees: F32, contact: F32 }
 pub const room_degrees: F32 = 18
 pub const hand_degrees: F32 = 37
 
-const air_by_glass = Outside { degrees: room_degrees, contact: 0.02 }
+const air_by_glass = Outside { degrees: room_degrees, contact: 0.012 }
 const air_over_foam = Outside { degrees: room_degrees, contact: 0.005 }
 const ice = Outside { degrees: 0, contact: 0.12 }
 const hand = Outside { degrees: hand_degrees, contact: 0.3 }

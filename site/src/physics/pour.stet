@@ -14,7 +14,7 @@ pub type Height = Int where lowest <= it <= highest
 // How much of the jug goes in a second, in percent.
 pub type Speed = Int where 5 <= it <= 35
 
-pub data Pour { height: Height = 25, speed: Speed = 20, lands_at: F32 = 35 }
+pub data Pour { height: Height = 30, speed: Speed = 20, lands_at: F32 = 35 }
 
 // The stream's half width, and the depth over which it gives up its momentum, in millimeters.
 const radius: F32 = 4
