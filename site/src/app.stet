@@ -2,13 +2,17 @@
 import browser
 import gpu
 import graphics
+import shading { Vec2, vec2 }
 import site
-import ./world { World, ticks_per_second }
+import ./captions { Heading, StripCaptions }
+import ./controls { Controls }
+import ./world { Status, World, ticks_per_second }
 
 const config = site.Config { wasm: ["site/src/simulation"] }
 
 var screen: HTMLCanvasElement? = none
 var has_gpu: Bool? = none
+var status = Status {}
 
 // A browser may take its GPU away, as after a long sleep, and then have none for a while.
 task find_gpu {
@@ -25,23 +29,45 @@ task find_gpu {
 
 task play {
   run while @has_gpu == true and @screen is some(canvas)
+  restart on controls.glasses_served
 
-  var world = World()
+  var world = World(controls.wishes)
   var last_frame = await Window.next_frame(), ticks_due = 0.5
   loop {
     now = await Window.next_frame()
     ticks_due += min(now - last_frame, 100.0) / 1000.0 * F64(ticks_per_second)
     last_frame = now
-    world.advance(ticks_due.to_int_clamped())
+    world.advance(ticks_due.to_int_clamped(), controls.wishes)
     ticks_due -= ticks_due.floor()
     graphics.resize_to_display(canvas)
     world.draw(canvas)
+    @status = world.status(F32(canvas.width) / F32(canvas.height))
   }
 }
 
 view Page() {
-  <main>
-    <canvas role="img" aria-label="A tall glass of latte" on.mount={@screen = element}></canvas>
-    if @has_gpu == false { <p>"This page needs WebGPU."</p> }
+  <main class="dark">
+    <Heading story={@status.story}/>
+    <div class="stage">
+      <canvas
+        role="img"
+        aria-label="A tall glass of latte"
+        on.mount={@screen = element}
+        on.pointerdown={controls.grab(place_of(event), @status)}
+        on.pointermove={controls.drag(place_of(event))}
+        on.pointerup={controls.let_go()}
+        on.pointercancel={controls.let_go()}
+      ></canvas>
+      if @has_gpu == true {
+        <StripCaptions story={@status.story} camera={@status.camera}/>
+      }
+      if @has_gpu == false { <p class="alert">"This page needs WebGPU."</p> }
+    </div>
+    <Controls has_coffee={@status.jug_share > 0}/>
   </main>
+}
+
+fn place_of(event: PointerEvent) -> Vec2 {
+  uv = vec2(F32(event.x / max(event.width, 1.0)), F32(event.y / max(event.height, 1.0)))
+  @status.camera.top_left + uv * @status.camera.size
 }

@@ -1,5 +1,5 @@
-import shading { Vec2, vec2 }
-import test_tabs { BrowserTab, css, open_blank_tab, open_tab, wait }
+import shading { Camera2d }
+import test_tabs { BrowserTab, becomes_true, css, open_blank_tab, open_tab, wait }
 import ./scene/layout
 
 with test_tabs
@@ -24,10 +24,18 @@ fn watch(tab: BrowserTab, time: Duration) {
   wait(200ms)
 }
 
+// The camera moves in soon after the jug empties.
+fn camera_of(tab: BrowserTab) -> Camera2d {
+  canvas = tab.bounding_box(css("canvas"))
+  layout.camera(
+    F32(canvas.width / canvas.height),
+    if tab.is_disabled(css(".pour")) { 1 } else { 0 },
+  )
+}
+
 // Where a place in the scene is on the canvas.
 fn pixel(tab: BrowserTab, place: Vec2) -> (F64, F64) {
-  canvas = tab.bounding_box(css("canvas"))
-  camera = layout.camera(F32(canvas.width / canvas.height), layout.rim_y - 14)
+  (canvas, camera) = (tab.bounding_box(css("canvas")), camera_of(tab))
   uv = ((place - camera.top_left) / camera.size).to_f64()
   (uv.x * canvas.width, uv.y * canvas.height)
 }
@@ -36,6 +44,11 @@ fn color(tab: BrowserTab, x: F32, y: F32) -> Color {
   (across, down) = pixel(tab, vec2(x, y))
   seen = tab.color_at(css("canvas"), across, down)
   Color { r: seen.r, g: seen.g, b: seen.b }
+}
+
+fn point(tab: BrowserTab, x: F32, y: F32) {
+  (across, down) = pixel(tab, vec2(x, y))
+  tab.point_at(css("canvas"), across, down)
 }
 
 fn Color.is_milk(self) -> Bool { @r > 220 and @b > 180 }
@@ -50,8 +63,111 @@ test "coffee fills a glass of milk, and lies on top of it" {
   set_time_limit(3m)
   tab = open_cafe()
   expect color(tab, -20, -95).is_milk() and color(tab, -20, -130).is_wall()
-  watch(tab, 9s)
+  watch(tab, 12s)
   expect color(tab, -20, -130).is_coffee() and color(tab, -20, -8).is_milk()
   expect color(tab, -20, -140.5).r > 200                         // This is the foam.
   expect color(tab, -37.5, -40).g > color(tab, -42, -40).g + 20  // This is the glass.
+}
+
+test "a fresh glass waits for the pour, which falls from the height that's chosen" {
+  set_time_limit(3m)
+  tab = open_cafe()
+  watch(tab, 3s)
+  tab.click("Fresh glass")
+  tab.type("Height", "5")
+  watch(tab, 2s)
+  expect color(tab, 0, -95).is_milk() and color(tab, 0, -135).is_wall()
+
+  tab.click("Pour")
+  watch(tab, 1500ms)
+  expect color(tab, 0, -99).is_coffee() and color(tab, 0, -135).is_coffee()
+  expect color(tab, 26, -160).is_coffee() and not color(tab, 0, -185).is_coffee()
+  tab.type("Height", "50")
+  watch(tab, 700ms)
+  expect color(tab, 0, -185).is_coffee()
+  tab.click("Stop")
+  watch(tab, 1s)
+  expect color(tab, 0, -135).is_wall()
+}
+
+test "a faster pour empties the jug sooner" {
+  set_time_limit(3m)
+  (speed, is_emptied) = each(("5", false), ("35", true))
+  tab = open_cafe()
+  tab.type("Speed", speed)
+  watch(tab, 8s)
+  expect tab.is_disabled(css(".pour")) == is_emptied
+}
+
+test "the jug follows the pointer, and pours for as long as it's held" {
+  set_time_limit(3m)
+  tab = open_cafe()
+  tab.click("Fresh glass")
+  point(tab, -20, -167)
+  tab.pointer_down()
+  watch(tab, 1500ms)
+  expect tab.value("Height") == "10"
+  expect color(tab, -20, -135).is_coffee() and color(tab, -20, -100).is_coffee()
+  tab.pointer_up()
+  watch(tab, 1s)
+  expect color(tab, -20, -135).is_wall()
+}
+
+fn figure(tab: BrowserTab, selector: Str) -> F64 {
+  tab.texts(css(selector))[0].cut(' ').0.to_float() else panic("that isn't a number")
+}
+
+// The middle of each run of matching colors, going down a line through the glass's height.
+fn runs_down(tab: BrowserTab, x: F32, matches: fn(Color) -> Bool) -> List<F32> {
+  var middles = List<F32>(), length: F32 = 0
+  for k in 0..200 {
+    y = F32(k) * 0.68 - 136
+    if matches(color(tab, x, y)) {
+      length += 0.68
+    } else if length > 0 {
+      middles.push(y - (length + 0.68) / 2)
+      length = 0
+    }
+  }
+
+  middles
+}
+
+fn Color.is_white(self) -> Bool { @b > 190 and (@r - @b).abs() < 20 }
+fn Color.is_gold(self) -> Bool { @r > 210 and @g > 170 and @b < 90 }
+fn Color.is_blue(self) -> Bool { @b > 130 and @b > @r + 30 }
+
+// Lets the world run until a figure goes up, and then draws it.
+fn watch_for_next(tab: BrowserTab, selector: Str) {
+  before = figure(tab, selector)
+  tab.set_gpu_drawing(false)
+  expect becomes_true(90s, () => figure(tab, selector) > before)
+  watch(tab, 200ms)
+}
+
+test "layers form, and the glass, the strip and the figures agree about them" {
+  set_time_limit(10m)
+  tab = open_cafe()
+  expect tab.texts(css("dd")) == ["0", "40.0 °C", "0:00"]
+  watch(tab, 14s)
+  expect tab.has_text(css(".heading p"), "A smooth blend") and figure(tab, ".layers") == 0.0
+  expect color(tab, 78, -60).r > 200 and color(tab, 78, -125).r < 40
+
+  // After twenty seconds, the newest survey is at the right end of the strip.
+  watch(tab, 6s)
+  watch_for_next(tab, ".births")
+  now_x = layout.strip_right(camera_of(tab))
+  expect not runs_down(tab, now_x - 1, seen => seen.is_gold()).is_empty()
+  watch_for_next(tab, ".mergers")
+  expect not runs_down(tab, now_x - 1, seen => seen.is_blue()).is_empty()
+
+  watch(tab, 8s)
+  pointers = runs_down(tab, 42, seen => seen.is_white())
+  expect pointers.size >= 3 and figure(tab, ".layers") == F64(pointers.size + 1)
+  expect figure(tab, ".births") - figure(tab, ".mergers") == F64(pointers.size)
+  expect tab.has_text(css(".heading p"), "each band circles")
+  for y in pointers {
+    expect color(tab, 18, y + 3).r > color(tab, 18, y - 3).r + 4
+    expect color(tab, now_x - 0.3, y).b > color(tab, now_x - 0.3, y - 2).b + 40
+  }
 }

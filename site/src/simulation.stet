@@ -21,8 +21,9 @@ pub data Survey {
   // The heights of the counted boundaries, from the top down.
   boundaries: List<F32>,
   happenings: List<Happening>,
-  // Each row's median strength and temperature.
-  profile: Blend,
+  // Each row's median strength.
+  profile: List<F32>,
+  level: F32,
   degrees: F64,
   seconds: F64,
 }
@@ -40,7 +41,7 @@ export fn Simulation.snapshot(self) -> Snapshot {
   Snapshot {
     blend: Blend.of(@latte.drink.cells),
     stream: copy @latte.currents.stream,
-    level: F32(rows) * @latte.cell_height(),
+    level: @latte.level(),
     jug_share: F32(@latte.drink.in_jug) / F32(shot),
     seconds: @latte.seconds,
   }
@@ -62,7 +63,8 @@ export fn Simulation.survey(edit self) -> Survey {
       change: event.change,
       height: @height_at(event.depth),
     }),
-    profile: Blend { strengths: row_medians(blend.strengths), degrees: row_medians(blend.degrees) },
+    profile: row_medians(blend.strengths),
+    level: @latte.level(),
     degrees: F64(@latte.drink.cells.sum(cell => cell.heat))
       / F64(milk_served + shot - @latte.drink.in_jug),
     seconds: @latte.seconds,

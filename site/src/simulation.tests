@@ -15,7 +15,7 @@ test "the usual pour leaves a smooth blend, which breaks into layers as it cools
   set_time_limit(5m)
   var simulation = start()
   expect watch(edit simulation, 12, Handling { pour: Pour {} }).all(seen => seen.layer_count == 0)
-  blend = simulation.survey().profile.strengths
+  blend = simulation.survey().profile
   expect blend[5] > blend[45] > blend[85] > blend[125]
   for row in 2..rows {
     expect (blend[row] - 2 * blend[row - 1] + blend[row - 2]).abs() < 0.02

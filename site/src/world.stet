@@ -1,38 +1,80 @@
 // One glass of latte and the scene around it, moved on and drawn a frame at a time.
 import browser
 import graphics
-import shading { black, sin }
+import shading { Camera2d, black, smoothstep }
 import ./physics/latte { Handling }
 import ./physics/pour { Pour }
 import ./scene/cafe
 import ./scene/fields { Fields }
 import ./scene/glass
+import ./scene/jug { Jug }
 import ./scene/layout
 import ./scene/liquid
-import ./simulation { Simulation }
+import ./scene/strip { Strip }
+import ./simulation { Simulation, ticks_per_survey }
+import ./story { Story }
 
 pub const ticks_per_second = 60
 
-pub type World { simulation: Simulation, fields: Fields, ticks: Int = 0 }
+// What the person has asked for.
+pub data Wishes { pour: Pour = Pour {}, is_pouring: Bool = true }
 
-pub fn World.new() -> World { World { simulation: simulation.start(), fields: Fields() } }
+// What the page needs to know about the world.
+pub data Status {
+  camera: Camera2d = layout.camera(1, 0),
+  jug_share: F32 = 1,
+  story: Story = Story {},
+}
 
-pub fn World.advance(edit self, ticks: Int) {
-  for _ in 0..ticks {
-    @simulation.tick(Handling { pour: Pour { lands_at: 35 + 2 * sin(F32(@ticks) / 23) } })
-    @ticks += 1
+pub type World {
+  simulation: Simulation,
+  fields: Fields,
+  jug: Jug,
+  strip: Strip,
+  story: Story = Story {},
+  ticks: Int = 0,
+}
+
+pub fn World.new(wishes: Wishes) -> World {
+  World { simulation: simulation.start(), fields: Fields(), jug: Jug(wishes.pour), strip: Strip() }
+}
+
+pub fn World.advance(edit self, ticks: Int, wishes: Wishes) {
+  for _ in 0..ticks { @tick(wishes) }
+  snapshot = @simulation.snapshot()
+  @fields.load(snapshot)
+  @jug.share = snapshot.jug_share
+}
+
+fn World.tick(edit self, wishes: Wishes) {
+  @jug.tick(wishes.pour, wishes.is_pouring)
+  @simulation.tick(Handling { pour: if @jug.is_pouring() { wishes.pour } else { none } })
+  @ticks += 1
+  if @ticks % ticks_per_survey == 0 {
+    survey = @simulation.survey()
+    @strip.record(survey)
+    @story.follow(survey, is_pouring: @jug.is_pouring())
   }
+}
 
-  @fields.load(@simulation.snapshot())
+pub fn World.status(self, aspect: F32) -> Status {
+  Status { camera: @camera(aspect), jug_share: @jug.share, story: @story }
+}
+
+fn World.camera(self, aspect: F32) -> Camera2d {
+  layout.camera(aspect, smoothstep(0, 1, @jug.gone))
 }
 
 pub fn World.draw(self, canvas: HTMLCanvasElement) {
   frame = graphics.Frame.new(canvas)
-  camera = layout.camera(F32(frame.width) / F32(frame.height), layout.rim_y - 14)
+  camera = @camera(F32(frame.width) / F32(frame.height))
+  time = F32(@ticks) / F32(ticks_per_second)
   frame.render_to_screen(black, (edit pass) => {
     pass.camera = camera
-    cafe.draw(edit pass, F32(@ticks) / F32(ticks_per_second))
+    cafe.draw(edit pass, time)
+    @strip.draw(edit pass)
     liquid.draw(edit pass, @fields)
+    @jug.draw(edit pass, @fields.level, time)
     glass.draw(edit pass, @fields)
   })
 }

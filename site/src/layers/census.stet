@@ -1,9 +1,9 @@
 // Counts the layers. They're parted by steps in density that run across most of the glass, and that
-// have been there at every survey for a while.
+// have been there at every survey for a minute.
 import ../physics/grid { cell_count, columns }
 import ./steps { Densities, Seam, breadth }
 
-pub const lasting_ms = 30_000
+const lasting_ms = 60_000
 
 // Depths are summed over the columns, so this is two rows.
 const most_drift = 2 * columns
@@ -48,7 +48,7 @@ pub fn Census.new() -> Census { Census { densities: List.filled(cell_count, i32(
 
 // A drink with no boundary in it isn't layered at all.
 pub fn Census.layer_count(self) -> Int {
-  spec lasting = @boundaries.count(boundary => boundary.age_ms >= 30_000)
+  spec lasting = @boundaries.count(boundary => boundary.age_ms >= 60_000)
   claim result == (if lasting == 0 { 0 } else { lasting + 1 })
 
   counted = @boundaries.count(boundary => boundary.is_counted())

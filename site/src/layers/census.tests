@@ -1,10 +1,10 @@
 import ./samples { densities_by }
 import ./tracing
 
-// Surveys a drink ten seconds on, in which each step is under a row and has a width.
+// Surveys a drink twenty seconds on, in which each step is under a row and has a width.
 fn look(edit census: Census, ledges: [(Int, Int)]) -> List<Change> {
   densities = densities_by((x, y) => 500 * ledges.count(((row, width)) => y > row and x < width))
-  census.survey(densities, tracing.find_seams(densities), 10_000).map(event => event.change)
+  census.survey(densities, tracing.find_seams(densities), 20_000).map(event => event.change)
 }
 
 fn settled(ledges: [(Int, Int)]) -> Census {
@@ -13,7 +13,7 @@ fn settled(ledges: [(Int, Int)]) -> Census {
   census
 }
 
-test "a step makes two layers once it has lasted thirty seconds" {
+test "a step makes two layers once it has lasted a minute" {
   var census = Census()
   for _ in 0..3 {
     expect look(edit census, [(40, 72)]).is_empty()
@@ -58,7 +58,7 @@ test "births less mergers is always the number of counted boundaries" (nudges: N
     (upper, lower) = (upper + one, lower + other)
     densities = densities_by((_, y) => 500 * (Int(y > upper) + Int(y > lower)))
     seams: List<Seam> = [List.filled(columns, upper), List.filled(columns, lower)]
-    tally += census.survey(densities, seams, 30_000)
+    tally += census.survey(densities, seams, 60_000)
       .sum(event => if event.change is :birth { 1 } else { -1 })
     expect tally == max(census.layer_count() - 1, 0)
   }

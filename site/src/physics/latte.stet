@@ -3,7 +3,7 @@ import ./blend { Blend }
 import ./cooling { Touches }
 import ./currents { Currents }
 import ./drink { Drink, full_cell }
-import ./grid { cell_count }
+import ./grid { cell_count, rows }
 import ./pour { Pour }
 import ./transport { Flow }
 
@@ -28,8 +28,10 @@ pub fn Latte.new() -> Latte { Latte { drink: Drink(), currents: Currents() } }
 
 pub fn Latte.cell_height(self) -> F32 { 1 - F32(@drink.in_jug) / F32(full_cell * cell_count) }
 
+pub fn Latte.level(self) -> F32 { F32(rows) * @cell_height() }
+
 pub fn Latte.step(edit self, handling: Handling) {
-  stream = if @drink.in_jug > 0 { handling.pour } else { none }
+  stream = if @drink.in_jug > 0 { handling.pour?.wobbled(@seconds) } else { none }
   @move_currents(stream)
   @step_seconds = min(
     min(@step_seconds * step_growth, longest_step),

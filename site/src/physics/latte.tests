@@ -21,6 +21,6 @@ test "coffee from low down floats on the milk, and from high up it plunges" {
   set_time_limit(2m)
   gentle = Blend.of(poured(Pour { height: 1 }).drink.cells).strengths
   hard = Blend.of(poured(Pour { height: 50 }).drink.cells).strengths
-  expect average(gentle, 0, 20) > 0.7 and average(gentle, 90, 136) < 0.02
-  expect average(hard, 0, 20) < 0.6 and average(hard, 90, 136) > 0.08
+  expect average(gentle, 0, 20) > 0.7 and average(gentle, 68, 136) < 0.02
+  expect average(hard, 0, 20) < 0.6 and average(hard, 68, 136) > 0.12
 }

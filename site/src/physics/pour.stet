@@ -7,18 +7,26 @@ import ./transport { Flow }
 
 pub const lowest = 1
 pub const highest = 50
+pub const slowest = 5
+pub const fastest = 35
 
 // The spout's height above the rim, in millimeters.
 pub type Height = Int where lowest <= it <= highest
 
 // How much of the jug goes in a second, in percent.
-pub type Speed = Int where 5 <= it <= 35
+pub type Speed = Int where slowest <= it <= fastest
 
-pub data Pour { height: Height = 30, speed: Speed = 20, lands_at: F32 = 35 }
+// `lands_at` is in millimeters from the left wall.
+pub data Pour { height: Height = 36, speed: Speed = 20, lands_at: F32 = 35 }
 
 // The stream's half width, and the depth over which it gives up its momentum, in millimeters.
 const radius: F32 = 4
 const plunge_depth: F32 = 20
+
+// No hand is quite steady, and the tremor is what sets the stream curling.
+pub fn Pour.wobbled(self, seconds: F64) -> Pour {
+  Pour { ..self, lands_at: @lands_at + 2 * F32((seconds * 4.5).sin()) }
+}
 
 // This is in mm² a second, since the glass is flat.
 fn Pour.rate(self) -> F32 { F32(shot / full_cell) * F32(@speed) / 100 }

@@ -6,7 +6,7 @@ import ./layout { box, counter_y, half_width, outer_half_width, rim_y }
 import ./liquid { latte_color }
 import ./shapes { coverage, draw_within, glow, paint, rounded_box }
 
-const tint = srgb(0xbfe3dc)
+pub const tint = srgb(0xbfe3dc)
 
 pub fn draw(edit pass: RenderPass, fields: Fields) {
   bounds = box(vec2(-outer_half_width - 3, rim_y - 2), vec2(outer_half_width + 3, counter_y + 30))
@@ -26,7 +26,7 @@ fn color_at(fields: Fields, at: Vec2) -> Rgba {
   swirl = noise(vec2(at.x * 0.07, at.y * 0.5 + (at.x / half_width).powi(4) * 2))
   refracted = (0.6 + 0.8 * swirl * smoothstep(-2, 2, at.y)) * (0.05 + 0.3 * exp(-abs(inner) * 0.5))
   var color = paint(transparent, drink, reflection(at) * (1 - whole))
-  color = paint(color, tint, whole * 0.012 + solid * 0.05)
+  color = paint(color, tint, whole * (1 - wetness) * 0.012 + solid * 0.025)
   color = paint(color, drink, solid * wetness * refracted)
   color = paint(color, tint, glow(outer + 0.35, 0.3) * 0.4 + glow(inner - 0.2, 0.22) * whole * 0.2)
   paint(color, white, gleam(at) * whole)

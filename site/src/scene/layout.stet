@@ -1,6 +1,6 @@
 // Where things stand. The scene is measured in millimeters from the middle of the bottom of the
 // drink, with y running down.
-import shading { Camera2d, Quad, Vec2, vec2 }
+import shading { Camera2d, Quad, Vec2, mix, vec2 }
 import ../physics/grid { columns, rows }
 
 pub const half_width = F32(columns) / 2
@@ -9,13 +9,22 @@ pub const full_level = F32(rows)
 pub const rim_y = -full_level - 10
 pub const counter_y: F32 = 10
 
-// Shows everything from `top` down to the counter, and is wide enough for all that stands on it.
-pub fn camera(aspect: F32, top: F32) -> Camera2d {
-  needed = counter_y + 16 - top
-  height = max(needed, 215 / aspect)
+// Where the spout would be for a pour of no height.
+pub const lowest_spout_y = rim_y - 11
+
+// As `closeness` goes from 0 to 1, the camera gives up the room that the jug needs.
+pub fn camera(aspect: F32, closeness: F32) -> Camera2d {
+  top = rim_y - mix(90, 16, closeness)
+  needed = counter_y + 14 - top
+  height = max(needed, 230 / aspect)
   size = vec2(height * aspect, height)
-  Camera2d { top_left: vec2(32 - size.x / 2, top - (height - needed) * 0.8), size }
+  Camera2d { top_left: vec2(40 - size.x / 2, top - (height - needed) * 0.85), size }
 }
+
+pub const strip_left: F32 = 76
+
+// The strip takes the room that the window has to spare.
+pub fn strip_right(shown: Camera2d) -> F32 { min(shown.top_left.x + shown.size.x - 9, 250) }
 
 pub inline fn box(top_left: Vec2, bottom_right: Vec2) -> Quad {
   Quad.rectangle((top_left + bottom_right) / 2, bottom_right - top_left, 0)

@@ -8,7 +8,7 @@ import ./shapes { coverage, draw_within, glow, rounded_box }
 pub const foam_depth: F32 = 5.5
 
 const milk = srgb(0xfaf0de)
-const crema = srgb(0xc4843f)
+pub const crema = srgb(0xc4843f)
 
 pub fn draw(edit pass: RenderPass, fields: Fields) {
   bounds = box(vec2(-half_width - 1, -fields.level - foam_depth - 3), vec2(half_width + 1, 1))
@@ -17,7 +17,7 @@ pub fn draw(edit pass: RenderPass, fields: Fields) {
 
 // Coffee soaks up blue light most, and red least.
 pub fn latte_color(strength: F32) -> Rgb {
-  milk * (rgb(-3.3, -6.1, -9.6) * saturate(strength)).map(exp) + rgb(0.002, 0.004, 0.003)
+  milk * (rgb(-3.4, -5.7, -9) * saturate(strength)).map(exp) + rgb(0.002, 0.006, 0.002)
 }
 
 fn color_at(fields: Fields, at: Vec2) -> Rgba {

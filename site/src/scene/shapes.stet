@@ -18,6 +18,17 @@ pub fn rounded_box(at: Vec2, half_size: Vec2, radius: F32) -> F32 {
   vec2(max(beyond.x, 0), max(beyond.y, 0)).length() + min(max(beyond.x, beyond.y), 0) - radius
 }
 
+pub fn segment(at: Vec2, from: Vec2, to: Vec2) -> F32 {
+  along = saturate((at - from).dot(to - from) / (to - from).length_squared())
+  (at - from.mix(to, along)).length()
+}
+
+// Joins two shapes, and fills the crease between them.
+pub fn smooth_union(a: F32, b: F32, radius: F32) -> F32 {
+  overlap = max(radius - abs(a - b), 0)
+  min(a, b) - overlap * overlap / (4 * radius)
+}
+
 // How much of a pixel a shape covers. A pixel is about a third of a millimeter.
 pub fn coverage(distance: F32) -> F32 { saturate(0.5 - distance * 3) }
 

@@ -1,0 +1,48 @@
+// What there is to tell about the glass, as of its latest survey.
+import ./physics/cooling { room_degrees }
+import ./physics/drink { milk_degrees }
+import ./simulation { Survey }
+
+pub table Chapter | words: Str {
+  waiting         | "Warm milk. Choose a height and a speed, or take hold of the jug."
+  pouring         | "The coffee plunges, but it's lighter than milk, and floats back."
+  swirling        | "The swirls die down, and the darkest liquid rises to the top."
+  blended         | "A smooth blend. Watch the sides, where cooled liquid sinks a little way and turns in."
+  layered         | "Heat crosses each step and milk hardly can, so each band circles by itself."
+  mixed           | "It's all one shade, with nothing to make layers from. Try a fresh glass."
+  cold            | "It's about as cool as the room, so the air barely moves it. A warm hand will."
+}
+
+pub data Story {
+  chapter: Chapter = :waiting,
+  layer_count: Int = 0,
+  births: Int = 0,
+  mergers: Int = 0,
+  degrees: F64 = F64(milk_degrees),
+  seconds: F64 = 0.0,
+}
+
+pub fn Story.follow(edit self, survey: Survey, is_pouring: Bool = false) {
+  @chapter = if is_pouring { :pouring } else { chapter_of(survey, survey.seconds - @seconds) }
+  @births += survey.happenings.count(happening => happening.change is :birth)
+  @mergers += survey.happenings.count(happening => happening.change is :merger)
+  (@layer_count, @degrees, @seconds) = (survey.layer_count, survey.degrees, survey.seconds)
+}
+
+fn chapter_of(survey: Survey, seconds_since_last: F64) -> Chapter {
+  (top, bottom) = (survey.profile[0], survey.profile[survey.profile.size - 1])
+  if top == 0 { return :waiting }
+
+  // The faster the liquid moves, the less time passes between surveys.
+  if seconds_since_last < 1.0 { return :swirling }
+  if survey.layer_count == 0 and top - bottom < 0.03 { return :mixed }
+  if (survey.degrees - F64(room_degrees)).abs() < 4.0 { return :cold }
+  if survey.layer_count == 0 { :blended } else { :layered }
+}
+
+pub fn Story.clock(self) -> Text {
+  whole = @seconds.to_int_clamped()
+  "{whole / 60}:{(whole % 60).zero_pad(2)}"
+}
+
+expect Story { seconds: 605.9 }.clock() == "10:05"
