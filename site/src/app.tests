@@ -171,3 +171,38 @@ test "layers form, and the glass, the strip and the figures agree about them" {
     expect color(tab, now_x - 0.3, y).b > color(tab, now_x - 0.3, y - 2).b + 40
   }
 }
+
+fn Color.is_skin(self) -> Bool { @r > 160 and @r > @g + 35 }
+
+test "ice stays where it's held and chills the drink, until it's put back on the counter" {
+  set_time_limit(5m)
+  tab = open_cafe()
+  tab.click("Fresh glass")
+  expect color(tab, 64, 5).is_blue()
+  point(tab, 55, -40)
+  tab.pointer_down()
+  tab.pointer_up()
+  watch(tab, 9s)
+  expect color(tab, 57, -34).is_blue() and not color(tab, 64, 5).is_blue()
+
+  // The air alone would have taken about 0.6 degrees.
+  expect 37.5 < figure(tab, ".degrees") < 39.1 and tab.has_text(css(".heading p"), "Ice makes")
+  tab.pointer_down()
+  point(tab, 55, 8)
+  tab.pointer_up()
+  watch(tab, 1s)
+  expect color(tab, 57, -34).is_wall() and tab.attribute("Ice", "aria-pressed") == "false"
+}
+
+test "the hand comes to the glass by its button, and can be slid down it" {
+  set_time_limit(5m)
+  tab = open_cafe()
+  expect color(tab, -50, -83).is_wall()
+  tab.click("Warm hand")
+  watch(tab, 1s)
+  expect color(tab, -50, -83).is_skin()
+  point(tab, -50, -30)
+  tab.pointer_down()
+  watch(tab, 1s)
+  expect color(tab, -50, -35).is_skin() and color(tab, -50, -83).is_wall()
+}

@@ -1,11 +1,15 @@
 // What the person is asking for, by the controls under the scene or by taking hold of things in it.
 import icons { Icon }
 import shading { Vec2 }
+import ./physics/cooling { Touches }
 import ./physics/pour { highest, lowest }
-import ./scene/layout { half_width, lowest_spout_y, rim_y }
+import ./scene/layout { full_level, half_width, lowest_spout_y, rim_y, strip_left }
 import ./world { Status, Wishes }
 
-type Grip = jug
+type Grip = jug | hand | ice
+
+// A button holds the ice or the hand at this height.
+const middle_height: F32 = 78
 
 pub var wishes = Wishes {}
 pub var glasses_served = 1
@@ -13,11 +17,22 @@ var grip: Grip? = none
 
 fn serve_fresh_glass() {
   @wishes.is_pouring = false
+  @wishes.touches = Touches {}
   @glasses_served += 1
 }
 
 fn grip_at(place: Vec2, status: Status) -> Grip? {
-  if place.y < rim_y and status.jug_share > 0 { :jug } else { none }
+  if place.y < rim_y {
+    return if status.jug_share > 0 { :jug } else { none }
+  }
+
+  if place.x < -half_width { return :hand }
+  if half_width < place.x < strip_left { :ice } else { none }
+}
+
+// The ice and the hand stay where they're left, unless that's on the counter.
+fn height_held_at(place: Vec2) -> F32? {
+  if place.y > -4 { none } else { (-place.y).clamp(12, full_level - 10) }
 }
 
 pub fn grab(place: Vec2, status: Status) {
@@ -33,6 +48,8 @@ pub fn drag(place: Vec2) {
       @wishes.pour.lands_at = half_width + place.x.clamp(-26, 26)
       @wishes.is_pouring = true
     }
+    :hand => @wishes.touches.hand = height_held_at(place)
+    :ice => @wishes.touches.ice = height_held_at(place)
   }
 }
 
@@ -44,6 +61,12 @@ pub fn let_go() {
 pub view Controls(has_coffee: Bool) {
   <footer class="controls">
     <PourControls has_coffee={has_coffee}/>
+    <div class="row">
+      <HoldButton height={edit @wishes.touches.hand}>
+        <Icon name={icons.hand}/>"Warm hand"
+      </HoldButton>
+      <HoldButton height={edit @wishes.touches.ice}><Icon name={icons.snowflake}/>"Ice"</HoldButton>
+    </div>
   </footer>
 }
 
@@ -65,4 +88,13 @@ view PourControls(has_coffee: Bool) {
     </button>
     <button on.click={serve_fresh_glass()}><Icon name={icons.rotate_ccw}/>"Fresh glass"</button>
   </div>
+}
+
+view HoldButton(edit height: F32?, children: view()) {
+  <button
+    aria-pressed={@height is not none}
+    on.click={@height = if @height is none { middle_height } else { none }}
+  >
+    children()
+  </button>
 }

@@ -1,6 +1,7 @@
 // What there is to tell about the glass, as of its latest survey.
-import ./physics/cooling { room_degrees }
+import ./physics/cooling { hand_degrees, room_degrees }
 import ./physics/drink { milk_degrees }
+import ./physics/latte { Handling }
 import ./simulation { Survey }
 
 pub table Chapter | words: Str {
@@ -11,6 +12,9 @@ pub table Chapter | words: Str {
   layered         | "Heat crosses each step and milk hardly can, so each band circles by itself."
   mixed           | "It's all one shade, with nothing to make layers from. Try a fresh glass."
   cold            | "It's about as cool as the room, so the air barely moves it. A warm hand will."
+  iced            | "Ice makes the liquid at the wall heavy enough to sink through a weak step."
+  warmed          | "Liquid climbs the wall by your hand, and spreads out under the step above."
+  held            | "The drink is still warmer than your hand. Below 37 °C, you'll begin to warm it."
 }
 
 pub data Story {
@@ -22,11 +26,19 @@ pub data Story {
   seconds: F64 = 0.0,
 }
 
-pub fn Story.follow(edit self, survey: Survey, is_pouring: Bool = false) {
-  @chapter = if is_pouring { :pouring } else { chapter_of(survey, survey.seconds - @seconds) }
+pub fn Story.follow(edit self, survey: Survey, handling: Handling) {
+  @chapter =
+    chapter_for(handling, survey.degrees) else chapter_of(survey, survey.seconds - @seconds)
   @births += survey.happenings.count(happening => happening.change is :birth)
   @mergers += survey.happenings.count(happening => happening.change is :merger)
   (@layer_count, @degrees, @seconds) = (survey.layer_count, survey.degrees, survey.seconds)
+}
+
+fn chapter_for(handling: Handling, degrees: F64) -> Chapter? {
+  if handling.pour is not none { return :pouring }
+  if handling.touches.ice is not none { return :iced }
+  if handling.touches.hand is none { return none }
+  if degrees < F64(hand_degrees) { :warmed } else { :held }
 }
 
 fn chapter_of(survey: Survey, seconds_since_last: F64) -> Chapter {

@@ -1,3 +1,4 @@
+import ./physics/cooling { Touches }
 import ./simulation { Happening }
 
 const calm = Survey {
@@ -10,9 +11,9 @@ const calm = Survey {
   seconds: 2.0,
 }
 
-fn told(survey: Survey) -> Story {
+fn told(survey: Survey, touches: Touches = Touches {}) -> Story {
   var story = Story { births: 10, mergers: 5 }
-  story.follow(survey)
+  story.follow(survey, Handling { touches })
   story
 }
 
@@ -30,4 +31,9 @@ test "births and mergers are added up apart" {
     (Happening { change: :birth, height: 9 }, Happening { change: :merger, height: 50 })
   story = told(Survey { ..calm, happenings: [birth, merger, birth] })
   expect (story.births, story.mergers) == (12, 6)
+}
+
+test "a hand is only said to warm a drink that's cooler than it is" {
+  expect told(calm, touches: Touches { hand: 50 }).chapter == :held
+  expect told(Survey { ..calm, degrees: 36.0 }, touches: Touches { hand: 50 }).chapter == :warmed
 }

@@ -2,11 +2,15 @@
 import browser
 import graphics
 import shading { Camera2d, black, smoothstep }
+import ./physics/cooling { Touches }
 import ./physics/latte { Handling }
 import ./physics/pour { Pour }
 import ./scene/cafe
 import ./scene/fields { Fields }
 import ./scene/glass
+import ./scene/hand
+import ./scene/hold { Hold }
+import ./scene/ice
 import ./scene/jug { Jug }
 import ./scene/layout
 import ./scene/liquid
@@ -17,7 +21,7 @@ import ./story { Story }
 pub const ticks_per_second = 60
 
 // What the person has asked for.
-pub data Wishes { pour: Pour = Pour {}, is_pouring: Bool = true }
+pub data Wishes { pour: Pour = Pour {}, is_pouring: Bool = true, touches: Touches = Touches {} }
 
 // What the page needs to know about the world.
 pub data Status {
@@ -30,6 +34,8 @@ pub type World {
   simulation: Simulation,
   fields: Fields,
   jug: Jug,
+  hand: Hold = Hold {},
+  ice: Hold = Hold {},
   strip: Strip,
   story: Story = Story {},
   ticks: Int = 0,
@@ -48,12 +54,19 @@ pub fn World.advance(edit self, ticks: Int, wishes: Wishes) {
 
 fn World.tick(edit self, wishes: Wishes) {
   @jug.tick(wishes.pour, wishes.is_pouring)
-  @simulation.tick(Handling { pour: if @jug.is_pouring() { wishes.pour } else { none } })
+  @hand.tick(wishes.touches.hand)
+  @ice.tick(wishes.touches.ice)
+  handling = Handling {
+    pour: if @jug.is_pouring() { wishes.pour } else { none },
+    touches: Touches { hand: @hand.touching_at(), ice: @ice.touching_at() },
+  }
+
+  @simulation.tick(handling)
   @ticks += 1
   if @ticks % ticks_per_survey == 0 {
     survey = @simulation.survey()
     @strip.record(survey)
-    @story.follow(survey, is_pouring: @jug.is_pouring())
+    @story.follow(survey, handling)
   }
 }
 
@@ -76,5 +89,7 @@ pub fn World.draw(self, canvas: HTMLCanvasElement) {
     liquid.draw(edit pass, @fields)
     @jug.draw(edit pass, @fields.level, time)
     glass.draw(edit pass, @fields)
+    hand.draw(edit pass, @hand)
+    ice.draw(edit pass, @ice, time)
   })
 }

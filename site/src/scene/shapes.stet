@@ -1,7 +1,7 @@
 // Shapes are given by the distance to their outlines, which is negative inside them.
 import gpu
 import graphics { RenderPass }
-import shading { Quad, Rgb, Rgba, Vec2, abs, exp, saturate, vec2 }
+import shading { Quad, Rgb, Rgba, Vec2, abs, exp, noise, rgb, saturate, vec2 }
 
 // Draws one thing, whose shader gives a premultiplied color for each place inside its bounds.
 pub inline fn draw_within(edit pass: RenderPass, bounds: Quad, color_at: pure fn(Vec2) -> Rgba) {
@@ -37,3 +37,8 @@ pub fn glow(distance: F32, width: F32) -> F32 { exp(-distance * distance / (widt
 
 // Paints over a premultiplied color.
 pub fn paint(under: Rgba, color: Rgb, alpha: F32) -> Rgba { under.mix(color.opaque(), alpha) }
+
+// The color of polished cutlery, which is brightest along its edges.
+pub fn steel(at: Vec2, outline: F32) -> Rgb {
+  rgb(0.9, 0.95, 1) * (0.1 + 0.3 * noise(at * vec2(0.3, 0.08)) + 0.4 * glow(outline + 0.7, 0.4))
+}
