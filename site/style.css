@@ -11,10 +11,11 @@ main { display: grid; grid-template: minmax(16rem, 1fr) auto / minmax(0, 1fr); h
 .stage > .alert { inset: auto 1rem 1rem; }
 canvas { inset: 0; width: 100%; height: 100%; touch-action: none; }
 
-.controls { display: flex; flex-wrap: wrap; justify-content: center; gap: 0.6rem 2rem; padding: 0.7rem; background: #140d09; }
+.controls { display: flex; flex-wrap: wrap; align-items: end; justify-content: center; gap: 0.6rem 2rem; padding: 0.7rem; background: #140d09; }
 .controls .row { --gap: 0.5rem; justify-content: center; }
 .controls label { width: clamp(4rem, 8vw, 8rem); gap: 0; font-size: 0.8rem; }
 .controls input { width: 100%; min-width: 0; }
+.controls [aria-pressed="true"] { color: #1c110a; background: #f4e8d5; }
 .pour { min-width: 4rem; }
 
 .heading { position: absolute; z-index: 1; top: 1.6rem; left: 2vw; width: min(19rem, 24vw); pointer-events: none; text-shadow: 0 1px 6px #000c; }
@@ -24,11 +25,15 @@ canvas { inset: 0; width: 100%; height: 100%; touch-action: none; }
 .heading dd { margin: 0; font-size: 1.3rem; font-variant-numeric: tabular-nums; }
 .heading p { margin: 0; color: #dccfba; }
 
-.strip p { position: absolute; margin: 0; font-size: 0.85rem; white-space: nowrap; text-shadow: 0 1px 4px #000; }
+.beside p { position: absolute; margin: 0; font-size: 0.85rem; white-space: nowrap; text-shadow: 0 1px 4px #000; }
 .key { bottom: 103%; display: flex; flex-wrap: wrap; gap: 0 1.2rem; }
 .axis { top: 103%; color: #dccfba; }
 .births::before { content: "✦ " / ""; color: #ffd23f; }
 .mergers::before { content: ""; display: inline-block; width: 0.75em; height: 0.75em; margin-right: 0.4em; border: 2px solid #5fd4f0; border-radius: 50%; }
+
+.scale { top: 101%; display: flex; justify-content: space-between; width: 100%; padding-top: 4px; line-height: 1.3; background: linear-gradient(90deg, var(--colors)) top / 100% 4px no-repeat; }
+.scale.heat { --colors: #7fdcff, #1f3f9c, #54215e, #dd4a2c, #ffd985; }
+.scale.currents { --colors: #1fb5b8, #100e1c, #f08a2c; }
 
 /* In a narrow window there's no room beside the glass, so the heading goes above it. */
 @media (max-aspect-ratio: 5 / 4) {

@@ -4,7 +4,7 @@ import gpu
 import graphics
 import shading { Vec2, vec2 }
 import site
-import ./captions { Heading, StripCaptions }
+import ./captions { Heading, Scale, StripCaptions }
 import ./controls { Controls }
 import ./world { Status, World, ticks_per_second }
 
@@ -35,12 +35,15 @@ task play {
   var last_frame = await Window.next_frame(), ticks_due = 0.5
   loop {
     now = await Window.next_frame()
-    ticks_due += min(now - last_frame, 100.0) / 1000.0 * F64(ticks_per_second)
+
+    // The gap is limited, so that a slow machine runs the world slowly and doesn't fall behind.
+    pace = if controls.wishes.is_hurried { 3.0 } else { 1.0 }
+    ticks_due += min((now - last_frame) * pace, 100.0) / 1000.0 * F64(ticks_per_second)
     last_frame = now
     world.advance(ticks_due.to_int_clamped(), controls.wishes)
     ticks_due -= ticks_due.floor()
     graphics.resize_to_display(canvas)
-    world.draw(canvas)
+    world.draw(canvas, controls.wishes.lens)
     @status = world.status(F32(canvas.width) / F32(canvas.height))
   }
 }
@@ -61,6 +64,7 @@ view Page() {
       if @has_gpu == true {
         <StripCaptions story={@status.story} camera={@status.camera}/>
       }
+      <Scale lens={controls.wishes.lens} camera={@status.camera}/>
       if @has_gpu == false { <p class="alert">"This page needs WebGPU."</p> }
     </div>
     <Controls has_coffee={@status.jug_share > 0}/>

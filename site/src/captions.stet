@@ -1,6 +1,7 @@
 // The words that lie over the scene.
 import shading { Camera2d, vec2 }
-import ./scene/layout { full_level, strip_left, strip_right }
+import ./scene/layout { full_level, half_width, strip_left, strip_right }
+import ./scene/lens { Lens }
 import ./story { Story }
 
 pub view Heading(story: Story) {
@@ -16,20 +17,37 @@ pub view Heading(story: Story) {
 }
 
 pub view StripCaptions(story: Story, camera: Camera2d) {
-  corner = (vec2(strip_left, -full_level) - camera.top_left) / camera.size * 100
-  size = vec2(strip_right(camera) - strip_left, full_level) / camera.size * 100
-
-  <div
-    class="strip"
-    style.left="{corner.x}%"
-    style.top="{corner.y}%"
-    style.width="{size.x}%"
-    style.height="{size.y}%"
-  >
+  <Beside left={strip_left} right={strip_right(camera)} camera={camera}>
     <p class="key">
       <span class="births">{story.births.with_noun("birth", "births")}</span>
       <span class="mergers">{story.mergers.with_noun("merger", "mergers")}</span>
     </p>
     <p class="axis">"The glass over time →"</p>
+  </Beside>
+}
+
+pub view Scale(lens: Lens, camera: Camera2d) {
+  <Beside left={-half_width} right={half_width} camera={camera}>
+    match lens {
+      :latte => {}
+      :heat => <p class="scale heat"><span>"cooler"</span><span>"warmer"</span></p>
+      :currents => <p class="scale currents"><span>"↺"</span>"turning"<span>"↻"</span></p>
+    }
+  </Beside>
+}
+
+// A box over part of the scene, as tall as a full drink, around which captions can be set.
+view Beside(left: F32, right: F32, camera: Camera2d, children: view()) {
+  corner = (vec2(left, -full_level) - camera.top_left) / camera.size * 100
+  size = vec2(right - left, full_level) / camera.size * 100
+
+  <div
+    class="beside"
+    style.left="{corner.x}%"
+    style.top="{corner.y}%"
+    style.width="{size.x}%"
+    style.height="{size.y}%"
+  >
+    children()
   </div>
 }

@@ -4,6 +4,7 @@ import shading { Vec2 }
 import ./physics/cooling { Touches }
 import ./physics/pour { highest, lowest }
 import ./scene/layout { full_level, half_width, lowest_spout_y, rim_y, strip_left }
+import ./scene/lens { Lens }
 import ./world { Status, Wishes }
 
 type Grip = jug | hand | ice
@@ -67,6 +68,7 @@ pub view Controls(has_coffee: Bool) {
       </HoldButton>
       <HoldButton height={edit @wishes.touches.ice}><Icon name={icons.snowflake}/>"Ice"</HoldButton>
     </div>
+    <ViewControls/>
   </footer>
 }
 
@@ -97,4 +99,22 @@ view HoldButton(edit height: F32?, children: view()) {
   >
     children()
   </button>
+}
+
+view ViewControls() {
+  <div class="row">
+    <div class="segmented" role="group" aria-label="What to show">
+      for lens in Lens.all {
+        <button aria-pressed={@wishes.lens == lens} on.click={@wishes.lens = lens}>
+          {lens.label}
+        </button>
+      }
+    </div>
+    <button
+      aria-pressed={@wishes.is_hurried}
+      on.click={@wishes.is_hurried = not @wishes.is_hurried}
+    >
+      <Icon name={icons.fast_forward}/>"Hurry"
+    </button>
+  </div>
 }

@@ -7,12 +7,14 @@ import ./physics/latte { Handling }
 import ./physics/pour { Pour }
 import ./scene/cafe
 import ./scene/fields { Fields }
+import ./scene/flecks { Flecks }
 import ./scene/glass
 import ./scene/hand
 import ./scene/hold { Hold }
 import ./scene/ice
 import ./scene/jug { Jug }
 import ./scene/layout
+import ./scene/lens { Lens }
 import ./scene/liquid
 import ./scene/strip { Strip }
 import ./simulation { Simulation, ticks_per_survey }
@@ -21,7 +23,13 @@ import ./story { Story }
 pub const ticks_per_second = 60
 
 // What the person has asked for.
-pub data Wishes { pour: Pour = Pour {}, is_pouring: Bool = true, touches: Touches = Touches {} }
+pub data Wishes {
+  pour: Pour = Pour {},
+  is_pouring: Bool = true,
+  touches: Touches = Touches {},
+  lens: Lens = :latte,
+  is_hurried: Bool = false,
+}
 
 // What the page needs to know about the world.
 pub data Status {
@@ -33,22 +41,32 @@ pub data Status {
 pub type World {
   simulation: Simulation,
   fields: Fields,
+  flecks: Flecks,
   jug: Jug,
   hand: Hold = Hold {},
   ice: Hold = Hold {},
   strip: Strip,
   story: Story = Story {},
   ticks: Int = 0,
+  seconds_in_glass: F64 = 0.0,
 }
 
 pub fn World.new(wishes: Wishes) -> World {
-  World { simulation: simulation.start(), fields: Fields(), jug: Jug(wishes.pour), strip: Strip() }
+  World {
+    simulation: simulation.start(),
+    fields: Fields(),
+    flecks: Flecks(),
+    jug: Jug(wishes.pour),
+    strip: Strip(),
+  }
 }
 
 pub fn World.advance(edit self, ticks: Int, wishes: Wishes) {
   for _ in 0..ticks { @tick(wishes) }
   snapshot = @simulation.snapshot()
   @fields.load(snapshot)
+  @flecks.drift(@fields, F32(ticks), F32(snapshot.seconds - @seconds_in_glass))
+  @seconds_in_glass = snapshot.seconds
   @jug.share = snapshot.jug_share
 }
 
@@ -78,7 +96,7 @@ fn World.camera(self, aspect: F32) -> Camera2d {
   layout.camera(aspect, smoothstep(0, 1, @jug.gone))
 }
 
-pub fn World.draw(self, canvas: HTMLCanvasElement) {
+pub fn World.draw(self, canvas: HTMLCanvasElement, lens: Lens) {
   frame = graphics.Frame.new(canvas)
   camera = @camera(F32(frame.width) / F32(frame.height))
   time = F32(@ticks) / F32(ticks_per_second)
@@ -86,7 +104,8 @@ pub fn World.draw(self, canvas: HTMLCanvasElement) {
     pass.camera = camera
     cafe.draw(edit pass, time)
     @strip.draw(edit pass)
-    liquid.draw(edit pass, @fields)
+    liquid.draw(edit pass, @fields, lens, F32(@story.degrees))
+    @flecks.draw(edit pass, @fields, lens)
     @jug.draw(edit pass, @fields.level, time)
     glass.draw(edit pass, @fields)
     hand.draw(edit pass, @hand)

@@ -19,7 +19,7 @@ pub fn rounded_box(at: Vec2, half_size: Vec2, radius: F32) -> F32 {
 }
 
 pub fn segment(at: Vec2, from: Vec2, to: Vec2) -> F32 {
-  along = saturate((at - from).dot(to - from) / (to - from).length_squared())
+  along = saturate((at - from).dot(to - from) / max((to - from).length_squared(), 1e-6))
   (at - from.mix(to, along)).length()
 }
 
