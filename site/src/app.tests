@@ -239,3 +239,24 @@ test "hurrying makes time pass three times as fast" {
   wait(6300ms)
   expect tab.texts(css(".clock")) == hurried and hurried != ["0:00"]
 }
+
+test "a spoon that's dragged down through the blend pulls darker liquid after it" {
+  set_time_limit(5m)
+  tab = open_cafe()
+  watch(tab, 16s)
+  expect (color(tab, -17, -55).b - color(tab, 20, -55).b).abs() < 15
+  tab.set_gpu_drawing(false)
+  point(tab, -15, -115)
+  tab.pointer_down()
+  for k in 0..8 {
+    point(tab, -15, F32(k) * 13 - 115)
+    wait(200ms)
+  }
+
+  watch(tab, 200ms)
+  expect color(tab, -15, -24).b > color(tab, -15, -24).r  // This is the steel.
+  expect color(tab, -17, -55).b + 25 < color(tab, 20, -55).b
+  tab.pointer_up()
+  watch(tab, 400ms)
+  expect color(tab, -15, -24).r > color(tab, -15, -24).b
+}

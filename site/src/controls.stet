@@ -7,7 +7,7 @@ import ./scene/layout { full_level, half_width, lowest_spout_y, rim_y, strip_lef
 import ./scene/lens { Lens }
 import ./world { Status, Wishes }
 
-type Grip = jug | hand | ice
+type Grip = jug | hand | ice | spoon
 
 // A button holds the ice or the hand at this height.
 const middle_height: F32 = 78
@@ -28,7 +28,8 @@ fn grip_at(place: Vec2, status: Status) -> Grip? {
   }
 
   if place.x < -half_width { return :hand }
-  if half_width < place.x < strip_left { :ice } else { none }
+  if place.x <= half_width { return :spoon }
+  if place.x < strip_left { :ice } else { none }
 }
 
 // The ice and the hand stay where they're left, unless that's on the counter.
@@ -50,12 +51,14 @@ pub fn drag(place: Vec2) {
       @wishes.is_pouring = true
     }
     :hand => @wishes.touches.hand = height_held_at(place)
+    :spoon => @wishes.spoon_at = place
     :ice => @wishes.touches.ice = height_held_at(place)
   }
 }
 
 pub fn let_go() {
   if @grip == :jug { @wishes.is_pouring = false }
+  @wishes.spoon_at = none
   @grip = none
 }
 

@@ -1,4 +1,6 @@
+import shading { vec2 }
 import ./physics/pour { Pour }
+import ./physics/stir { Stir }
 
 // Returns the surveys of so many seconds of watching.
 fn watch(edit simulation: Simulation, seconds: Int, handling: Handling) -> List<Survey> {
@@ -23,4 +25,18 @@ test "the usual pour leaves a smooth blend, which breaks into layers as it cools
 
   _ = watch(edit simulation, 24, Handling {})
   expect simulation.survey().layer_count >= 4
+}
+
+test "a gentle pour makes two layers, and stirring merges them" {
+  set_time_limit(5m)
+  var simulation = start()
+  _ = watch(edit simulation, 22, Handling { pour: Pour { height: 1, speed: 10 } })
+  expect simulation.survey().layer_count == 2
+
+  surveys = watch(edit simulation, 3, Handling {
+    stir: Stir { at: vec2(15, -100), velocity: vec2(0, 120) },
+  })
+
+  expect surveys.flat_map(seen => seen.happenings.map(one => one.change)) == [:merger]
+  expect simulation.survey().layer_count == 0
 }

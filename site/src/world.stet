@@ -1,7 +1,7 @@
 // One glass of latte and the scene around it, moved on and drawn a frame at a time.
 import browser
 import graphics
-import shading { Camera2d, black, smoothstep }
+import shading { Camera2d, Vec2, black, smoothstep }
 import ./physics/cooling { Touches }
 import ./physics/latte { Handling }
 import ./physics/pour { Pour }
@@ -16,6 +16,7 @@ import ./scene/jug { Jug }
 import ./scene/layout
 import ./scene/lens { Lens }
 import ./scene/liquid
+import ./scene/spoon { Spoon }
 import ./scene/strip { Strip }
 import ./simulation { Simulation, ticks_per_survey }
 import ./story { Story }
@@ -27,6 +28,7 @@ pub data Wishes {
   pour: Pour = Pour {},
   is_pouring: Bool = true,
   touches: Touches = Touches {},
+  spoon_at: Vec2? = none,
   lens: Lens = :latte,
   is_hurried: Bool = false,
 }
@@ -45,6 +47,7 @@ pub type World {
   jug: Jug,
   hand: Hold = Hold {},
   ice: Hold = Hold {},
+  spoon: Spoon = Spoon {},
   strip: Strip,
   story: Story = Story {},
   ticks: Int = 0,
@@ -74,8 +77,10 @@ fn World.tick(edit self, wishes: Wishes) {
   @jug.tick(wishes.pour, wishes.is_pouring)
   @hand.tick(wishes.touches.hand)
   @ice.tick(wishes.touches.ice)
+  @spoon.tick(wishes.spoon_at)
   handling = Handling {
     pour: if @jug.is_pouring() { wishes.pour } else { none },
+    stir: @spoon.stir(F32(ticks_per_second)),
     touches: Touches { hand: @hand.touching_at(), ice: @ice.touching_at() },
   }
 
@@ -106,6 +111,7 @@ pub fn World.draw(self, canvas: HTMLCanvasElement, lens: Lens) {
     @strip.draw(edit pass)
     liquid.draw(edit pass, @fields, lens, F32(@story.degrees))
     @flecks.draw(edit pass, @fields, lens)
+    @spoon.draw(edit pass)
     @jug.draw(edit pass, @fields.level, time)
     glass.draw(edit pass, @fields)
     hand.draw(edit pass, @hand)

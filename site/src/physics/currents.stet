@@ -44,6 +44,12 @@ pub fn Currents.push_down(edit self, x: Int, y: Int, speed: F32) {
   @spin[corner_at(x + 1, y)] -= speed
 }
 
+// Speeds up the liquid that passes to the right between corners (x, y) and (x, y + 1).
+pub fn Currents.push_right(edit self, x: Int, y: Int, speed: F32, cell_height: F32) {
+  @spin[corner_at(x, y)] -= speed / cell_height
+  @spin[corner_at(x, y + 1)] += speed / cell_height
+}
+
 // `left_of(x)` is the net flow down through the surface, between the left wall and x.
 pub fn Currents.set_inflow(edit self, left_of: fn(Int) -> F32) {
   for x in 1..columns { @stream[x] = -left_of(x) }

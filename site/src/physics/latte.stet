@@ -5,6 +5,7 @@ import ./currents { Currents }
 import ./drink { Drink, full_cell }
 import ./grid { cell_count, rows }
 import ./pour { Pour }
+import ./stir { Stir }
 import ./transport { Flow }
 
 // A step lasts until the fastest liquid has crossed most of a cell. So with a steady number of
@@ -15,7 +16,7 @@ const longest_disturbed_step: F32 = 0.005
 const step_growth: F32 = 1.004
 
 // What's being done to the glass.
-pub data Handling { pour: Pour? = none, touches: Touches = Touches {} }
+pub data Handling { pour: Pour? = none, stir: Stir? = none, touches: Touches = Touches {} }
 
 pub type Latte {
   pub readonly drink: Drink,
@@ -32,7 +33,11 @@ pub fn Latte.level(self) -> F32 { F32(rows) * @cell_height() }
 
 pub fn Latte.step(edit self, handling: Handling) {
   stream = if @drink.in_jug > 0 { handling.pour?.wobbled(@seconds) } else { none }
-  @move_currents(stream)
+  if stream is not none or handling.stir is not none {
+    @step_seconds = min(@step_seconds, longest_disturbed_step)
+  }
+
+  @move_currents(stream, handling.stir)
   @step_seconds = min(
     min(@step_seconds * step_growth, longest_step),
     cells_per_step / max(@currents.top_speed(@cell_height()), 1),
@@ -47,9 +52,9 @@ pub fn Latte.step(edit self, handling: Handling) {
   @seconds += F64(seconds)
 }
 
-fn Latte.move_currents(edit self, stream: Pour?) {
+fn Latte.move_currents(edit self, stream: Pour?, spoon: Stir?) {
+  if spoon is some(stir) { stir.drive(edit @currents, @cell_height()) }
   if stream is some(pour) {
-    @step_seconds = min(@step_seconds, longest_disturbed_step)
     pour.drive(edit @currents, @drink, @step_seconds)
   } else {
     @currents.set_inflow(_ => 0)

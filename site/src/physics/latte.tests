@@ -1,4 +1,6 @@
-import ./grid { columns }
+import random
+import shading { vec2 }
+import ./grid { columns, corner_at }
 
 fn poured(pour: Pour) -> Latte {
   var latte = Latte()
@@ -23,4 +25,33 @@ test "coffee from low down floats on the milk, and from high up it plunges" {
   hard = Blend.of(poured(Pour { height: 50 }).drink.cells).strengths
   expect average(gentle, 0, 20) > 0.7 and average(gentle, 68, 136) < 0.02
   expect average(hard, 0, 20) < 0.6 and average(hard, 68, 136) > 0.12
+}
+
+test "a spoon drags the milk along with it" {
+  var latte = Latte()
+  for _ in 0..30 {
+    latte.step(Handling { stir: Stir { at: vec2(10, -30), velocity: vec2(40, -40) } })
+  }
+
+  expect latte.currents.rightward[corner_at(46, 96)] > 20
+  expect latte.currents.downward[corner_at(46, 96)] < -20
+}
+
+test "rough handling keeps the cells level, and between the temperatures of ice and coffee" {
+  set_time_limit(5m)
+  var latte = Latte(), dice = random.new(each(1, 2))
+  for _ in 0..40 {
+    pour = Pour { height: 50, speed: 35, lands_at: F32(dice.below(72)) }
+    at = vec2(F32(dice.below(57) - 28), F32(-10 - dice.below(137)))
+    stir = Stir { at, velocity: vec2(F32(dice.below(2000) - 1000), F32(dice.below(2000) - 1000)) }
+    handling = Handling {
+      pour: if dice.below(2) == 0 { pour } else { none },
+      stir: if dice.below(2) == 0 { stir } else { none },
+      touches: Touches { hand: F32(dice.below(136)), ice: F32(dice.below(136)) },
+    }
+
+    for _ in 0..dice.below(120) { latte.step(handling) }
+    expect latte.drink.cells.all(cell => cell.volume() == latte.drink.cells[0].volume())
+    expect Blend.of(latte.drink.cells).degrees.all(degrees => 0 < degrees < 50.1)
+  }
 }
