@@ -9,7 +9,8 @@ main { display: grid; grid-template: minmax(16rem, 1fr) auto / minmax(0, 1fr); h
 .stage > * { position: absolute; margin: 0; }
 .stage > :not(canvas) { pointer-events: none; user-select: none; }
 .stage > .alert { inset: auto 1rem 1rem; }
-canvas { inset: 0; width: 100%; height: 100%; touch-action: none; }
+canvas { inset: 0; width: 100%; height: 100%; touch-action: none; cursor: grab; }
+canvas:active { cursor: grabbing; }
 
 .controls { display: flex; flex-wrap: wrap; align-items: end; justify-content: center; gap: 0.6rem 2rem; padding: 0.7rem; background: #140d09; }
 .controls .row { --gap: 0.5rem; justify-content: center; }
@@ -24,6 +25,7 @@ canvas { inset: 0; width: 100%; height: 100%; touch-action: none; }
 .heading dt { color: #bfb39f; font-size: 0.7rem; letter-spacing: 0.08em; text-transform: uppercase; }
 .heading dd { margin: 0; font-size: 1.3rem; font-variant-numeric: tabular-nums; }
 .heading p { margin: 0; color: #dccfba; }
+.heading .hint { margin-top: 0.6rem; color: #a9a290; font-size: 0.8rem; }
 
 .beside p { position: absolute; margin: 0; font-size: 0.85rem; white-space: nowrap; text-shadow: 0 1px 4px #000; }
 .key { bottom: 103%; display: flex; flex-wrap: wrap; gap: 0 1.2rem; }

@@ -42,7 +42,7 @@ task play {
     last_frame = now
     world.advance(ticks_due.to_int_clamped(), controls.wishes)
     ticks_due -= ticks_due.floor()
-    graphics.resize_to_display(canvas)
+    graphics.resize_to_display(canvas, most_pixels: 2_500_000)
     world.draw(canvas, controls.wishes.lens)
     @status = world.status(F32(canvas.width) / F32(canvas.height))
   }
@@ -50,11 +50,11 @@ task play {
 
 view Page() {
   <main class="dark">
-    <Heading story={@status.story}/>
+    <Heading story={@status.story} shows_hint={not controls.is_touching}/>
     <div class="stage">
       <canvas
         role="img"
-        aria-label="A tall glass of latte"
+        aria-label="A tall glass of latte, between a hand and an ice cube, with a strip that charts its layers."
         on.mount={@screen = element}
         on.pointerdown={controls.grab(place_of(event), @status)}
         on.pointermove={controls.drag(place_of(event))}

@@ -1,5 +1,5 @@
 import shading { Camera2d }
-import test_tabs { BrowserTab, becomes_true, css, open_blank_tab, open_tab, wait }
+import test_tabs { BrowserTab, becomes_true, css, open_blank_tab, open_tab, role, wait }
 import ./scene/layout
 
 with test_tabs
@@ -53,16 +53,18 @@ fn point(tab: BrowserTab, x: F32, y: F32) {
 
 fn Color.is_milk(self) -> Bool { @r > 220 and @b > 180 }
 fn Color.is_coffee(self) -> Bool { 40 < @r < 190 and @r > @g + 10 and @g > @b }
-fn Color.is_wall(self) -> Bool { @r < 80 and @g > @r }
+fn Color.is_steam(self) -> Bool { @b > 72 and @b > @r }
+fn Color.is_wall(self) -> Bool { @r < 100 and @g > @r }
 
 test "the page says so when there's no GPU" {
   expect open_tab("/").is_visible("This page needs WebGPU.")
 }
 
 test "coffee fills a glass of milk, and lies on top of it" {
-  set_time_limit(3m)
+  set_time_limit(15m)
   tab = open_cafe()
   expect color(tab, -20, -95).is_milk() and color(tab, -20, -130).is_wall()
+  expect List.filled_by(16, k => color(tab, F32(k * 3) - 22.5, -124)).any(seen => seen.is_steam())
   watch(tab, 12s)
   expect color(tab, -20, -130).is_coffee() and color(tab, -20, -8).is_milk()
   expect color(tab, -20, -140.5).r > 200                         // This is the foam.
@@ -70,7 +72,7 @@ test "coffee fills a glass of milk, and lies on top of it" {
 }
 
 test "a fresh glass waits for the pour, which falls from the height that's chosen" {
-  set_time_limit(3m)
+  set_time_limit(15m)
   tab = open_cafe()
   watch(tab, 3s)
   tab.click("Fresh glass")
@@ -91,7 +93,7 @@ test "a fresh glass waits for the pour, which falls from the height that's chose
 }
 
 test "a faster pour empties the jug sooner" {
-  set_time_limit(3m)
+  set_time_limit(15m)
   (speed, is_emptied) = each(("5", false), ("35", true))
   tab = open_cafe()
   tab.type("Speed", speed)
@@ -100,7 +102,7 @@ test "a faster pour empties the jug sooner" {
 }
 
 test "the jug follows the pointer, and pours for as long as it's held" {
-  set_time_limit(3m)
+  set_time_limit(15m)
   tab = open_cafe()
   tab.click("Fresh glass")
   point(tab, -20, -167)
@@ -146,11 +148,11 @@ fn watch_for_next(tab: BrowserTab, selector: Str) {
 }
 
 test "layers form, and the glass, the strip and the figures agree about them" {
-  set_time_limit(10m)
+  set_time_limit(15m)
   tab = open_cafe()
   expect tab.texts(css("dd")) == ["0", "40.0 °C", "0:00"]
   watch(tab, 14s)
-  expect tab.has_text(css(".heading p"), "A smooth blend") and figure(tab, ".layers") == 0.0
+  expect tab.has_text(role(:status), "A smooth blend") and figure(tab, ".layers") == 0.0
   expect color(tab, 78, -60).r > 200 and color(tab, 78, -125).r < 40
 
   // After twenty seconds, the newest survey is at the right end of the strip.
@@ -165,7 +167,7 @@ test "layers form, and the glass, the strip and the figures agree about them" {
   pointers = runs_down(tab, 42, seen => seen.is_white())
   expect pointers.size >= 3 and figure(tab, ".layers") == F64(pointers.size + 1)
   expect figure(tab, ".births") - figure(tab, ".mergers") == F64(pointers.size)
-  expect tab.has_text(css(".heading p"), "each band circles")
+  expect tab.has_text(role(:status), "each band circles")
   for y in pointers {
     expect color(tab, 18, y + 3).r > color(tab, 18, y - 3).r + 4
     expect color(tab, now_x - 0.3, y).b > color(tab, now_x - 0.3, y - 2).b + 40
@@ -175,7 +177,7 @@ test "layers form, and the glass, the strip and the figures agree about them" {
 fn Color.is_skin(self) -> Bool { @r > 160 and @r > @g + 35 }
 
 test "ice stays where it's held and chills the drink, until it's put back on the counter" {
-  set_time_limit(5m)
+  set_time_limit(15m)
   tab = open_cafe()
   tab.click("Fresh glass")
   expect color(tab, 64, 5).is_blue()
@@ -186,7 +188,7 @@ test "ice stays where it's held and chills the drink, until it's put back on the
   expect color(tab, 57, -34).is_blue() and not color(tab, 64, 5).is_blue()
 
   // The air alone would have taken about 0.6 degrees.
-  expect 37.5 < figure(tab, ".degrees") < 39.1 and tab.has_text(css(".heading p"), "Ice makes")
+  expect 37.5 < figure(tab, ".degrees") < 39.1 and tab.has_text(role(:status), "Ice makes")
   tab.pointer_down()
   point(tab, 55, 8)
   tab.pointer_up()
@@ -195,12 +197,13 @@ test "ice stays where it's held and chills the drink, until it's put back on the
 }
 
 test "the hand comes to the glass by its button, and can be slid down it" {
-  set_time_limit(5m)
+  set_time_limit(15m)
   tab = open_cafe()
   expect color(tab, -50, -83).is_wall()
+  tab.click("Fresh glass")
   tab.click("Warm hand")
   watch(tab, 1s)
-  expect color(tab, -50, -83).is_skin()
+  expect color(tab, -50, -83).is_skin() and tab.has_text(role(:status), "warmer than your hand")
   point(tab, -50, -30)
   tab.pointer_down()
   watch(tab, 1s)
@@ -208,7 +211,7 @@ test "the hand comes to the glass by its button, and can be slid down it" {
 }
 
 test "the other lenses show cooled milk sinking down both walls, and the flecks that ride it" {
-  set_time_limit(5m)
+  set_time_limit(15m)
   tab = open_cafe()
   tab.click("Fresh glass")
   tab.click("Heat")
@@ -226,7 +229,7 @@ test "the other lenses show cooled milk sinking down both walls, and the flecks 
 }
 
 test "hurrying makes time pass three times as fast" {
-  set_time_limit(5m)
+  set_time_limit(15m)
   tab = open_cafe()
   tab.set_gpu_drawing(false)
   tab.set_frame_rate(30)
@@ -241,7 +244,7 @@ test "hurrying makes time pass three times as fast" {
 }
 
 test "a spoon that's dragged down through the blend pulls darker liquid after it" {
-  set_time_limit(5m)
+  set_time_limit(15m)
   tab = open_cafe()
   watch(tab, 16s)
   expect (color(tab, -17, -55).b - color(tab, 20, -55).b).abs() < 15

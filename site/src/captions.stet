@@ -4,7 +4,7 @@ import ./scene/layout { full_level, half_width, strip_left, strip_right }
 import ./scene/lens { Lens }
 import ./story { Story }
 
-pub view Heading(story: Story) {
+pub view Heading(story: Story, shows_hint: Bool) {
   <header class="heading">
     <h1>"Layers in a Latte"</h1>
     <dl>
@@ -13,6 +13,11 @@ pub view Heading(story: Story) {
       <div><dt>"Time"</dt><dd class="clock">{story.clock()}</dd></div>
     </dl>
     <p role="status">{story.chapter.words}</p>
+    if shows_hint {
+      <p class="hint wide-only">
+        "Drag the hand or the ice to the glass, or drag through the drink to stir it."
+      </p>
+    }
   </header>
 }
 
@@ -22,7 +27,7 @@ pub view StripCaptions(story: Story, camera: Camera2d) {
       <span class="births">{story.births.with_noun("birth", "births")}</span>
       <span class="mergers">{story.mergers.with_noun("merger", "mergers")}</span>
     </p>
-    <p class="axis">"The glass over time →"</p>
+    <p class="axis">"Over time →"</p>
   </Beside>
 }
 

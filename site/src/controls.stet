@@ -16,6 +16,8 @@ pub var wishes = Wishes {}
 pub var glasses_served = 1
 var grip: Grip? = none
 
+pub live is_touching = @wishes.touches != Touches {}
+
 fn serve_fresh_glass() {
   @wishes.is_pouring = false
   @wishes.touches = Touches {}

@@ -21,7 +21,7 @@ pub data Survey {
   // The heights of the counted boundaries, from the top down.
   boundaries: List<F32>,
   happenings: List<Happening>,
-  // Each row's median strength.
+  // Each row's average strength.
   profile: List<F32>,
   level: F32,
   degrees: F64,
@@ -63,7 +63,7 @@ export fn Simulation.survey(edit self) -> Survey {
       change: event.change,
       height: @height_at(event.depth),
     }),
-    profile: row_medians(blend.strengths),
+    profile: row_averages(blend.strengths),
     level: @latte.level(),
     degrees: F64(@latte.drink.cells.sum(cell => cell.heat))
       / F64(milk_served + shot - @latte.drink.in_jug),
@@ -75,9 +75,6 @@ fn Simulation.height_at(self, depth: Int) -> F32 {
   (F32(rows) - 0.5 - F32(depth) / F32(columns)) * @latte.cell_height()
 }
 
-fn row_medians(values: [F32]) -> List<F32> {
-  List.filled_by(
-    rows,
-    row => values[row * columns..][..columns].sorted_by(value => value.ordered_bits())[columns / 2],
-  )
+fn row_averages(values: [F32]) -> List<F32> {
+  List.filled_by(rows, row => values[row * columns..][..columns].sum() / F32(columns))
 }

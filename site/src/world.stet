@@ -17,6 +17,7 @@ import ./scene/layout
 import ./scene/lens { Lens }
 import ./scene/liquid
 import ./scene/spoon { Spoon }
+import ./scene/steam
 import ./scene/strip { Strip }
 import ./simulation { Simulation, ticks_per_survey }
 import ./story { Story }
@@ -109,6 +110,7 @@ pub fn World.draw(self, canvas: HTMLCanvasElement, lens: Lens) {
     pass.camera = camera
     cafe.draw(edit pass, time)
     @strip.draw(edit pass)
+    steam.draw(edit pass, @fields.level, F32(@story.degrees), time)
     liquid.draw(edit pass, @fields, lens, F32(@story.degrees))
     @flecks.draw(edit pass, @fields, lens)
     @spoon.draw(edit pass)

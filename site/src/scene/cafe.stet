@@ -36,10 +36,13 @@ fn lamp(k: Int, time: F32) -> Lamp {
   x = F32(k) * 13 - 230 + random(k) * 8
   y = -168 + swag * 62 + sin(x * 0.016 + swag * 2.6 + 0.4) * 22 + random(k + 50) * 7
   brightness = (0.25 + random(k + 100)) * (1 + 0.15 * sin(time * 0.6 + F32(k) * 2.4))
+
+  // Those on the left are dim, since the heading lies over them.
+  dimming = (1 - swag * 0.5) * (0.12 + 0.88 * smoothstep(-90, -20, x))
   Lamp {
     at: vec2(x, y),
     radius: 5 + swag * 3 + random(k + 150) * 2,
-    color: rgb(0.09, 0.043, 0.01) * (brightness * (1 - swag * 0.5)),
+    color: rgb(0.09, 0.043, 0.01) * (brightness * dimming),
   }
 }
 

@@ -7,12 +7,12 @@ import ./layout { half_width }
 import ./lens { Lens }
 import ./shapes { glow, segment }
 
-const fleck_count = 1500
+const fleck_count = 1200
 const life_ticks: F32 = 400
 const tail_pieces = 3
 
-const cinnamon = srgb(0x7a4018)
-const cream = srgb(0xffe9c8)
+const cinnamon = srgb(0x9a5a22)
+const cream = srgb(0xffdfae)
 
 // `trail` runs from the fleck to the end of its tail, and `age` runs from 0 to 1.
 data Fleck { trail: [Vec2; tail_pieces + 1], age: F32 }
@@ -65,25 +65,31 @@ pub fn Flecks.draw(self, edit pass: RenderPass, fields: Fields, lens: Lens) {
   pass.draw_quads(
     @all,
     :alpha,
-    fleck => Quad.stroke(fleck.trail[0], fleck.trail[tail_pieces], 1.2),
+    fleck => fleck.bounds(),
     (pixel, fleck) => {
-      ink = fleck.ink_at(pixel.position_2d())
-      if lens is not :latte { return cream.with_alpha(ink * 0.4) }
+      at = pixel.position_2d()
+      if lens is not :latte { return cream.with_alpha(fleck.ink_at(at, 4.5) * 0.35) }
 
-      // A fleck looks dark against milk, and pale against coffee.
+      // In its natural colors, a fleck is a speck that's dark against milk and pale against coffee.
       strength = fields.reading(fleck.trail[0]).strength
+      opacity = 0.34 - 0.24 * smoothstep(0.1, 0.65, strength)
       cinnamon.mix(cream, smoothstep(0.08, 0.16, strength))
-        .with_alpha(ink * (0.42 - 0.36 * smoothstep(0.1, 0.65, strength)))
+        .with_alpha(fleck.ink_at(at, 1.5) * opacity)
     },
   )
 }
 
-fn Fleck.ink_at(self, at: Vec2) -> F32 {
+fn Fleck.bounds(self) -> Quad {
+  (head, tail) = (@trail[0], @trail[tail_pieces])
+  Quad.square((head + tail) / 2, (head - tail).length() / 2 + 0.8)
+}
+
+fn Fleck.ink_at(self, at: Vec2, tail_length: F32) -> F32 {
   var distance: F32 = 10
   for piece in 0..tail_pieces {
     distance = min(distance, segment(at, @trail[piece], @trail[piece + 1]))
   }
 
-  taper = saturate(1 - (at - @trail[0]).length() / 4.5)
-  glow(distance, 0.2) * taper * taper * smoothstep(0, 0.1, @age) * smoothstep(1, 0.9, @age)
+  taper = saturate(1 - (at - @trail[0]).length() / tail_length)
+  glow(distance, 0.24) * taper * taper * smoothstep(0, 0.1, @age) * smoothstep(1, 0.9, @age)
 }

@@ -1,10 +1,10 @@
 // The regular's hand, which reaches in from the left in a knitted sleeve.
 import graphics { RenderPass }
 import shading {
-  Rgb, Rgba, Vec2, abs, direction, noise, sin, smoothstep, sqrt, srgb, transparent, vec2,
+  Quad, Rgb, Rgba, Vec2, abs, direction, gray, mix, noise, sin, smoothstep, srgb, transparent, vec2,
 }
 import ./hold { Hold }
-import ./layout { box, outer_half_width }
+import ./layout { outer_half_width }
 import ./shapes { coverage, draw_within, glow, paint, rounded_box, segment, smooth_union }
 
 const skin = srgb(0xe0a27c)
@@ -27,9 +27,12 @@ const wrist = vec2(-76, 17)
 const arm_angle: F32 = 0.36
 
 pub fn draw(edit pass: RenderPass, hold: Hold) {
-  origin = hold.place(vec2(-56, -10), 0.5 - outer_half_width)
-  bounds = box(vec2(pass.camera.top_left.x, origin.y - 38), origin + vec2(6, 200))
-  draw_within(edit pass, bounds, place => color_at(place - origin))
+  origin = hold.place(vec2(-60, -8), 0.5 - outer_half_width)
+  bounds = Quad.stroke(origin + vec2(-30, 0), origin + wrist - direction(-arm_angle) * 500, 40)
+
+  // It rests in the shade, so as not to draw the eye from the glass.
+  light = gray(mix(0.4, 1, hold.lifted)).opaque()
+  draw_within(edit pass, bounds, place => color_at(place - origin) * light)
 }
 
 fn color_at(at: Vec2) -> Rgba {

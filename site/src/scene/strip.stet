@@ -3,7 +3,7 @@
 import gpu
 import graphics { RenderPass, Sampler, Texture }
 import shading {
-  Quad, Rgba, Vec2, abs, black, fract, rgba, smoothstep, sqrt, srgb, transparent, vec2, white,
+  Quad, Rgba, Vec2, abs, black, rgba, smoothstep, sqrt, srgb, transparent, vec2, white,
 }
 import ../physics/grid { rows }
 import ../simulation { Survey }
@@ -85,7 +85,7 @@ fn paper_color(at: Vec2, texel: Rgba, right: F32, written: F32) -> Rgba {
   drink = latte_color(texel.r) * (0.8 - 0.4 * smoothstep(0, 0.4, texel.g))
   ink = drink.mix(white, smoothstep(0.55, 1, texel.g) * 0.9)
   backing = paint(
-    paint(transparent, black, coverage(outside - 2) * 0.6),
+    paint(transparent, black, coverage(outside - 2) * 0.85),
     frame_color,
     glow(outside - 2, 0.25) * 0.6,
   )
