@@ -1,0 +1,88 @@
+// How the page's tests open the café, and point and look at places in its scene.
+import shading { Camera2d, Vec2, vec2 }
+import test_tabs { BrowserTab, becomes_true, css, open_blank_tab, wait }
+import ./scene/layout
+
+pub data Color { r: Int, g: Int, b: Int }
+
+pub fn Color.is_milk(self) -> Bool { @r > 220 and @b > 180 }
+pub fn Color.is_coffee(self) -> Bool { 40 < @r < 190 and @r > @g + 10 and @g > @b }
+pub fn Color.is_steam(self) -> Bool { @b > 72 and @b > @r }
+pub fn Color.is_wall(self) -> Bool { @r < 100 and @g > @r }
+pub fn Color.is_white(self) -> Bool { @b > 190 and (@r - @b).abs() < 20 }
+pub fn Color.is_gold(self) -> Bool { @r > 210 and @g > 170 and @b < 90 }
+pub fn Color.is_blue(self) -> Bool { @b > 130 and @b > @r + 30 }
+pub fn Color.is_skin(self) -> Bool { @r > 160 and @r > @g + 35 }
+
+pub fn open_cafe() -> BrowserTab {
+  tab = open_blank_tab()
+  tab.add_gpu()
+  tab.resize(1000, 560)
+  tab.set_frame_rate(10)
+  tab.visit("/")
+  wait(300ms)
+  tab
+}
+
+// Drawing in software is slow, so only the last two frames are drawn.
+pub fn watch(tab: BrowserTab, time: Duration) {
+  tab.set_gpu_drawing(false)
+  wait(time - 200ms)
+  tab.set_gpu_drawing(true)
+  wait(200ms)
+}
+
+// The camera moves in soon after the jug empties.
+pub fn camera_of(tab: BrowserTab) -> Camera2d {
+  canvas = tab.bounding_box(css("canvas"))
+  layout.camera(
+    F32(canvas.width / canvas.height),
+    if tab.is_disabled(css(".pour")) { 1 } else { 0 },
+  )
+}
+
+// Where a place in the scene is on the canvas.
+fn pixel(tab: BrowserTab, place: Vec2) -> (F64, F64) {
+  (canvas, camera) = (tab.bounding_box(css("canvas")), camera_of(tab))
+  uv = ((place - camera.top_left) / camera.size).to_f64()
+  (uv.x * canvas.width, uv.y * canvas.height)
+}
+
+pub fn color(tab: BrowserTab, x: F32, y: F32) -> Color {
+  (across, down) = pixel(tab, vec2(x, y))
+  seen = tab.color_at(css("canvas"), across, down)
+  Color { r: seen.r, g: seen.g, b: seen.b }
+}
+
+pub fn point(tab: BrowserTab, x: F32, y: F32) {
+  (across, down) = pixel(tab, vec2(x, y))
+  tab.point_at(css("canvas"), across, down)
+}
+
+pub fn figure(tab: BrowserTab, selector: Str) -> F64 {
+  tab.texts(css(selector))[0].cut(' ').0.to_float() else panic("that isn't a number")
+}
+
+// The middle of each run of matching colors, going down a line through the glass's height.
+pub fn runs_down(tab: BrowserTab, x: F32, matches: fn(Color) -> Bool) -> List<F32> {
+  var middles = List<F32>(), length: F32 = 0
+  for k in 0..200 {
+    y = F32(k) * 0.68 - 136
+    if matches(color(tab, x, y)) {
+      length += 0.68
+    } else if length > 0 {
+      middles.push(y - (length + 0.68) / 2)
+      length = 0
+    }
+  }
+
+  middles
+}
+
+// Lets the world run until a figure goes up, and then draws it.
+pub fn watch_for_next(tab: BrowserTab, selector: Str) {
+  before = figure(tab, selector)
+  tab.set_gpu_drawing(false)
+  expect becomes_true(90s, () => figure(tab, selector) > before)
+  watch(tab, 200ms)
+}
