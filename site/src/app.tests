@@ -177,3 +177,25 @@ test "a spoon that's dragged down through the blend pulls darker liquid after it
   watch(tab, 400ms)
   expect color(tab, -15, -24).r > color(tab, -15, -24).b
 }
+
+test "another glass is poured after five idle minutes, unless something is held to this one" {
+  tab = open_tab("/")
+  tab.click("Fresh glass")
+  tab.click("Ice")
+  wait(6m)
+  tab.click("Ice")
+  wait(299s)
+  expect tab.is_visible("Pour")
+  wait(2s)
+  expect tab.is_visible("Stop")
+}
+
+test "the café fits a phone, and comes back after the GPU is lost" {
+  set_time_limit(15m)
+  tab = open_cafe()
+  tab.resize(360, 700)
+  tab.lose_gpu(missing_for: 1s)
+  wait(2500ms)
+  expect not tab.overflows_horizontally(css("html"))
+  expect color(tab, -20, -50).is_milk() and color(tab, 64, 5).is_blue()
+}

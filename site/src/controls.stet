@@ -2,7 +2,7 @@
 import icons { Icon }
 import shading { Vec2 }
 import ./physics/cooling { Touches }
-import ./physics/pour { highest, lowest }
+import ./physics/pour { Pour, fastest, highest, lowest, slowest }
 import ./scene/layout { full_level, half_width, lowest_spout_y, rim_y, strip_left }
 import ./scene/lens { Lens }
 import ./world { Status, Wishes }
@@ -22,6 +22,17 @@ fn serve_fresh_glass() {
   @wishes.is_pouring = false
   @wishes.touches = Touches {}
   @glasses_served += 1
+}
+
+// For someone who's only watching, the barista now and then pours another from a new height.
+task serve_when_idle {
+  run while not @is_touching
+  restart on @wishes, @glasses_served
+
+  await sleep(5m)
+  serve_fresh_glass()
+  @wishes.pour = Pour { height: 20 + Random.below(25) }
+  @wishes.is_pouring = true
 }
 
 fn grip_at(place: Vec2, status: Status) -> Grip? {
@@ -84,7 +95,7 @@ view PourControls(has_coffee: Bool) {
     </label>
     <label>
       "Speed"
-      <input type="range" min={pour.slowest} max={pour.fastest} value={edit @wishes.pour.speed}/>
+      <input type="range" min={slowest} max={fastest} value={edit @wishes.pour.speed}/>
     </label>
     <button
       class="pour primary"
