@@ -1,5 +1,5 @@
 // What it means for the density to have a step, and for a step to run across the glass.
-import ../physics/grid { Column, Row, all_columns, cell_at, cell_count, columns, rows }
+import ../physics/grid { Column, Row, cell_at, cell_count, columns, rows }
 
 // Each cell's weight, in hundredths of a mm/s².
 pub type Densities = List<i32> where it.size == cell_count
@@ -17,6 +17,7 @@ pub type Seam = List<Row>
 // How much denser the liquid is just below a cell than just above it.
 pub fn rise(densities: Densities, column: Column, row: Int) -> Int {
   require 0 < row < rows - 1
+  claim result == densities[(row + 1) * columns + column] - densities[(row - 1) * columns + column]
 
   Int(densities[cell_at(column, row + 1)]) - densities[cell_at(column, row - 1)]
 }
@@ -34,7 +35,16 @@ pub fn is_step(densities: Densities, column: Column, row: Row) -> Bool {
 
 // In how many columns the seam lies on a step.
 pub fn breadth(densities: Densities, seam: Seam) -> Int {
-  all_columns.count(column => is_step(densities, column, seam[column]))
+  claim result == range_list(0, columns).count(x => is_step(densities, x, seam[x]))
+
+  var found = 0
+  for column in 0..columns {
+    invariant found == range_list(0, column).count(x => is_step(densities, x, seam[x]))
+
+    if is_step(densities, column, seam[column]) { found += 1 }
+  }
+
+  found
 }
 
 // However steep a blend is, it has no step where it's even.

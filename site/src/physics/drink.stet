@@ -25,10 +25,10 @@ pub data Parcel { volume: Int, coffee: Int, heat: Int }
 pub type Edge = left_wall(Row) | right_wall(Row) | surface(Column)
 
 pub fn Edge.cell(self) -> CellIndex {
-  claim if self is :surface(_) {
-    result < columns
-  } else {
-    result % columns == 0 or result % columns == columns - 1
+  claim (result % columns, result / columns) == match self {
+    :left_wall(row) => (0, row)
+    :right_wall(row) => (columns - 1, row)
+    :surface(column) => (column, 0)
   }
 
   match self {
@@ -63,6 +63,7 @@ pub fn Drink.pour(edit self, column: Column, wanted: Size) {
   spec poured = min(wanted, old @in_jug)
   claim @in_jug == old @in_jug - poured
   claim @cells[column].coffee == (old @cells)[column].coffee + poured
+  claim every i in 0..cell_count { i == column or @cells[i] == (old @cells)[i] }
   claim @lost_through_glass == old @lost_through_glass
   claim @lost_through_surface == old @lost_through_surface
 
