@@ -75,7 +75,8 @@ test "layers form, and the glass, the strip and the figures agree about them" {
   watch(tab, 6s)
   watch_for_next(tab, ".births")
   now_x = layout.strip_right(camera_of(tab))
-  expect not runs_down(tab, now_x - 1, seen => seen.is_gold()).is_empty()
+  stars = runs_down(tab, now_x - 1, seen => seen.is_gold())
+  expect not stars.is_empty() and stars.all(y => color(tab, 42, y).is_white())
   watch_for_next(tab, ".mergers")
   expect not runs_down(tab, now_x - 1, seen => seen.is_blue()).is_empty()
 

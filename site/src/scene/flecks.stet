@@ -36,6 +36,23 @@ fn kept_inside(at: Vec2, level: F32) -> Vec2 {
   vec2(at.x.clamp(0.4 - half_width, half_width - 0.4), max(min(at.y, -0.5), 0.5 - level))
 }
 
+inline fn carried(
+  from: Vec2,
+  seconds: F32,
+  level: F32,
+  velocity_at: pure fn(Vec2) -> Vec2,
+) -> Vec2 {
+  var at = from
+  for _ in 0..4 {
+    at = kept_inside(at + velocity_at(at) * (seconds / 4), level)
+  }
+
+  at
+}
+
+expect carried(vec2(0, -50), 2, 100, _ => vec2(4, -2)) == vec2(8, -54)
+expect carried(vec2(0, -50), 2, 100, _ => vec2(0, -90)) == vec2(0, -99.5)
+
 // `seconds` is how much time has passed in the glass during these ticks.
 pub fn Flecks.drift(edit self, fields: Fields, ticks: F32, seconds: F32) {
   @seed = @seed +% fleck_count
@@ -48,9 +65,7 @@ pub fn Flecks.drift(edit self, fields: Fields, ticks: F32, seconds: F32) {
       at = somewhere(seed +% u32.wrap(k), fields.level)
     }
 
-    for _ in 0..4 {
-      at = kept_inside(at + fields.velocity(at) * (seconds / 4), fields.level)
-    }
+    at = carried(at, seconds, fields.level, place => fields.velocity(place))
 
     // A faster fleck has a longer tail, up to a limit.
     for edit point in fleck.trail {

@@ -1,8 +1,6 @@
 // The ice cube, its tongs, and the mist that it raises on the glass.
 import graphics { RenderPass }
-import shading {
-  Quad, Rgba, Vec2, abs, black, fract, noise, smoothstep, srgb, transparent, vec2, white,
-}
+import shading { Quad, Rgba, Vec2, black, fract, noise, smoothstep, srgb, transparent, vec2 }
 import ./hold { Hold }
 import ./layout { counter_y, outer_half_width }
 import ./shapes { coverage, draw_within, glow, paint, rounded_box, segment, smooth_union, steel }
