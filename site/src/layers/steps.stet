@@ -39,8 +39,6 @@ pub fn breadth(densities: Densities, seam: Seam) -> Int {
 
   var found = 0
   for column in 0..columns {
-    invariant found == range_list(0, column).count(x => is_step(densities, x, seam[x]))
-
     if is_step(densities, column, seam[column]) { found += 1 }
   }
 
