@@ -91,6 +91,29 @@ test "layers form, and the glass, the strip and the figures agree about them" {
   }
 }
 
+test "black coffee that lies on white milk is two layers for as long as it's watched" {
+  set_time_limit(15m)
+  tab = open_cafe()
+  tab.set_gpu_drawing(false)
+  tab.click("Fresh glass")
+  tab.type("Height", "1")
+  tab.type("Speed", "5")
+  wait(each(1s, 3s))
+  tab.click("Pour")
+  watch_for_next(tab, ".births")
+
+  tab.set_gpu_drawing(false)
+  while not tab.texts(css(".clock"))[0].starts_with("22:") {
+    expect figure(tab, ".layers") == 2.0 and not tab.has_text(role(:status), "A smooth blend")
+    wait(200ms)
+  }
+
+  watch(tab, 200ms)
+  expect tab.texts(css(".key span")) == ["1 birth", "0 mergers"]
+  [pointer] = runs_down(tab, 42, seen => seen.is_white()) else panic("there should be one pointer")
+  expect color(tab, 18, pointer + 8).r > color(tab, 18, pointer - 8).r + 100
+}
+
 test "ice stays where it's held and chills the drink, until it's put back on the counter" {
   set_time_limit(15m)
   tab = open_cafe()

@@ -48,6 +48,25 @@ test "a layer merges away when its boundaries close in on each other" {
   expect census.layer_count() == 2
 }
 
+test "a step that comes and goes three rows from a boundary leaves it alone" {
+  var census = settled([(40, 72)])
+  passing = each(37, 43)
+  for width in [72, 72, 72, 0, 0, 0, 0] {
+    expect look(edit census, [(40, 72), (passing, width)]).is_empty()
+    expect census.layer_count() == 2 and census.boundaries[0].depth == 40 * columns
+  }
+}
+
+test "a boundary goes with its step as it sinks or rises" {
+  (pace, width) = (each(1, 2, -1, -2), each(72, 37))
+  var census = settled([(60, 72)])
+  for turn in 1..=20 {
+    row = 60 + pace * turn
+    expect look(edit census, [(row, width)]).is_empty()
+    expect census.layer_count() == 2 and census.boundaries[0].seam == List.filled(columns, row)
+  }
+}
+
 type Nudge = Int where -3 <= it <= 3
 type Nudges = List<(Nudge, Nudge)> where it.size <= 6
 
