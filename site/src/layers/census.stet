@@ -44,6 +44,34 @@ spec fn has_earned_its_age(boundary: Boundary, before: [Boundary], elapsed_ms: I
   }
 }
 
+// The line where it lay is off the step, and no step was proposed within two rows of it.
+spec fn has_gone(ended: Boundary, densities: Densities, proposed: [Seam]) -> Bool {
+  2 * breadth(densities, ended.seam) <= columns and every seam in proposed {
+    (seam.sum() - ended.depth).abs() > 2 * columns or 2 * breadth(densities, seam) <= columns
+  }
+}
+
+// Its step has come within four rows of another boundary, which was counted and still is.
+spec fn has_met(
+  ended: Boundary,
+  densities: Densities,
+  before: [Boundary],
+  after: [Boundary],
+) -> Bool {
+  any kept in after {
+    (any other in before { other.depth != ended.depth and stays_counted(other, kept) })
+      and any moved: Boundary {
+        runs_across(densities, moved)
+          and stays_counted(ended, moved)
+          and (moved.depth - kept.depth).abs() <= 4 * columns
+      }
+  }
+}
+
+spec fn stays_counted(earlier: Boundary, later: Boundary) -> Bool {
+  earlier.is_counted() and later.is_counted() and (earlier.depth - later.depth).abs() <= 2 * columns
+}
+
 pub fn Census.new() -> Census { Census { densities: List.filled(cell_count, i32(0)) } }
 
 // A drink with no boundary in it isn't layered at all.
@@ -64,6 +92,27 @@ pub fn Census.survey(
 ) -> List<Event> {
   claim @densities == densities
   claim every boundary in @boundaries { has_earned_its_age(boundary, old @boundaries, elapsed_ms) }
+
+  // A counted boundary ends only with a merger, and only if it has gone or met another.
+  claim every earlier in old @boundaries {
+    not earlier.is_counted()
+      or (any later in @boundaries { stays_counted(earlier, later) })
+      or result.has(Event { change: :merger, depth: earlier.depth })
+  }
+
+  claim every event in result {
+    event.change is :birth or any ended in old @boundaries {
+      ended.is_counted()
+        and ended.depth == event.depth
+        and (has_gone(ended, densities, proposed)
+          or has_met(ended, densities, old @boundaries, @boundaries))
+    }
+  }
+
+  // The births less the mergers are the change in the count.
+  claim result.count(event => event.change is :birth)
+      - result.count(event => event.change is :merger)
+    == @boundaries.count(one => one.is_counted()) - (old @boundaries).count(one => one.is_counted())
 
   var found = List<Boundary>()
   for seam in proposed {

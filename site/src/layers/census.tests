@@ -82,3 +82,57 @@ test "births less mergers is always the number of counted boundaries" (nudges: N
     expect tally == max(census.layer_count() - 1, 0)
   }
 }
+
+// A sharp step under `row`, in the columns from `left` up to `right`.
+data Ledge { row: Int, weight: Int = 500, left: Int = 0, right: Int = columns }
+
+fn look_after(edit census: Census, elapsed_ms: Size, ledges: [Ledge]) -> List<Change> {
+  densities = densities_by(
+    (x, y) => ledges.sum(
+      ledge => ledge.weight * Int(y > ledge.row and ledge.left <= x < ledge.right)
+    )
+  )
+  census.survey(densities, tracing.find_seams(densities), elapsed_ms).map(event => event.change)
+}
+
+type Weight = Int where 100 <= it <= 2000
+type Margin = Int where 0 <= it <= 30
+type Gap = Int where 5 <= it <= 9
+type NearbyRow = Int where 35 <= it <= 54
+type Passers = List<(NearbyRow, Weight, Margin, Margin)> where it.size <= 3
+type Visits = List<Passers> where it.size <= 3
+
+test "no steps that pass by can end or move two boundaries that stand apart" (
+  gap: Gap,
+  visits: Visits,
+) {
+  set_time_limit(5m)
+  var census = settled([(40, 72), (40 + gap, 72)])
+  for passers in visits {
+    var ledges: List<Ledge> = [Ledge { row: 40 }, Ledge { row: 40 + gap }]
+    for (row, weight, left, right) in passers {
+      // One in the very next row would be a part of the boundary's own step.
+      if (row - 40).abs() > 1 and (row - 40 - gap).abs() > 1 {
+        ledges.push(Ledge { row, weight, left, right: columns - right })
+      }
+    }
+
+    expect look_after(edit census, 15_000, ledges).is_empty()
+    expect census.boundaries.filter(one => one.is_counted()).map(one => one.depth)
+      == [40 * columns, (40 + gap) * columns]
+  }
+}
+
+type Drift = Int where -1 <= it <= 1
+type Shapes = List<(Drift, [Weight; 4])> where it.size <= 3
+
+test "a thick step is one boundary, whichever part of it is steepest" (shapes: Shapes) {
+  set_time_limit(5m)
+  var census = settled([(41, 72)]), top = 40
+  for (drift, weights) in shapes {
+    top += drift
+    ledges = List.filled_by(4, i => Ledge { row: top + 2 * i, weight: weights[i] })
+    for _ in 0..2 { expect look_after(edit census, 60_000, ledges).is_empty() }
+    expect census.layer_count() == 2
+  }
+}
