@@ -10,6 +10,12 @@ const on_crest = 13
 const bend = -2
 const taken = -100
 
+// No seam goes through a cell with this score, since any other way scores more.
+const out_of_reach = -1_000_000
+
+// A step is followed this far between one survey and the next.
+pub const most_rows_moved = 2
+
 // The seams come in order from the top of the glass.
 pub fn find_seams(densities: Densities) -> List<Seam> {
   var scores = List.filled_by(cell_count, i => score(densities, i % columns, i / columns))
@@ -30,11 +36,55 @@ fn score(densities: Densities, column: Column, row: Row) -> Int {
   if rise(densities, column, row) >= beside { on_crest } else { on_step }
 }
 
+// Traces a seam afresh, close to where it was, so that it goes with its own step.
+pub fn retrace(densities: Densities, seam: Seam) -> Seam {
+  var scores = List.filled(cell_count, out_of_reach)
+  for column, from in seam {
+    for row in max(from - most_rows_moved, 0)..=min(from + most_rows_moved, rows - 1) {
+      scores[cell_at(column, row)] = score_move(densities, column, from, row)
+    }
+  }
+
+  best_seam(scores)
+}
+
+// A seam makes for the nearest crest. With none in reach, it climbs toward one a row at a time.
+fn score_move(densities: Densities, column: Column, from: Row, row: Row) -> Int {
+  if not is_step(densities, column, row) { return 0 }
+  moved = (row - from).abs()
+  above = rise(densities, column, row - 1)
+  here = rise(densities, column, row)
+  below = rise(densities, column, row + 1)
+
+  // A sharp step keeps its seam, even where a steeper one beside it hides its crest.
+  is_held = moved == 0 and is_sharp(densities, column, row)
+  if is_held or (here > above and here >= below) { return on_crest + 1 - moved }
+
+  left_behind = if from < row { above } else { below }
+  match moved {
+    0 => on_step
+    1 => if here > left_behind { on_step + 1 } else { on_step - 1 }
+    else => 0  // This far off, it could be the flank of another step.
+  }
+}
+
+// Whether the density jumps over twice as much just under this cell as it does a row to either
+// side.
+fn is_sharp(densities: Densities, column: Column, row: Row) -> Bool {
+  beside = max(jump_under(densities, column, row - 1), jump_under(densities, column, row + 1))
+  jump_under(densities, column, row) > 2 * beside
+}
+
+fn jump_under(densities: Densities, column: Column, row: Row) -> Int {
+  Int(densities[cell_at(column, row + 1)]) - densities[cell_at(column, row)]
+}
+
 fn best_seam(scores: [Int]) -> Seam {
   // A cell's total is the best that a seam can score from there to the right wall.
-  var totals = List.filled(cell_count, 0)
+  var totals = List.filled(cell_count, out_of_reach)
   for column in reverse 0..columns {
     for row in 0..rows {
+      if scores[cell_at(column, row)] == out_of_reach { continue }
       onward = if column + 1 < columns { best_move(totals, column + 1, row).1 } else { 0 }
       totals[cell_at(column, row)] = scores[cell_at(column, row)] + onward
     }

@@ -15,3 +15,30 @@ test "there's no seam in a smooth blend, at a faint step or at one that's upside
   expect find_seams(densities_by((_, y) => 59 * Int(y > 30))).is_empty()
   expect find_seams(densities_by((_, y) => -900 * Int(y > 30))).is_empty()
 }
+
+// Retraces a level seam, in a drink that's the same in every column.
+fn retraced_row(from: Row, density: fn(Int) -> Int) -> Row {
+  retrace(densities_by((_, y) => density(y)), List.filled(columns, from))[0]
+}
+
+test "a seam is retraced along a step that has moved up to two rows, and no further" {
+  moved = each(-3..=3)
+  densities = densities_by((x, y) => 900 * Int(y > arch(x) + moved))
+  seam = retrace(densities, List.filled_by(columns, x => Row(arch(x))))
+  if moved.abs() <= 2 { expect steps.breadth(densities, seam) == columns }
+  for x, row in seam { expect (row - arch(x)).abs() <= 2 }
+}
+
+test "a retraced seam keeps to its own step when a steeper one appears beside it" {
+  other = each(37, 38, 42, 43)
+  expect retraced_row(40, y => 200 * Int(y > 40) + 900 * Int(y > other)) == 40
+}
+
+test "a retraced seam climbs a thick step to its crest" {
+  // The density rises fastest at row 40, and not at all from five rows away.
+  (from, to) = each((36, 37), (38, 40), (40, 40), (41, 40), (44, 43))
+  expect retraced_row(from, y => {
+    down = (y - 40).clamp(-5, 5)
+    100 * down * (10 - down.abs())
+  }) == to
+}
