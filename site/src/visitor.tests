@@ -65,13 +65,15 @@ pub fn figure(tab: BrowserTab, selector: Str) -> F64 {
 
 // The middle of each run of matching colors, going down a line through the glass's height.
 pub fn runs_down(tab: BrowserTab, x: F32, matches: fn(Color) -> Bool) -> List<F32> {
+  // This is about a pixel, since the strip's lines are only two pixels thick.
+  stride: F32 = 0.34
   var middles = List<F32>(), length: F32 = 0
-  for k in 0..200 {
-    y = F32(k) * 0.68 - 136
+  for k in 0..400 {
+    y = F32(k) * stride - 136
     if matches(color(tab, x, y)) {
-      length += 0.68
+      length += stride
     } else if length > 0 {
-      middles.push(y - (length + 0.68) / 2)
+      middles.push(y - (length + stride) / 2)
       length = 0
     }
   }
