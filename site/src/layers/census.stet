@@ -1,12 +1,14 @@
 // Counts the layers. They're parted by steps in density that run across most of the glass, and that
-// have been there at every survey for a minute.
+// have been there at every survey for a minute. Once counted, one is followed until its step goes
+// or it meets another.
 import ../physics/grid { cell_count, columns }
-import ./steps { Densities, Seam, breadth }
+import ./steps { Densities, Seam, breadth, share_a_step, steepness }
+import ./tracing { most_rows_moved, retrace }
 
 const lasting_ms = 60_000
 
-// Depths are summed over the columns, so this is two rows.
-const most_drift = 2 * columns
+// Depths are summed over the columns.
+const most_drift = most_rows_moved * columns
 
 // A step has to be this broad until it's counted, so that one on the margin doesn't come and go.
 const breadth_to_qualify = columns * 5 / 6
@@ -41,6 +43,27 @@ spec fn has_earned_its_age(boundary: Boundary, before: [Boundary], elapsed_ms: I
   boundary.age_ms == 0 or any earlier in before {
     (earlier.depth - boundary.depth).abs() <= 2 * columns
       and boundary.age_ms == earlier.age_ms + elapsed_ms
+  }
+}
+
+// A boundary that was counted still is, or else it has a merger.
+spec fn is_accounted_for(earlier: Boundary, after: [Boundary], events: [Event]) -> Bool {
+  not earlier.is_counted()
+    or (any later in after { stays_counted(earlier, later) })
+    or events.has(Event { change: :merger, depth: earlier.depth })
+}
+
+spec fn is_a_true_merger(
+  event: Event,
+  densities: Densities,
+  proposed: [Seam],
+  before: [Boundary],
+  after: [Boundary],
+) -> Bool {
+  event.change is :merger and any ended in before {
+    ended.is_counted()
+      and ended.depth == event.depth
+      and (has_gone(ended, densities, proposed) or has_met(ended, densities, before, after))
   }
 }
 
@@ -83,7 +106,8 @@ pub fn Census.layer_count(self) -> Int {
   if counted == 0 { 0 } else { counted + 1 }
 }
 
-// Keeps those of the proposed seams that are boundaries, and returns what has changed.
+// Follows the counted boundaries, adds those of the proposed seams that are on other steps, and
+// returns what has changed.
 pub fn Census.survey(
   edit self,
   take densities: Densities,
@@ -94,19 +118,10 @@ pub fn Census.survey(
   claim every boundary in @boundaries { has_earned_its_age(boundary, old @boundaries, elapsed_ms) }
 
   // A counted boundary ends only with a merger, and only if it has gone or met another.
-  claim every earlier in old @boundaries {
-    not earlier.is_counted()
-      or (any later in @boundaries { stays_counted(earlier, later) })
-      or result.has(Event { change: :merger, depth: earlier.depth })
-  }
-
+  claim every earlier in old @boundaries { is_accounted_for(earlier, @boundaries, result) }
   claim every event in result {
-    event.change is :birth or any ended in old @boundaries {
-      ended.is_counted()
-        and ended.depth == event.depth
-        and (has_gone(ended, densities, proposed)
-          or has_met(ended, densities, old @boundaries, @boundaries))
-    }
+    event.change is :birth
+      or is_a_true_merger(event, densities, proposed, old @boundaries, @boundaries)
   }
 
   // The births less the mergers are the change in the count.
@@ -114,17 +129,126 @@ pub fn Census.survey(
       - result.count(event => event.change is :merger)
     == @boundaries.count(one => one.is_counted()) - (old @boundaries).count(one => one.is_counted())
 
-  var found = List<Boundary>()
+  (kept, mergers) = @follow_counted(densities, proposed, elapsed_ms)
+  uncounted = @boundaries.filter(one => not one.is_counted())
+  var found = copy kept, births = List<Event>()
   for seam in proposed {
-    boundary = follow(seam, @boundaries, elapsed_ms)
-    if found.last() is some(above) and boundary.depth - above.depth <= 2 * most_drift { continue }
-    needed = if boundary.is_counted() { columns / 2 + 1 } else { breadth_to_qualify }
-    if breadth(densities, seam) >= needed { found.push(boundary) }
+    invariant every one in kept { found.has(one) }
+    invariant every event in births { event.change is :birth }
+    invariant found.count(one => one.is_counted()) == kept.size + births.size
+
+    boundary = follow(seam, uncounted, elapsed_ms)
+    if breadth(densities, seam) < breadth_to_qualify { continue }
+    if not has_room(found, boundary.depth) { continue }
+    if kept.any(one => share_a_step(densities, one.seam, seam)) { continue }
+    if boundary.is_counted() { births.push(Event { change: :birth, depth: boundary.depth }) }
+    put_in_order(edit found, boundary)
   }
 
-  events = unmatched(found, @boundaries, :birth) + unmatched(@boundaries, found, :merger)
   self = Census { densities, boundaries: found }
-  events
+  births + mergers
+}
+
+// Returns the counted boundaries that stay, as they are now, and a merger for each of the others.
+fn Census.follow_counted(
+  self,
+  densities: Densities,
+  proposed: [Seam],
+  elapsed_ms: Size,
+) -> (List<Boundary>, List<Event>) {
+  claim are_distinct(result.0) and every later in result.0 {
+    later.is_counted()
+      and runs_across(densities, later)
+      and has_earned_its_age(later, @boundaries, elapsed_ms)
+  }
+
+  claim every earlier in @boundaries { is_accounted_for(earlier, result.0, result.1) }
+  claim every event in result.1 {
+    is_a_true_merger(event, densities, proposed, @boundaries, result.0)
+  }
+
+  claim result.0.size + result.1.size == @boundaries.count(one => one.is_counted())
+
+  // The steepest goes first, so that it's the one to stay if two meet.
+  counted =
+    @boundaries.filter(one => one.is_counted()).sorted_by(one => -steepness(@densities, one.seam))
+  prove every j in 0..@boundaries.size {
+    every i in 0..j { @boundaries[i].depth < @boundaries[j].depth }
+  }
+
+  prove every j in 0..counted.size {
+    every i in 0..j { counted[i].depth != counted[j].depth }
+  }
+
+  var kept = List<Boundary>(), mergers = List<Event>()
+  for done, earlier in counted {
+    invariant kept.size + mergers.size == done
+    invariant every later in kept {
+      any one in counted[..done] { stays_counted(one, later) }
+    }
+
+    invariant every one in counted[..done] { is_accounted_for(one, kept, mergers) }
+    invariant every event in mergers {
+      is_a_true_merger(event, densities, proposed, @boundaries, kept)
+    }
+
+    merger = Event { change: :merger, depth: earlier.depth }
+    seam = @find_again(earlier, densities, proposed) else {
+      prove is_a_true_merger(merger, densities, proposed, @boundaries, kept)
+      mergers.push(merger)
+      continue
+    }
+
+    later = Boundary { seam, depth: seam.sum(), age_ms: earlier.age_ms + elapsed_ms }
+    prove runs_across(densities, later) and stays_counted(earlier, later)
+    if has_room(kept, later.depth) {
+      spec so_far = kept
+      put_in_order(edit kept, later)
+      prove every one in so_far { kept.has(one) }
+    } else {
+      prove every one in counted[..done] { one.depth != earlier.depth }
+      prove has_met(earlier, densities, @boundaries, kept)
+      prove is_a_true_merger(merger, densities, proposed, @boundaries, kept)
+      mergers.push(merger)
+    }
+  }
+
+  (kept, mergers)
+}
+
+// Where a counted boundary is in the new densities, or none if its step has gone.
+fn Census.find_again(self, earlier: Boundary, densities: Densities, proposed: [Seam]) -> Seam? {
+  proved require earlier.depth == earlier.seam.sum()
+  claim match result {
+    some(seam) => earlier.is_near(seam.sum()) and 2 * breadth(densities, seam) > columns
+    none => has_gone(earlier, densities, proposed)
+  }
+
+  // A stirred drink is full of wisps that a line could hop between. So once the old line is off the
+  // step, a retraced one has to find five sixths of it again.
+  retraced = retrace(@densities, densities, earlier.seam)
+  is_same_step = 2 * breadth(densities, earlier.seam) > columns
+    or 6 * breadth(densities, retraced) >= 5 * breadth(@densities, earlier.seam)
+  own: List<Seam> = if is_same_step { [retraced, earlier.seam] } else { [] }
+
+  // A step that has tilted may be out of reach of its old line, and yet be among those proposed.
+  choices = own + proposed
+  choices.first_where(
+    seam => earlier.is_near(seam.sum()) and 2 * breadth(densities, seam) > columns
+  )
+}
+
+fn has_room(found: [Boundary], depth: Int) -> Bool {
+  found.all(other => (other.depth - depth).abs() > 2 * most_drift)
+}
+
+fn put_in_order(edit found: List<Boundary>, take boundary: Boundary) {
+  proved require are_distinct(found) and has_room(found, boundary.depth)
+  claim are_distinct(found)
+  claim is_permutation(found, old found + [boundary])
+
+  place = found.find_where(other => other.depth > boundary.depth) else found.size
+  found.insert(place, boundary)
 }
 
 fn follow(seam: Seam, before: [Boundary], elapsed_ms: Size) -> Boundary {
@@ -135,14 +259,4 @@ fn follow(seam: Seam, before: [Boundary], elapsed_ms: Size) -> Boundary {
     depth,
     age_ms: if earlier is some(i) { before[i].age_ms + elapsed_ms } else { 0 },
   }
-}
-
-// An event for each boundary that's counted in `these` and not in `those`.
-fn unmatched(these: [Boundary], those: [Boundary], change: Change) -> List<Event> {
-  these
-    .filter(
-      one => one.is_counted()
-        and not those.any(other => other.is_counted() and other.is_near(one.depth))
-    )
-    .map(one => Event { change, depth: one.depth })
 }

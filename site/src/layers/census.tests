@@ -1,10 +1,23 @@
 import ./samples { densities_by }
 import ./tracing
 
+// A sharp step under `row`, in the columns from `left` up to `right`.
+data Ledge { row: Int, weight: Int = 500, left: Int = 0, right: Int = columns }
+
+fn densities_of(ledges: [Ledge]) -> Densities {
+  densities_by(
+    (x, y) => ledges.sum(one => one.weight * Int(y > one.row and one.left <= x < one.right))
+  )
+}
+
+fn look_after(edit census: Census, elapsed_ms: Size, ledges: [Ledge]) -> List<Change> {
+  densities = densities_of(ledges)
+  census.survey(densities, tracing.find_seams(densities), elapsed_ms).map(event => event.change)
+}
+
 // Surveys a drink twenty seconds on, in which each step is under a row and has a width.
 fn look(edit census: Census, ledges: [(Int, Int)]) -> List<Change> {
-  densities = densities_by((x, y) => 500 * ledges.count(((row, width)) => y > row and x < width))
-  census.survey(densities, tracing.find_seams(densities), 20_000).map(event => event.change)
+  look_after(edit census, 20_000, ledges.map(((row, width)) => Ledge { row, right: width }))
 }
 
 fn settled(ledges: [(Int, Int)]) -> Census {
@@ -67,6 +80,15 @@ test "a boundary goes with its step as it sinks or rises" {
   }
 }
 
+test "a step beside one that goes has to earn its own count" {
+  var census = settled([(40, 72)])
+  other = (each(37, 43), 72)
+  expect look(edit census, [(40, 37), other]).is_empty()
+  expect look(edit census, [(40, 36), other]) == [:merger]
+  for _ in 0..2 { expect look(edit census, [other]).is_empty() }
+  expect look(edit census, [other]) == [:birth]
+}
+
 type Nudge = Int where -3 <= it <= 3
 type Nudges = List<(Nudge, Nudge)> where it.size <= 6
 
@@ -83,16 +105,31 @@ test "births less mergers is always the number of counted boundaries" (nudges: N
   }
 }
 
-// A sharp step under `row`, in the columns from `left` up to `right`.
-data Ledge { row: Int, weight: Int = 500, left: Int = 0, right: Int = columns }
+test "of two boundaries that meet, the steeper stays" {
+  (upper, lower, row) = each((900, 300, 41), (300, 900, 45))
+  var census = settled([(40, 72), (46, 72)])
+  apart = [Ledge { row: 40, weight: upper }, Ledge { row: 46, weight: lower }]
+  closer = [Ledge { row: 41, weight: upper }, Ledge { row: 45, weight: lower }]
+  expect look_after(edit census, 2000, apart).is_empty()
+  expect look_after(edit census, 2000, closer) == [:merger]
+  expect census.layer_count() == 2 and census.boundaries[0].depth == row * columns
+}
 
-fn look_after(edit census: Census, elapsed_ms: Size, ledges: [Ledge]) -> List<Change> {
-  densities = densities_by(
-    (x, y) => ledges.sum(
-      ledge => ledge.weight * Int(y > ledge.row and ledge.left <= x < ledge.right)
-    )
-  )
-  census.survey(densities, tracing.find_seams(densities), elapsed_ms).map(event => event.change)
+test "a boundary stays counted when its step tilts" {
+  var census = settled([(40, 72)])
+  tilted = List.filled_by(18, i => Ledge { row: 31 + i, left: 4 * i, right: 4 * i + 4 })
+  expect look_after(edit census, 2000, tilted).is_empty() and census.layer_count() == 2
+}
+
+fn thick_step(top: Int, weights: [Int]) -> List<Ledge> {
+  List.filled_by(weights.size, i => Ledge { row: top + 2 * i, weight: weights[i] })
+}
+
+test "a thick step is followed when it sinks just as its crest moves down it" {
+  var census = settled([(41, 72)])
+  expect look_after(edit census, 2000, thick_step(40, [200, 100, 100, 100])).is_empty()
+  weights = each([100, 101, 100, 100], [100, 110, 120, 130])
+  expect look_after(edit census, 2000, thick_step(41, weights)).is_empty()
 }
 
 type Weight = Int where 100 <= it <= 2000
@@ -117,9 +154,13 @@ test "no steps that pass by can end or move two boundaries that stand apart" (
       }
     }
 
+    // Enough of them in a row make a blend, and then a boundary's step isn't there any more.
+    densities = densities_of(ledges)
+    lines: List<Seam> = [List.filled(columns, 40), List.filled(columns, 40 + gap)]
+    if lines.any(line => breadth(densities, line) < columns) { return }
+
     expect look_after(edit census, 15_000, ledges).is_empty()
-    expect census.boundaries.filter(one => one.is_counted()).map(one => one.depth)
-      == [40 * columns, (40 + gap) * columns]
+    expect census.boundaries.filter(one => one.is_counted()).map(one => one.seam) == lines
   }
 }
 
@@ -131,7 +172,7 @@ test "a thick step is one boundary, whichever part of it is steepest" (shapes: S
   var census = settled([(41, 72)]), top = 40
   for (drift, weights) in shapes {
     top += drift
-    ledges = List.filled_by(4, i => Ledge { row: top + 2 * i, weight: weights[i] })
+    ledges = thick_step(top, weights.map(weight => Int(weight)))
     for _ in 0..2 { expect look_after(edit census, 60_000, ledges).is_empty() }
     expect census.layer_count() == 2
   }

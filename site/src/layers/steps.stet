@@ -1,5 +1,5 @@
 // What it means for the density to have a step, and for a step to run across the glass.
-import ../physics/grid { Column, Row, cell_at, cell_count, columns, rows }
+import ../physics/grid { Column, Row, all_columns, cell_at, cell_count, columns, rows }
 
 // Each cell's weight, in hundredths of a mm/s².
 pub type Densities = List<i32> where it.size == cell_count
@@ -43,6 +43,20 @@ pub fn breadth(densities: Densities, seam: Seam) -> Int {
   }
 
   found
+}
+
+// The rises along a seam, added up over the columns where it lies on a step.
+pub fn steepness(densities: Densities, seam: Seam) -> Int {
+  all_columns.sum(x => if is_step(densities, x, seam[x]) { rise(densities, x, seam[x]) } else { 0 })
+}
+
+// Whether a step is thick enough to reach from one of these rows to the other.
+pub fn is_one_step(densities: Densities, column: Column, one: Row, other: Row) -> Bool {
+  every row in min(one, other)..=max(one, other) { is_step(densities, column, row) }
+}
+
+pub fn share_a_step(densities: Densities, one: Seam, other: Seam) -> Bool {
+  2 * all_columns.count(x => is_one_step(densities, x, one[x], other[x])) > columns
 }
 
 // However steep a blend is, it has no step where it's even.

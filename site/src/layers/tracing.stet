@@ -1,6 +1,6 @@
 // Looks for the seams that follow steps best. It only proposes them, and the census decides.
 import ../physics/grid { Column, Row, all_columns, cell_at, cell_count, columns, rows }
-import ./steps { Densities, Seam, is_step, rise }
+import ./steps { Densities, Seam, is_one_step, is_step, rise }
 
 const most_seams = 24
 
@@ -36,12 +36,13 @@ fn score(densities: Densities, column: Column, row: Row) -> Int {
   if rise(densities, column, row) >= beside { on_crest } else { on_step }
 }
 
-// Traces a seam afresh, close to where it was, so that it goes with its own step.
-pub fn retrace(densities: Densities, seam: Seam) -> Seam {
+// Traces a seam afresh, close to where it was, so that it goes with the step that it lay on
+// `before`.
+pub fn retrace(before: Densities, densities: Densities, seam: Seam) -> Seam {
   var scores = List.filled(cell_count, out_of_reach)
   for column, from in seam {
     for row in max(from - most_rows_moved, 0)..=min(from + most_rows_moved, rows - 1) {
-      scores[cell_at(column, row)] = score_move(densities, column, from, row)
+      scores[cell_at(column, row)] = score_move(before, densities, column, from, row)
     }
   }
 
@@ -49,7 +50,7 @@ pub fn retrace(densities: Densities, seam: Seam) -> Seam {
 }
 
 // A seam makes for the nearest crest. With none in reach, it climbs toward one a row at a time.
-fn score_move(densities: Densities, column: Column, from: Row, row: Row) -> Int {
+fn score_move(before: Densities, densities: Densities, column: Column, from: Row, row: Row) -> Int {
   if not is_step(densities, column, row) { return 0 }
   moved = (row - from).abs()
   above = rise(densities, column, row - 1)
@@ -61,11 +62,10 @@ fn score_move(densities: Densities, column: Column, from: Row, row: Row) -> Int 
   if is_held or (here > above and here >= below) { return on_crest + 1 - moved }
 
   left_behind = if from < row { above } else { below }
-  match moved {
-    0 => on_step
-    1 => if here > left_behind { on_step + 1 } else { on_step - 1 }
-    else => 0  // This far off, it could be the flank of another step.
-  }
+  if moved == 1 and here > left_behind { return on_step + 1 }
+
+  // The flank of some other step is no place to go.
+  if moved == 0 or is_one_step(before, column, from, row) { on_step - moved } else { 0 }
 }
 
 // Whether the density jumps over twice as much just under this cell as it does a row to either

@@ -16,15 +16,17 @@ test "there's no seam in a smooth blend, at a faint step or at one that's upside
   expect find_seams(densities_by((_, y) => -900 * Int(y > 30))).is_empty()
 }
 
-// Retraces a level seam, in a drink that's the same in every column.
+// Retraces a level seam, in a drink that's the same in every column and holds still.
 fn retraced_row(from: Row, density: fn(Int) -> Int) -> Row {
-  retrace(densities_by((_, y) => density(y)), List.filled(columns, from))[0]
+  densities = densities_by((_, y) => density(y))
+  retrace(densities, densities, List.filled(columns, from))[0]
 }
 
 test "a seam is retraced along a step that has moved up to two rows, and no further" {
   moved = each(-3..=3)
+  before = densities_by((x, y) => 900 * Int(y > arch(x)))
   densities = densities_by((x, y) => 900 * Int(y > arch(x) + moved))
-  seam = retrace(densities, List.filled_by(columns, x => Row(arch(x))))
+  seam = retrace(before, densities, List.filled_by(columns, x => Row(arch(x))))
   if moved.abs() <= 2 { expect steps.breadth(densities, seam) == columns }
   for x, row in seam { expect (row - arch(x)).abs() <= 2 }
 }
