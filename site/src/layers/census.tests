@@ -132,6 +132,15 @@ test "a thick step is followed when it sinks just as its crest moves down it" {
   expect look_after(edit census, 2000, thick_step(41, weights)).is_empty()
 }
 
+test "a second crest of a thick step is never born as a boundary" {
+  var census = settled([(46, 72)])
+  for _ in 0..6 {
+    expect look_after(edit census, 20_000, thick_step(40, [900, 300, 300, 800])).is_empty()
+  }
+
+  expect census.layer_count() == 2
+}
+
 type Weight = Int where 100 <= it <= 2000
 type Margin = Int where 0 <= it <= 30
 type Gap = Int where 5 <= it <= 9
@@ -165,11 +174,15 @@ test "no steps that pass by can end or move two boundaries that stand apart" (
 }
 
 type Drift = Int where -1 <= it <= 1
+type InnerRow = Int where 41 <= it <= 46
 type Shapes = List<(Drift, [Weight; 4])> where it.size <= 3
 
-test "a thick step is one boundary, whichever part of it is steepest" (shapes: Shapes) {
+test "a thick step is one boundary, whichever part of it is steepest" (
+  start: InnerRow,
+  shapes: Shapes,
+) {
   set_time_limit(5m)
-  var census = settled([(41, 72)]), top = 40
+  var census = settled([(start, 72)]), top = 40
   for (drift, weights) in shapes {
     top += drift
     ledges = thick_step(top, weights.map(weight => Int(weight)))
