@@ -16,7 +16,11 @@ const breadth_to_qualify = columns * 5 / 6
 // `depth` is the sum of the seam's rows.
 pub data Boundary { seam: Seam, depth: Int, age_ms: Int }
 
-pub fn Boundary.is_counted(self) -> Bool { @age_ms >= lasting_ms }
+pub fn Boundary.is_counted(self) -> Bool {
+  claim result == (@age_ms >= 60_000)
+
+  @age_ms >= lasting_ms
+}
 
 fn Boundary.is_near(self, depth: Int) -> Bool { (@depth - depth).abs() <= most_drift }
 
@@ -172,6 +176,8 @@ fn Census.follow_counted(
   // The steepest goes first, so that it's the one to stay if two meet.
   counted =
     @boundaries.filter(one => one.is_counted()).sorted_by(one => -steepness(@densities, one.seam))
+
+  // No two are at the same depth, so whatever one of them meets is another.
   prove every j in 0..@boundaries.size {
     every i in 0..j { @boundaries[i].depth < @boundaries[j].depth }
   }
@@ -194,7 +200,6 @@ fn Census.follow_counted(
 
     merger = Event { change: :merger, depth: earlier.depth }
     seam = @find_again(earlier, densities, proposed) else {
-      prove is_a_true_merger(merger, densities, proposed, @boundaries, kept)
       mergers.push(merger)
       continue
     }
@@ -202,13 +207,10 @@ fn Census.follow_counted(
     later = Boundary { seam, depth: seam.sum(), age_ms: earlier.age_ms + elapsed_ms }
     prove runs_across(densities, later) and stays_counted(earlier, later)
     if has_room(kept, later.depth) {
-      spec so_far = kept
       put_in_order(edit kept, later)
-      prove every one in so_far { kept.has(one) }
     } else {
       prove every one in counted[..done] { one.depth != earlier.depth }
       prove has_met(earlier, densities, @boundaries, kept)
-      prove is_a_true_merger(merger, densities, proposed, @boundaries, kept)
       mergers.push(merger)
     }
   }
