@@ -1,6 +1,6 @@
 // The heat that crosses the glass and the surface. The base is thick enough to pass none.
 import shading { smoothstep }
-import ./drink { Drink, Edge, full_cell }
+import ./drink { Cell, Drink, Edge, full_cell }
 import ./grid { columns, rows }
 
 // Something outside the drink. Its `contact` is how many millimeters of liquid it would bring to
@@ -20,6 +20,10 @@ const hand = Outside { degrees: hand_degrees, contact: 0.3 }
 pub data Touches { hand: F32? = none, ice: F32? = none }
 
 pub fn cool(edit drink: Drink, touches: Touches, cell_height: F32, seconds: F32) {
+  // Nothing changes but the heat of the cells that touch a side wall or the surface.
+  claim drink.in_jug == old drink.in_jug
+  claim only_edges_differ(old drink.cells, drink.cells)
+
   for row in 0..rows {
     height = (F32(rows - row) - 0.5) * cell_height
     (by_hand, by_ice) = (cover(touches.hand, 22, height), cover(touches.ice, 13, height))
@@ -32,6 +36,15 @@ pub fn cool(edit drink: Drink, touches: Touches, cell_height: F32, seconds: F32)
 
   for column in 0..columns {
     air_over_foam.draw_heat(edit drink, :surface(column), seconds)
+  }
+}
+
+spec fn only_edges_differ(before: [Cell], after: [Cell]) -> Bool {
+  before.size == after.size and every i in 0..before.size {
+    is_at_edge = i < columns or i % columns == 0 or i % columns == columns - 1
+    after[i].coffee == before[i].coffee
+      and after[i].milk == before[i].milk
+      and (is_at_edge or after[i].heat == before[i].heat)
   }
 }
 

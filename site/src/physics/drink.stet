@@ -1,6 +1,6 @@
 // What's in the glass, counted in whole units. Other modules can only change a Drink through these
 // methods, so its books balance whatever the currents ask of it.
-import ./grid { CellIndex, Column, Row, cell_at, cell_count, columns }
+import ./grid { CellIndex, Column, Row, are_neighbors, cell_at, cell_count, columns }
 
 // A cell of a full glass holds this many units of liquid.
 pub const full_cell = 100_000_000
@@ -51,6 +51,12 @@ pub type Drink {
   // The books can't be balanced by a debt.
   claim 0 <= @in_jug <= shot
   claim every cell in @cells { cell.coffee >= 0 and cell.milk >= 0 and cell.heat >= 0 }
+  // There's one way for coffee to leave the jug, and one for heat to leave the drink.
+  claim every method except [pour] { @in_jug == old @in_jug }
+  claim every method except [lose_heat] {
+    @lost_through_glass == old @lost_through_glass
+      and @lost_through_surface == old @lost_through_surface
+  }
 
 // A glass of warm milk, with the coffee still in its jug.
 pub fn Drink.new() -> Drink {
@@ -64,8 +70,6 @@ pub fn Drink.pour(edit self, column: Column, wanted: Size) {
   claim @in_jug == old @in_jug - poured
   claim @cells[column].coffee == (old @cells)[column].coffee + poured
   claim every i in 0..cell_count { i == column or @cells[i] == (old @cells)[i] }
-  claim @lost_through_glass == old @lost_through_glass
-  claim @lost_through_surface == old @lost_through_surface
 
   amount = min(wanted, @in_jug)
   cell = @cells[column]
@@ -78,11 +82,11 @@ pub fn Drink.pour(edit self, column: Column, wanted: Size) {
   @in_jug -= amount
 }
 
-// Moves a parcel between two cells, or the nearest thing to it that they can afford.
+// Moves a parcel between two neighbors, or the nearest thing to it that they can afford.
 pub inline fn Drink.carry(edit self, from: CellIndex, to: CellIndex, wanted: Parcel) {
   require from != to
+  proved require are_neighbors(from, to)
   claim @cells.sum(cell => cell.heat) == (old @cells).sum(cell => cell.heat)
-  claim @in_jug == old @in_jug
   claim every i in 0..cell_count { i == from or i == to or @cells[i] == (old @cells)[i] }
   claim if can_afford((old @cells)[from], (old @cells)[to], wanted) {
     @cells[to].coffee == (old @cells)[to].coffee + wanted.coffee
@@ -121,8 +125,9 @@ spec fn can_afford(giver: Cell, taker: Cell, parcel: Parcel) -> Bool {
 
 // Lets heat out of the cell at an edge, or into it if the amount is negative.
 pub fn Drink.lose_heat(edit self, edge: Edge, wanted: Int) {
-  spec lost = min(wanted, (old @cells)[edge.cell()].heat)
-  claim @cells[edge.cell()].heat == (old @cells)[edge.cell()].heat - lost
+  spec touched = (old @cells)[edge.cell()]
+  spec lost = min(wanted, touched.heat)
+  claim @cells[edge.cell()] == Cell { ..touched, heat: touched.heat - lost }
   claim @lost_through_surface
     == old @lost_through_surface + (if edge is :surface(_) { lost } else { 0 })
   claim every i in 0..cell_count { i == edge.cell() or @cells[i] == (old @cells)[i] }

@@ -14,6 +14,11 @@ pub const all_columns: List<Column> = List.filled_by(columns, column => column)
 
 pub inline fn cell_at(column: Column, row: Row) -> CellIndex { row * columns + column }
 
+// Two cells share a side. The last of one row and the first of the next don't.
+pub spec fn are_neighbors(one: CellIndex, other: CellIndex) -> Bool {
+  (one % columns - other % columns).abs() + (one / columns - other / columns).abs() == 1
+}
+
 // The currents are kept at the cells' corners, of which there's one more in each direction.
 pub const corners_across = columns + 1
 pub const corner_count = corners_across * (rows + 1)

@@ -24,6 +24,10 @@ pub fn Flow.of(currents: Currents, cell_height: F32, seconds: F32) -> Flow {
 }
 
 pub fn Flow.carry(self, edit drink: Drink, spin: [F32]) {
+  // The currents only move things about, so they neither pour nor change the heat that's there.
+  claim drink.in_jug == old drink.in_jug
+  claim drink.cells.sum(cell => cell.heat) == (old drink.cells).sum(cell => cell.heat)
+
   @carry_across(edit drink, spin)
   @carry_down(edit drink, spin)
 }
