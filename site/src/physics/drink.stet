@@ -38,7 +38,8 @@ pub fn Edge.cell(self) -> CellIndex {
   }
 }
 
-pub type Drink {
+// It can't be copied, so no earlier or altered drink can be put in its place.
+pub unique type Drink {
   pub readonly cells: List<Cell>,
   pub readonly in_jug: Int = shot,
   pub readonly lost_through_glass: Int = 0,

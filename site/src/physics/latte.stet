@@ -24,6 +24,8 @@ pub type Latte {
   pub readonly seconds: F64 = 0.0,
   pub readonly step_seconds: F32 = longest_disturbed_step,
 }
+  // Every cell gets as much from the jug as any other, so none is left that can't be shared out.
+  claim @drink.in_jug % cell_count == 0
 
 pub fn Latte.new() -> Latte { Latte { drink: Drink(), currents: Currents() } }
 
@@ -32,6 +34,26 @@ pub fn Latte.cell_height(self) -> F32 { 1 - F32(@drink.in_jug) / F32(full_cell *
 pub fn Latte.level(self) -> F32 { F32(rows) * @cell_height() }
 
 pub fn Latte.step(edit self, handling: Handling) {
+  // Coffee leaves the jug when it's asked to and at no other time, and never goes back.
+  claim if handling.pour is none { @drink.in_jug == old @drink.in_jug }
+  claim if handling.pour is not none and old @drink.in_jug > 0 { @drink.in_jug < old @drink.in_jug }
+  claim @drink.in_jug <= old @drink.in_jug
+
+  // It's the same drink throughout. Only the stream adds to it, and only cooling takes its heat.
+  claim never uses Drink.new
+  claim never uses Drink.pour except [Pour.land]
+  claim never uses Drink.lose_heat except [cooling.cool]
+
+  // The drink is moved and cooled once, for just as long as the clock goes on.
+  claim Flow.carry.calls.size == 1 and cooling.cool.calls.size == 1
+  claim every Flow.carry(flow, _, _) returned _ {
+    identical(@seconds, old @seconds + F64(flow.seconds))
+  }
+
+  claim every cooling.cool(_, touches, _, seconds) returned _ {
+    identical(touches, handling.touches) and identical(@seconds, old @seconds + F64(seconds))
+  }
+
   stream = if @drink.in_jug > 0 { handling.pour?.wobbled(@seconds) } else { none }
   if stream is not none or handling.stir is not none {
     @step_seconds = min(@step_seconds, longest_disturbed_step)

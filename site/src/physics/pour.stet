@@ -58,12 +58,20 @@ pub fn Pour.drive(self, edit currents: Currents, drink: Drink, seconds: F32) {
 
 // Adds one step's coffee, and has the flow spread its volume so that every cell gains the same.
 pub fn Pour.land(self, edit drink: Drink, edit flow: Flow) {
+  claim drink.in_jug == old drink.in_jug - flow.rise * cell_count
+  claim flow.rise >= 0 and (flow.rise > 0 or old drink.in_jug < cell_count)
+  claim identical(flow.seconds, old flow.seconds)
+
   wanted = (@rate() * flow.seconds * F32(full_cell) / F32(cell_count)).to_int_clamped(1, full_cell)
   flow.rise = min(wanted, drink.in_jug / cell_count)
   total = flow.rise * cell_count
   var landed = 0
   for x in 1..=columns {
-    so_far = (F64(total) * F64(@share_left_of(x))).to_int_clamped(landed, total)
+    invariant drink.in_jug == old drink.in_jug - landed and 0 <= landed <= total
+
+    // Whatever the rounding, it has all landed by the right wall.
+    least = if x == columns { total } else { landed }
+    so_far = (F64(total) * F64(@share_left_of(x))).to_int_clamped(least, total)
     drink.pour(x - 1, so_far - landed)
     flow.stream[x] = flow.rise * rows * x - so_far
     landed = so_far
