@@ -1,8 +1,8 @@
 // Counts the layers. They're parted by steps in density that run across most of the glass, and that
 // have been there at every survey for a minute. Once counted, one is followed until its step goes
 // or it meets another.
-import ../physics/grid { cell_count, columns }
-import ./steps { Densities, Seam, breadth, share_a_step, steepness }
+import ../physics/grid { Column, Row, cell_count, columns }
+import ./steps { Densities, Seam, breadth, is_step, leaves_its_step, share_a_step, steepness }
 import ./tracing { most_rows_moved, retrace }
 
 const lasting_ms = 60_000
@@ -51,9 +51,14 @@ spec fn has_earned_its_age(boundary: Boundary, before: [Boundary], elapsed_ms: I
 }
 
 // A boundary that was counted still is, or else it has a merger.
-spec fn is_accounted_for(earlier: Boundary, after: [Boundary], events: [Event]) -> Bool {
+spec fn is_accounted_for(
+  earlier: Boundary,
+  densities: Densities,
+  after: [Boundary],
+  events: [Event],
+) -> Bool {
   not earlier.is_counted()
-    or (any later in after { stays_counted(earlier, later) })
+    or (any later in after { stays_counted(earlier, later, densities) })
     or events.has(Event { change: :merger, depth: earlier.depth })
 }
 
@@ -78,7 +83,8 @@ spec fn has_gone(ended: Boundary, densities: Densities, proposed: [Seam]) -> Boo
   }
 }
 
-// Its step has come within four rows of another boundary, which was counted and still is.
+// Followed along its own step, it has come within four rows of another counted boundary, which was
+// followed along its own too.
 spec fn has_met(
   ended: Boundary,
   densities: Densities,
@@ -86,17 +92,36 @@ spec fn has_met(
   after: [Boundary],
 ) -> Bool {
   any kept in after {
-    (any other in before { other.depth != ended.depth and stays_counted(other, kept) })
+    (any other in before {
+      other.depth != ended.depth and stays_counted(other, kept, densities)
+    })
       and any moved: Boundary {
         runs_across(densities, moved)
-          and stays_counted(ended, moved)
+          and stays_counted(ended, moved, densities)
           and (moved.depth - kept.depth).abs() <= 4 * columns
       }
   }
 }
 
-spec fn stays_counted(earlier: Boundary, later: Boundary) -> Bool {
-  earlier.is_counted() and later.is_counted() and (earlier.depth - later.depth).abs() <= 2 * columns
+spec fn stays_counted(earlier: Boundary, later: Boundary, densities: Densities) -> Bool {
+  earlier.is_counted()
+    and later.is_counted()
+    and (earlier.depth - later.depth).abs() <= 2 * columns
+    and keeps_to_its_step(earlier.seam, later.seam, densities)
+}
+
+// While most of the old line is on a step, no other step can draw it away.
+spec fn keeps_to_its_step(from: Seam, to: Seam, densities: Densities) -> Bool {
+  opaque
+
+  2 * breadth(densities, from) <= columns
+    or every x in 0..columns { is_a_fair_move(densities, x, from[x], to[x]) }
+}
+
+// A line moves two rows at most. If it was on a step, it's still on that one, and crossed no gap.
+spec fn is_a_fair_move(densities: Densities, column: Column, from: Row, to: Row) -> Bool {
+  has_no_gap = every row in min(from, to)..max(from, to) + 1 { is_step(densities, column, row) }
+  (to - from).abs() <= 2 and (has_no_gap or not is_step(densities, column, from))
 }
 
 pub fn Census.new() -> Census { Census { densities: List.filled(cell_count, i32(0)) } }
@@ -122,7 +147,10 @@ pub fn Census.survey(
   claim every boundary in @boundaries { has_earned_its_age(boundary, old @boundaries, elapsed_ms) }
 
   // A counted boundary ends only with a merger, and only if it has gone or met another.
-  claim every earlier in old @boundaries { is_accounted_for(earlier, @boundaries, result) }
+  claim every earlier in old @boundaries {
+    is_accounted_for(earlier, densities, @boundaries, result)
+  }
+
   claim every event in result {
     event.change is :birth
       or is_a_true_merger(event, densities, proposed, old @boundaries, @boundaries)
@@ -166,7 +194,7 @@ fn Census.follow_counted(
       and has_earned_its_age(later, @boundaries, elapsed_ms)
   }
 
-  claim every earlier in @boundaries { is_accounted_for(earlier, result.0, result.1) }
+  claim every earlier in @boundaries { is_accounted_for(earlier, densities, result.0, result.1) }
   claim every event in result.1 {
     is_a_true_merger(event, densities, proposed, @boundaries, result.0)
   }
@@ -190,10 +218,10 @@ fn Census.follow_counted(
   for done, earlier in counted {
     invariant kept.size + mergers.size == done
     invariant every later in kept {
-      any one in counted[..done] { stays_counted(one, later) }
+      any one in counted[..done] { stays_counted(one, later, densities) }
     }
 
-    invariant every one in counted[..done] { is_accounted_for(one, kept, mergers) }
+    invariant every one in counted[..done] { is_accounted_for(one, densities, kept, mergers) }
     invariant every event in mergers {
       is_a_true_merger(event, densities, proposed, @boundaries, kept)
     }
@@ -205,7 +233,7 @@ fn Census.follow_counted(
     }
 
     later = Boundary { seam, depth: seam.sum(), age_ms: earlier.age_ms + elapsed_ms }
-    prove runs_across(densities, later) and stays_counted(earlier, later)
+    prove runs_across(densities, later) and stays_counted(earlier, later, densities)
     if has_room(kept, later.depth) {
       put_in_order(edit kept, later)
     } else {
@@ -222,22 +250,44 @@ fn Census.follow_counted(
 fn Census.find_again(self, earlier: Boundary, densities: Densities, proposed: [Seam]) -> Seam? {
   proved require earlier.depth == earlier.seam.sum()
   claim match result {
-    some(seam) => earlier.is_near(seam.sum()) and 2 * breadth(densities, seam) > columns
+    some(seam) => earlier.is_near(seam.sum())
+      and 2 * breadth(densities, seam) > columns
+      and keeps_to_its_step(earlier.seam, seam, densities)
     none => has_gone(earlier, densities, proposed)
+  }
+
+  // The tracer only proposes, so the old line stays if the new one has strayed from its step.
+  retraced = retrace(@densities, densities, earlier.seam)
+  if 2 * breadth(densities, earlier.seam) > columns {
+    is_followed =
+      earlier.could_be(retraced, densities) and not has_strayed(densities, earlier.seam, retraced)
+    return if is_followed { retraced } else { earlier.seam }
   }
 
   // A stirred drink is full of wisps that a line could hop between. So once the old line is off the
   // step, a retraced one has to find five sixths of it again.
-  retraced = retrace(@densities, densities, earlier.seam)
-  is_same_step = 2 * breadth(densities, earlier.seam) > columns
-    or 6 * breadth(densities, retraced) >= 5 * breadth(@densities, earlier.seam)
-  own: List<Seam> = if is_same_step { [retraced, earlier.seam] } else { [] }
+  is_same_step = 6 * breadth(densities, retraced) >= 5 * breadth(@densities, earlier.seam)
+  if is_same_step and earlier.could_be(retraced, densities) { return retraced }
 
   // A step that has tilted may be out of reach of its old line, and yet be among those proposed.
-  choices = own + proposed
-  choices.first_where(
-    seam => earlier.is_near(seam.sum()) and 2 * breadth(densities, seam) > columns
-  )
+  proposed.first_where(seam => earlier.could_be(seam, densities))
+}
+
+fn Boundary.could_be(self, seam: Seam, densities: Densities) -> Bool {
+  @is_near(seam.sum()) and 2 * breadth(densities, seam) > columns
+}
+
+fn has_strayed(densities: Densities, from: Seam, to: Seam) -> Bool {
+  claim result or keeps_to_its_step(from, to, densities)
+
+  for x in 0..columns {
+    invariant every done in 0..x { is_a_fair_move(densities, done, from[done], to[done]) }
+
+    if (to[x] - from[x]).abs() > most_rows_moved { return true }
+    if leaves_its_step(densities, x, from[x], to[x]) { return true }
+  }
+
+  false
 }
 
 fn has_room(found: [Boundary], depth: Int) -> Bool {

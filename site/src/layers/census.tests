@@ -190,3 +190,12 @@ test "a thick step is one boundary, whichever part of it is steepest" (
     expect census.layer_count() == 2
   }
 }
+
+test "a passing step doesn't draw a line off the flank of its own step, and into a neighbor" {
+  var census = settled([(40, 72), (46, 72)])
+
+  // The upper step's crest has risen to row 37, and its foot is still under the line.
+  risen = List.filled_by(4, i => Ledge { row: 36 + i, weight: 400 - 100 * i })
+  expect look_after(edit census, 2000, risen + [Ledge { row: 42 }, Ledge { row: 46 }]).is_empty()
+  expect census.boundaries.map(one => one.depth) == [39 * columns, 46 * columns]
+}

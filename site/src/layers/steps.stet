@@ -55,6 +55,11 @@ pub fn is_one_step(densities: Densities, column: Column, one: Row, other: Row) -
   every row in min(one, other)..=max(one, other) { is_step(densities, column, row) }
 }
 
+// Whether a line that's on a step would come off it, or cross a gap, on its way to another row.
+pub fn leaves_its_step(densities: Densities, column: Column, from: Row, to: Row) -> Bool {
+  is_step(densities, column, from) and not is_one_step(densities, column, from, to)
+}
+
 pub fn share_a_step(densities: Densities, one: Seam, other: Seam) -> Bool {
   2 * all_columns.count(x => is_one_step(densities, x, one[x], other[x])) > columns
 }

@@ -1,6 +1,6 @@
 // Looks for the seams that follow steps best. It only proposes them, and the census decides.
 import ../physics/grid { Column, Row, all_columns, cell_at, cell_count, columns, rows }
-import ./steps { Densities, Seam, is_one_step, is_step, rise }
+import ./steps { Densities, Seam, is_one_step, is_step, leaves_its_step, rise }
 
 const most_seams = 24
 
@@ -51,6 +51,7 @@ pub fn retrace(before: Densities, densities: Densities, seam: Seam) -> Seam {
 
 // A seam makes for the nearest crest. With none in reach, it climbs toward one a row at a time.
 fn score_move(before: Densities, densities: Densities, column: Column, from: Row, row: Row) -> Int {
+  if leaves_its_step(densities, column, from, row) { return out_of_reach }
   if not is_step(densities, column, row) { return 0 }
   moved = (row - from).abs()
   above = rise(densities, column, row - 1)
