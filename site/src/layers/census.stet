@@ -31,10 +31,17 @@ pub data Event { change: Change, depth: Int }
 // `densities` are those of the latest survey.
 pub type Census { densities: Densities, pub readonly boundaries: List<Boundary> = [] }
   claim every boundary in @boundaries { runs_across(@densities, boundary) }
+  claim every boundary in @boundaries {
+    boundary.is_counted() or qualifies(@densities, boundary.seam)
+  }
   claim are_distinct(@boundaries)
 
 spec fn runs_across(densities: Densities, boundary: Boundary) -> Bool {
   2 * breadth(densities, boundary.seam) > columns and boundary.depth == boundary.seam.sum()
+}
+
+spec fn qualifies(densities: Densities, seam: Seam) -> Bool {
+  6 * breadth(densities, seam) >= 5 * columns
 }
 
 // Each is over four rows below the last, on average.
@@ -44,10 +51,44 @@ spec fn are_distinct(boundaries: [Boundary]) -> Bool {
 
 // A boundary is new, or else it's one from the last survey that has stayed where it was.
 spec fn has_earned_its_age(boundary: Boundary, before: [Boundary], elapsed_ms: Int) -> Bool {
-  boundary.age_ms == 0 or any earlier in before {
-    (earlier.depth - boundary.depth).abs() <= 2 * columns
-      and boundary.age_ms == earlier.age_ms + elapsed_ms
+  boundary.age_ms == 0 or any earlier in before { has_aged(earlier, boundary, elapsed_ms) }
+}
+
+spec fn has_aged(earlier: Boundary, later: Boundary, elapsed_ms: Int) -> Bool {
+  (earlier.depth - later.depth).abs() <= 2 * columns and later.age_ms == earlier.age_ms + elapsed_ms
+}
+
+// It was there at the last survey but wasn't counted, and now it is.
+spec fn has_come_of_age(boundary: Boundary, before: [Boundary], elapsed_ms: Int) -> Bool {
+  boundary.is_counted() and any earlier in before {
+    not earlier.is_counted() and has_aged(earlier, boundary, elapsed_ms)
   }
+}
+
+spec fn is_a_true_birth(
+  event: Event,
+  densities: Densities,
+  before: [Boundary],
+  after: [Boundary],
+  elapsed_ms: Int,
+) -> Bool {
+  event.change is :birth and any born in after {
+    born.depth == event.depth
+      and has_come_of_age(born, before, elapsed_ms)
+      and qualifies(densities, born.seam)
+  }
+}
+
+// A boundary that's counted already was, or else it has a birth.
+spec fn is_announced(
+  later: Boundary,
+  densities: Densities,
+  before: [Boundary],
+  events: [Event],
+) -> Bool {
+  not later.is_counted()
+    or (any earlier in before { stays_counted(earlier, later, densities) })
+    or events.has(Event { change: :birth, depth: later.depth })
 }
 
 // A boundary that was counted still is, or else it has a merger.
@@ -92,14 +133,22 @@ spec fn has_met(
   after: [Boundary],
 ) -> Bool {
   any kept in after {
-    (any other in before {
-      other.depth != ended.depth and stays_counted(other, kept, densities)
-    })
-      and any moved: Boundary {
-        runs_across(densities, moved)
-          and stays_counted(ended, moved, densities)
-          and (moved.depth - kept.depth).abs() <= 4 * columns
-      }
+    continues_another(kept, ended, densities, before) and any moved: Boundary {
+      runs_across(densities, moved)
+        and stays_counted(ended, moved, densities)
+        and (moved.depth - kept.depth).abs() <= 4 * columns
+    }
+  }
+}
+
+spec fn continues_another(
+  kept: Boundary,
+  ended: Boundary,
+  densities: Densities,
+  before: [Boundary],
+) -> Bool {
+  any other in before {
+    other.depth != ended.depth and stays_counted(other, kept, densities)
   }
 }
 
@@ -146,13 +195,15 @@ pub fn Census.survey(
   claim @densities == densities
   claim every boundary in @boundaries { has_earned_its_age(boundary, old @boundaries, elapsed_ms) }
 
-  // A counted boundary ends only with a merger, and only if it has gone or met another.
+  // A boundary is counted only with a birth, and ends only with a merger.
+  claim every later in @boundaries { is_announced(later, densities, old @boundaries, result) }
   claim every earlier in old @boundaries {
     is_accounted_for(earlier, densities, @boundaries, result)
   }
 
+  // Each of those is where a boundary has just been counted, or has gone or met another.
   claim every event in result {
-    event.change is :birth
+    is_a_true_birth(event, densities, old @boundaries, @boundaries, elapsed_ms)
       or is_a_true_merger(event, densities, proposed, old @boundaries, @boundaries)
   }
 
@@ -166,7 +217,11 @@ pub fn Census.survey(
   var found = copy kept, births = List<Event>()
   for seam in proposed {
     invariant every one in kept { found.has(one) }
-    invariant every event in births { event.change is :birth }
+    invariant every event in births {
+      is_a_true_birth(event, densities, @boundaries, found, elapsed_ms)
+    }
+
+    invariant every one in found { is_announced(one, densities, @boundaries, births) }
     invariant found.count(one => one.is_counted()) == kept.size + births.size
 
     boundary = follow(seam, uncounted, elapsed_ms)
@@ -192,6 +247,7 @@ fn Census.follow_counted(
     later.is_counted()
       and runs_across(densities, later)
       and has_earned_its_age(later, @boundaries, elapsed_ms)
+      and any earlier in @boundaries { stays_counted(earlier, later, densities) }
   }
 
   claim every earlier in @boundaries { is_accounted_for(earlier, densities, result.0, result.1) }
@@ -238,12 +294,26 @@ fn Census.follow_counted(
       put_in_order(edit kept, later)
     } else {
       prove every one in counted[..done] { one.depth != earlier.depth }
-      prove has_met(earlier, densities, @boundaries, kept)
+      prove every one in kept { continues_another(one, earlier, densities, @boundaries) }
+      proof a_crowded_boundary_has_met(earlier, later, densities, @boundaries, kept)
       mergers.push(merger)
     }
   }
 
   (kept, mergers)
+}
+
+proof fn a_crowded_boundary_has_met(
+  ended: Boundary,
+  moved: Boundary,
+  densities: Densities,
+  before: [Boundary],
+  kept: [Boundary],
+) {
+  require runs_across(densities, moved) and stays_counted(ended, moved, densities)
+  require every one in kept { continues_another(one, ended, densities, before) }
+  require not has_room(kept, moved.depth)
+  claim has_met(ended, densities, before, kept)
 }
 
 // Where a counted boundary is in the new densities, or none if its step has gone.
