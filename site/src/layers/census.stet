@@ -5,6 +5,8 @@ import ../physics/grid { Column, Row, cell_count, columns }
 import ./steps { Densities, Seam, breadth, is_step, leaves_its_step, share_a_step, steepness }
 import ./tracing { most_rows_moved, retrace }
 
+part census_rules
+
 const lasting_ms = 60_000
 
 // Depths are summed over the columns.
@@ -35,143 +37,6 @@ pub type Census { densities: Densities, pub readonly boundaries: List<Boundary> 
     boundary.is_counted() or qualifies(@densities, boundary.seam)
   }
   claim are_distinct(@boundaries)
-
-spec fn runs_across(densities: Densities, boundary: Boundary) -> Bool {
-  2 * breadth(densities, boundary.seam) > columns and boundary.depth == boundary.seam.sum()
-}
-
-spec fn qualifies(densities: Densities, seam: Seam) -> Bool {
-  6 * breadth(densities, seam) >= 5 * columns
-}
-
-// Each is over four rows below the last, on average.
-spec fn are_distinct(boundaries: [Boundary]) -> Bool {
-  every i in 1..boundaries.size { boundaries[i].depth - boundaries[i - 1].depth > 4 * columns }
-}
-
-// A boundary is new, or else it's one from the last survey that has stayed where it was.
-spec fn has_earned_its_age(boundary: Boundary, before: [Boundary], elapsed_ms: Int) -> Bool {
-  boundary.age_ms == 0 or any earlier in before { has_aged(earlier, boundary, elapsed_ms) }
-}
-
-spec fn has_aged(earlier: Boundary, later: Boundary, elapsed_ms: Int) -> Bool {
-  (earlier.depth - later.depth).abs() <= 2 * columns and later.age_ms == earlier.age_ms + elapsed_ms
-}
-
-// It was there at the last survey but wasn't counted, and now it is.
-spec fn has_come_of_age(boundary: Boundary, before: [Boundary], elapsed_ms: Int) -> Bool {
-  boundary.is_counted() and any earlier in before {
-    not earlier.is_counted() and has_aged(earlier, boundary, elapsed_ms)
-  }
-}
-
-spec fn is_a_true_birth(
-  event: Event,
-  densities: Densities,
-  before: [Boundary],
-  after: [Boundary],
-  elapsed_ms: Int,
-) -> Bool {
-  event.change is :birth and any born in after {
-    born.depth == event.depth
-      and has_come_of_age(born, before, elapsed_ms)
-      and qualifies(densities, born.seam)
-  }
-}
-
-// A boundary that's counted already was, or else it has a birth.
-spec fn is_announced(
-  later: Boundary,
-  densities: Densities,
-  before: [Boundary],
-  events: [Event],
-) -> Bool {
-  not later.is_counted()
-    or (any earlier in before { stays_counted(earlier, later, densities) })
-    or events.has(Event { change: :birth, depth: later.depth })
-}
-
-// A boundary that was counted still is, or else it has a merger.
-spec fn is_accounted_for(
-  earlier: Boundary,
-  densities: Densities,
-  after: [Boundary],
-  events: [Event],
-) -> Bool {
-  not earlier.is_counted()
-    or (any later in after { stays_counted(earlier, later, densities) })
-    or events.has(Event { change: :merger, depth: earlier.depth })
-}
-
-spec fn is_a_true_merger(
-  event: Event,
-  densities: Densities,
-  proposed: [Seam],
-  before: [Boundary],
-  after: [Boundary],
-) -> Bool {
-  event.change is :merger and any ended in before {
-    ended.is_counted()
-      and ended.depth == event.depth
-      and (has_gone(ended, densities, proposed) or has_met(ended, densities, before, after))
-  }
-}
-
-// The line where it lay is off the step, and no step was proposed within two rows of it.
-spec fn has_gone(ended: Boundary, densities: Densities, proposed: [Seam]) -> Bool {
-  2 * breadth(densities, ended.seam) <= columns and every seam in proposed {
-    (seam.sum() - ended.depth).abs() > 2 * columns or 2 * breadth(densities, seam) <= columns
-  }
-}
-
-// Followed along its own step, it has come within four rows of another counted boundary, which was
-// followed along its own too.
-spec fn has_met(
-  ended: Boundary,
-  densities: Densities,
-  before: [Boundary],
-  after: [Boundary],
-) -> Bool {
-  any kept in after {
-    continues_another(kept, ended, densities, before) and any moved: Boundary {
-      runs_across(densities, moved)
-        and stays_counted(ended, moved, densities)
-        and (moved.depth - kept.depth).abs() <= 4 * columns
-    }
-  }
-}
-
-spec fn continues_another(
-  kept: Boundary,
-  ended: Boundary,
-  densities: Densities,
-  before: [Boundary],
-) -> Bool {
-  any other in before {
-    other.depth != ended.depth and stays_counted(other, kept, densities)
-  }
-}
-
-spec fn stays_counted(earlier: Boundary, later: Boundary, densities: Densities) -> Bool {
-  earlier.is_counted()
-    and later.is_counted()
-    and (earlier.depth - later.depth).abs() <= 2 * columns
-    and keeps_to_its_step(earlier.seam, later.seam, densities)
-}
-
-// While most of the old line is on a step, no other step can draw it away.
-spec fn keeps_to_its_step(from: Seam, to: Seam, densities: Densities) -> Bool {
-  opaque
-
-  2 * breadth(densities, from) <= columns
-    or every x in 0..columns { is_a_fair_move(densities, x, from[x], to[x]) }
-}
-
-// A line moves two rows at most. If it was on a step, it's still on that one, and crossed no gap.
-spec fn is_a_fair_move(densities: Densities, column: Column, from: Row, to: Row) -> Bool {
-  has_no_gap = every row in min(from, to)..max(from, to) + 1 { is_step(densities, column, row) }
-  (to - from).abs() <= 2 and (has_no_gap or not is_step(densities, column, from))
-}
 
 pub fn Census.new() -> Census { Census { densities: List.filled(cell_count, i32(0)) } }
 
