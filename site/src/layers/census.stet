@@ -60,6 +60,10 @@ pub fn Census.survey(
   claim @densities == densities
   claim every boundary in @boundaries { has_earned_its_age(boundary, old @boundaries, elapsed_ms) }
 
+  // No step that's proposed is overlooked, and one that has stayed doesn't start its minute again.
+  claim every seam in proposed { is_heeded(seam, densities, @boundaries) }
+  claim every later in @boundaries { keeps_its_age(later, old @boundaries, elapsed_ms) }
+
   // A boundary is counted only with a birth, and ends only with a merger.
   claim every later in @boundaries { is_announced(later, densities, old @boundaries, result) }
   claim every earlier in old @boundaries {
@@ -78,18 +82,67 @@ pub fn Census.survey(
     == @boundaries.count(one => one.is_counted()) - (old @boundaries).count(one => one.is_counted())
 
   (kept, mergers) = @follow_counted(densities, proposed, elapsed_ms)
-  uncounted = @boundaries.filter(one => not one.is_counted())
-  var found = copy kept, births = List<Event>()
-  for seam in proposed {
+  (found, births) = @add_newcomers(kept, densities, proposed, elapsed_ms)
+  prove every event in mergers {
+    is_a_true_merger(event, densities, proposed, @boundaries, found)
+  } by {
+    a_merger_stays_true(event, densities, proposed, @boundaries, kept, found)
+  }
+
+  self = Census { densities, boundaries: found }
+  births + mergers
+}
+
+proof fn a_merger_stays_true(
+  event: Event,
+  densities: Densities,
+  proposed: [Seam],
+  before: [Boundary],
+  kept: [Boundary],
+  found: [Boundary],
+) {
+  require is_a_true_merger(event, densities, proposed, before, kept)
+  require every one in kept { found.has(one) }
+  claim is_a_true_merger(event, densities, proposed, before, found)
+}
+
+// Returns `kept` with the proposed seams that are on other steps, and a birth for each of those
+// that has now lasted its minute.
+fn Census.add_newcomers(
+  self,
+  kept: [Boundary],
+  densities: Densities,
+  proposed: [Seam],
+  elapsed_ms: Size,
+) -> (List<Boundary>, List<Event>) {
+  proved require are_distinct(kept) and every one in kept { one.is_counted() }
+  claim are_distinct(result.0) and every one in kept { result.0.has(one) }
+  claim every one in result.0 {
+    kept.has(one) or is_a_newcomer(one, densities, @boundaries, result.1, elapsed_ms)
+  }
+
+  claim every seam in proposed { is_heeded(seam, densities, result.0) }
+  claim every event in result.1 {
+    is_a_true_birth(event, densities, @boundaries, result.0, elapsed_ms)
+  }
+
+  claim result.0.count(one => one.is_counted()) == kept.size + result.1.size
+
+  var found: List<Boundary> = kept, births = List<Event>()
+  for done, seam in proposed {
     invariant every one in kept { found.has(one) }
+    invariant every one in found {
+      kept.has(one) or is_a_newcomer(one, densities, @boundaries, births, elapsed_ms)
+    }
+
+    invariant every one in proposed[..done] { is_heeded(one, densities, found) }
     invariant every event in births {
       is_a_true_birth(event, densities, @boundaries, found, elapsed_ms)
     }
 
-    invariant every one in found { is_announced(one, densities, @boundaries, births) }
     invariant found.count(one => one.is_counted()) == kept.size + births.size
 
-    boundary = follow(seam, uncounted, elapsed_ms)
+    boundary = @follow_uncounted(seam, elapsed_ms)
     if breadth(densities, seam) < breadth_to_qualify { continue }
     if not has_room(found, boundary.depth) { continue }
     if kept.any(one => share_a_step(densities, one.seam, seam)) { continue }
@@ -97,8 +150,7 @@ pub fn Census.survey(
     put_in_order(edit found, boundary)
   }
 
-  self = Census { densities, boundaries: found }
-  births + mergers
+  (found, births)
 }
 
 // Returns the counted boundaries that stay, as they are now, and a merger for each of the others.
@@ -238,12 +290,22 @@ fn put_in_order(edit found: List<Boundary>, take boundary: Boundary) {
   found.insert(place, boundary)
 }
 
-fn follow(seam: Seam, before: [Boundary], elapsed_ms: Size) -> Boundary {
+fn Census.follow_uncounted(self, seam: Seam, elapsed_ms: Size) -> Boundary {
+  claim result.seam == seam and result.depth == seam.sum()
+  claim has_earned_its_age(result, @boundaries, elapsed_ms)
+  claim keeps_its_age(result, @boundaries, elapsed_ms)
+  claim not result.is_counted() or has_come_of_age(result, @boundaries, elapsed_ms)
+
+  // They're too far apart for two to be near one seam.
+  prove every j in 0..@boundaries.size {
+    every i in 0..j { @boundaries[j].depth - @boundaries[i].depth > 4 * columns }
+  }
+
   depth = seam.sum()
-  earlier = before.find_where(boundary => boundary.is_near(depth))
+  earlier = @boundaries.find_where(one => not one.is_counted() and one.is_near(depth))
   Boundary {
     seam,
     depth,
-    age_ms: if earlier is some(i) { before[i].age_ms + elapsed_ms } else { 0 },
+    age_ms: if earlier is some(i) { @boundaries[i].age_ms + elapsed_ms } else { 0 },
   }
 }

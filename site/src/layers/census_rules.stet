@@ -24,11 +24,41 @@ spec fn has_aged(earlier: Boundary, later: Boundary, elapsed_ms: Int) -> Bool {
   (earlier.depth - later.depth).abs() <= 2 * columns and later.age_ms == earlier.age_ms + elapsed_ms
 }
 
+spec fn keeps_its_age(later: Boundary, before: [Boundary], elapsed_ms: Int) -> Bool {
+  later.is_counted() or every earlier in before {
+    earlier.is_counted()
+      or (earlier.depth - later.depth).abs() > 2 * columns
+      or has_aged(earlier, later, elapsed_ms)
+  }
+}
+
+// A step that's broad enough has a boundary within four rows, or is a part of a counted one's step.
+spec fn is_heeded(seam: Seam, densities: Densities, after: [Boundary]) -> Bool {
+  not qualifies(densities, seam) or any one in after {
+    (one.depth - seam.sum()).abs() <= 4 * columns
+      or (one.is_counted() and share_a_step(densities, one.seam, seam))
+  }
+}
+
 // It was there at the last survey but wasn't counted, and now it is.
 spec fn has_come_of_age(boundary: Boundary, before: [Boundary], elapsed_ms: Int) -> Bool {
   boundary.is_counted() and any earlier in before {
     not earlier.is_counted() and has_aged(earlier, boundary, elapsed_ms)
   }
+}
+
+spec fn is_a_newcomer(
+  one: Boundary,
+  densities: Densities,
+  before: [Boundary],
+  events: [Event],
+  elapsed_ms: Int,
+) -> Bool {
+  qualifies(densities, one.seam)
+    and one.depth == one.seam.sum()
+    and has_earned_its_age(one, before, elapsed_ms)
+    and keeps_its_age(one, before, elapsed_ms)
+    and (not one.is_counted() or events.has(Event { change: :birth, depth: one.depth }))
 }
 
 spec fn is_a_true_birth(
