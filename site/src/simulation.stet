@@ -1,10 +1,10 @@
 // The latte and its census together. This is the part that runs as Wasm, so the page makes only a
 // few calls on it for each frame.
-import ./layers/census { Census, Change }
+import ./layers/census { Census, Change, Event }
 import ./layers/tracing
-import ./physics/blend { Blend }
-import ./physics/drink { milk_served, shot }
-import ./physics/grid { columns, rows }
+import ./physics/blend { Blend, weight_of }
+import ./physics/drink { Drink, milk_served, shot }
+import ./physics/grid { cell_count, columns, rows }
 import ./physics/latte { Handling, Latte }
 
 // At the usual pace there are 60 ticks a second.
@@ -12,6 +12,15 @@ const steps_per_tick = 3
 pub const ticks_per_survey = 12
 
 pub unique type Simulation { latte: Latte, census: Census, surveyed_at_ms: Int = 0 }
+  // Only a tick changes the glass, and only a survey changes the census.
+  claim every method except [tick] { identical(@latte, old @latte) }
+  claim every method except [survey] {
+    @census == old @census and @surveyed_at_ms == old @surveyed_at_ms
+  }
+
+  // No boundary is older than the glass.
+  claim @surveyed_at_ms >= 0
+  claim every boundary in @census.boundaries { boundary.age_ms <= @surveyed_at_ms }
 
 // Here and below, a height is in millimeters above the bottom of the drink.
 pub data Happening { change: Change, height: F32 }
@@ -34,6 +43,10 @@ pub data Snapshot { blend: Blend, stream: List<F32>, level: F32, jug_share: F32,
 export fn start() -> Simulation { Simulation { latte: Latte(), census: Census() } }
 
 export fn Simulation.tick(edit self, handling: Handling) {
+  claim never uses Drink.new
+  claim before Latte.step(_, given) { identical(given, handling) }
+  claim if handling.pour is none { @latte.drink.in_jug == old @latte.drink.in_jug }
+
   for _ in 0..steps_per_tick { @latte.step(handling) }
 }
 
@@ -48,6 +61,33 @@ export fn Simulation.snapshot(self) -> Snapshot {
 }
 
 export fn Simulation.survey(edit self) -> Survey {
+  // The census is taken once, of the drink as it is now, and by the glass's own clock.
+  spec now = (old @latte.seconds * 1000.0).to_int_clamped()
+  claim Census.survey.calls.size == 1 and @surveyed_at_ms == now
+  claim before Census.survey(census, densities, proposed, elapsed_ms) {
+    census == old @census
+      and proposed == tracing.find_seams(densities)
+      and elapsed_ms == now - old @surveyed_at_ms
+  }
+
+  claim every i in 0..cell_count {
+    @census.densities[i] == (weight_of(@latte.drink.cells[i]) * 100).to_int_clamped()
+  }
+
+  // What's reported is what the census found.
+  claim any Census.survey(census, _, _, _) returned events {
+    census == @census and identical(result.happenings, events.map(event => Happening {
+      change: event.change,
+      height: height_of(event.depth, @latte),
+    }))
+  }
+
+  claim result.layer_count == @census.layer_count()
+  claim identical(
+    result.boundaries,
+    @census.boundaries.filter(one => one.is_counted()).map(one => height_of(one.depth, @latte)),
+  )
+
   blend = Blend.of(@latte.drink.cells)
   densities = blend.weights().map(weight => i32((weight * 100).to_int_clamped()))
   now_ms = (@latte.seconds * 1000.0).to_int_clamped()
@@ -69,6 +109,11 @@ export fn Simulation.survey(edit self) -> Survey {
       / F64(milk_served + shot - @latte.drink.in_jug),
     seconds: @latte.seconds,
   }
+}
+
+// The middle of a line's average row.
+spec fn height_of(depth: Int, latte: Latte) -> F32 {
+  (F32(rows) - 0.5 - F32(depth) / F32(columns)) * latte.cell_height()
 }
 
 fn Simulation.height_at(self, depth: Int) -> F32 {

@@ -31,7 +31,7 @@ pub type Change = birth | merger
 pub data Event { change: Change, depth: Int }
 
 // `densities` are those of the latest survey.
-pub type Census { densities: Densities, pub readonly boundaries: List<Boundary> = [] }
+pub type Census { pub readonly densities: Densities, pub readonly boundaries: List<Boundary> = [] }
   claim every boundary in @boundaries { runs_across(@densities, boundary) }
   claim every boundary in @boundaries {
     boundary.is_counted() or qualifies(@densities, boundary.seam)

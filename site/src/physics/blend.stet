@@ -9,6 +9,9 @@ const degree_lift: F32 = 6
 pub data Blend { strengths: List<F32>, degrees: List<F32> }
 
 pub fn Blend.of(cells: [Cell]) -> Blend {
+  claim identical(result.strengths, cells.map(cell => per_volume(cell.coffee, cell)))
+  claim identical(result.degrees, cells.map(cell => per_volume(cell.heat, cell)))
+
   var strengths = List.filled(cells.size, F32(0)), degrees = List.filled(cells.size, F32(0))
   for i, cell in cells {
     per_unit = 1 / F32(max(cell.volume(), 1))
@@ -19,9 +22,31 @@ pub fn Blend.of(cells: [Cell]) -> Blend {
   Blend { strengths, degrees }
 }
 
+spec fn per_volume(amount: Int, cell: Cell) -> F32 {
+  F32(amount) * (1 / F32(max(cell.coffee + cell.milk, 1)))
+}
+
 // Each cell's density, given as the downward pull on it compared with ice-cold milk.
 pub fn Blend.weights(self) -> List<F32> {
   List.filled_by(@strengths.size, i => -coffee_lift * @strengths[i] - degree_lift * @degrees[i])
+}
+
+pub spec fn weight_of(cell: Cell) -> F32 {
+  -160 * per_volume(cell.coffee, cell) - 6 * per_volume(cell.heat, cell)
+}
+
+// Rounding can't make or hide a step, which is a rise of 0.6.
+pub proof fn a_weight_is_nearly_exact(cell: Cell) {
+  spec volume = cell.coffee + cell.milk
+
+  require cell.coffee >= 0,
+    cell.milk >= 0,
+    75_000_000 <= volume <= 100_000_000,
+    0 <= cell.heat <= 6_000_000_000
+
+  claim (
+    F64(weight_of(cell)) + (160.0 * F64(cell.coffee) + 6.0 * F64(cell.heat)) / F64(volume)
+  ).abs() <= 0.001
 }
 
 test "both coffee and warmth make a cell lighter" {
