@@ -1,6 +1,8 @@
 import shading { vec2 }
 import ./layers/census { Boundary }
 import ./layers/steps { breadth }
+import ./physics/grid { corner_at }
+import ./physics/latte { hurry_the_milk, undo_cooling }
 import ./physics/pour { Pour }
 import ./physics/stir { Stir }
 
@@ -66,4 +68,89 @@ test "a gentle pour makes two layers, and stirring merges them" {
 
   expect surveys.flat_map(seen => seen.happenings.map(one => one.change)) == [:merger]
   expect simulation.survey().layer_count == 0
+}
+
+fn usual_blend() -> Simulation {
+  var simulation = start()
+  _ = watch(edit simulation, 12, Handling { pour: Pour {} })
+  simulation
+}
+
+// Leaves the glass until its clock says six minutes, and calls `meddle` with each tick's seconds.
+fn leave(edit simulation: Simulation, meddle: fn(edit Latte, F32)) -> List<Survey> {
+  var surveys = List<Survey>()
+  while simulation.latte.seconds < 360.0 {
+    for _ in 0..ticks_per_survey {
+      began = simulation.latte.seconds
+      simulation.tick(Handling {})
+      seconds = F32(simulation.latte.seconds - began)
+      meddle(edit simulation.latte, seconds)
+    }
+
+    surveys.push(checked_survey(edit simulation))
+  }
+
+  surveys
+}
+
+// The most liquid that goes round the left half of a band counterclockwise, and round its right
+// half clockwise. Both of those sink at the wall, and turn inward along the band's floor.
+fn rolls(stream: [F32], top: [Int], bottom: [Int]) -> (F32, F32) {
+  var left: F32 = 0, right: F32 = 0
+  for x in 1..columns {
+    for y in top[x] + 1..=bottom[x] {
+      if x < columns / 2 { left = max(left, -stream[corner_at(x, y)]) }
+      if x > columns / 2 { right = max(right, stream[corner_at(x, y)]) }
+    }
+  }
+
+  (left, right)
+}
+
+// The most liquid that crosses a line, on balance, between the wall and any place along it.
+fn crossing(stream: [F32], line: [Int]) -> F32 {
+  var most: F32 = 0
+  for x in 1..columns {
+    most = max(most, (stream[corner_at(x, line[x])] + stream[corner_at(x, line[x] + 1)]).abs() / 2)
+  }
+
+  most
+}
+
+test "each band circles by itself, and little crosses from one to the next" {
+  set_time_limit(5m)
+  var simulation = usual_blend()
+  _ = leave(edit simulation, (edit _, _) => {})
+  stream = simulation.latte.currents.stream
+
+  // A sliver just under the surface has no room for a roll of its own.
+  inner = simulation.census.boundaries
+    .filter(one => one.is_counted() and one.depth > 10 * columns)
+    .map(one => one.seam.map(row => Int(row)))
+  expect inner.size >= 3
+
+  lines = [List.filled(columns, 0)] + inner + [List.filled(columns, rows - 1)]
+  for i in 1..lines.size {
+    (left, right) = rolls(stream, lines[i - 1], lines[i])
+    leak = max(crossing(stream, lines[i - 1]), crossing(stream, lines[i]))
+    expect min(left, right) > 1.5 and min(left, right) > 2 * leak
+  }
+}
+
+test "the same blend makes no layers if it isn't cooled" {
+  set_time_limit(5m)
+  var simulation = usual_blend()
+  surveys = leave(edit simulation, undo_cooling)
+  (first, last) = (surveys[0], surveys[surveys.size - 1])
+  expect (first.degrees - last.degrees).abs() < 0.02 and last.profile[5] > last.profile[125] + 0.3
+  expect surveys.all(seen => seen.layer_count == 0)
+}
+
+test "the same blend makes no layers if milk spreads as fast as heat" {
+  set_time_limit(5m)
+  var simulation = usual_blend()
+  surveys = leave(edit simulation, hurry_the_milk)
+  (first, last) = (surveys[0], surveys[surveys.size - 1])
+  expect first.degrees - last.degrees > 1.0 and last.profile[5] > last.profile[125] + 0.3
+  expect surveys.all(seen => seen.layer_count == 0)
 }

@@ -1,6 +1,27 @@
 import random
 import shading { vec2 }
-import ./grid { columns, corner_at }
+import ./drink { Parcel }
+import ./grid { cell_at, columns, corner_at }
+
+// Gives back the heat that the air took in so many seconds, as if the glass were a vacuum flask.
+pub fn undo_cooling(edit latte: Latte, seconds: F32) {
+  cooling.cool(edit latte.drink, Touches {}, latte.cell_height(), -seconds)
+}
+
+// Has neighbors trade milk for coffee as fast as they trade heat, in a full glass.
+pub fn hurry_the_milk(edit latte: Latte, seconds: F32) {
+  coffees = latte.drink.cells.map(cell => cell.coffee)
+  for y in 0..rows {
+    for x in 0..columns {
+      for (right, down) in [(x + 1, y), (x, y + 1)] {
+        if right == columns or down == rows { continue }
+        (from, to) = (cell_at(x, y), cell_at(right, down))
+        coffee = (F32(coffees[from] - coffees[to]) * 0.14 * seconds).to_int_clamped()
+        latte.drink.carry(from, to, Parcel { volume: 0, coffee, heat: 0 })
+      }
+    }
+  }
+}
 
 fn poured(pour: Pour) -> Latte {
   var latte = Latte()
