@@ -19,6 +19,9 @@ fn watch(edit simulation: Simulation, seconds: Int, handling: Handling) -> List<
 
 // Expects a merger for each counted boundary that ends, and that it has gone or met another.
 fn checked_survey(edit simulation: Simulation) -> Survey {
+  // A step can't be called lasting on the strength of a few looks.
+  expect simulation.latte.seconds * 1000.0 - F64(simulation.surveyed_at_ms) < 2200.0
+
   before = simulation.census.boundaries.filter(one => one.is_counted())
   survey = simulation.survey()
   after = simulation.census.boundaries.filter(one => one.is_counted())
@@ -117,6 +120,7 @@ fn crossing(stream: [F32], line: [Int]) -> F32 {
   most
 }
 
+// This is true of the usual glass. In some others, a weak step lets more across for a while.
 test "each band circles by itself, and little crosses from one to the next" {
   set_time_limit(5m)
   var simulation = usual_blend()
