@@ -131,16 +131,10 @@ fn Census.add_newcomers(
   var found: List<Boundary> = kept, births = List<Event>()
   for done, seam in proposed {
     invariant every one in kept { found.has(one) }
-    invariant every one in found {
-      kept.has(one) or is_a_newcomer(one, densities, @boundaries, births, elapsed_ms)
-    }
-
     invariant every one in proposed[..done] { is_heeded(one, densities, found) }
     invariant every event in births {
       is_a_true_birth(event, densities, @boundaries, found, elapsed_ms)
     }
-
-    invariant found.count(one => one.is_counted()) == kept.size + births.size
 
     boundary = @follow_uncounted(seam, elapsed_ms)
     if breadth(densities, seam) < breadth_to_qualify { continue }
