@@ -96,6 +96,18 @@ fn leave(edit simulation: Simulation, meddle: fn(edit Latte, F32)) -> List<Surve
   surveys
 }
 
+// This glass has six boundaries at 5:04. The one near row 65 is worn away by 8:00.
+test "a layer isn't counted after its step has worn away" {
+  set_time_limit(10m)
+  var simulation = start()
+  for _ in 0..36 { simulation.tick(Handling {}) }
+  while simulation.latte.seconds < 480.0 {
+    _ = watch(edit simulation, 1, Handling { pour: Pour {} })
+  }
+
+  expect simulation.census.layer_count() == 6
+}
+
 // The most liquid that goes round the left half of a band counterclockwise, and round its right
 // half clockwise. Both of those sink at the wall, and turn inward along the band's floor.
 fn rolls(stream: [F32], top: [Int], bottom: [Int]) -> (F32, F32) {

@@ -199,3 +199,9 @@ test "a passing step doesn't draw a line off the flank of its own step, and into
   expect look_after(edit census, 2000, risen + [Ledge { row: 42 }, Ledge { row: 46 }]).is_empty()
   expect census.boundaries.map(one => one.depth) == [39 * columns, 46 * columns]
 }
+
+test "a step that has broken up into scraps has gone, though they cover most of its line" {
+  var census = settled([(40, 72)])
+  scraps = List.filled_by(12, i => Ledge { row: 39 + i % 3, left: 6 * i, right: 6 * i + 4 })
+  expect look_after(edit census, 2000, scraps) == [:merger] and census.layer_count() == 0
+}
