@@ -2,7 +2,7 @@
 // have been there at every survey for a minute. Once counted, one is followed until its step goes
 // or it meets another.
 import ../physics/grid { Column, Row, cell_count, columns }
-import ./steps { Densities, Seam, breadth, is_step, leaves_its_step, share_a_step, steepness }
+import ./steps { Densities, Seam, breadth, is_step, leaves_its_step, share_a_step, span, steepness }
 import ./tracing { most_rows_moved, retrace }
 
 part census_rules

@@ -205,3 +205,20 @@ test "a step that has broken up into scraps has gone, though they cover most of 
   scraps = List.filled_by(12, i => Ledge { row: 39 + i % 3, left: 6 * i, right: 6 * i + 4 })
   expect look_after(edit census, 2000, scraps) == [:merger] and census.layer_count() == 0
 }
+
+type ScrapWidth = Int where 1 <= it <= 7
+type Scraps = List<(ScrapWidth, Drift, Weight)> where 1 <= it.size <= 4
+
+test "no row of scraps makes a layer, or keeps one" (pattern: Scraps) {
+  set_time_limit(5m)
+  var scraps = List<Ledge>(), left = 0
+  while left < columns {
+    (width, drift, weight) = pattern[scraps.size % pattern.size]
+    scraps.push(Ledge { row: 40 + drift, weight, left, right: left + width })
+    left += width + 1
+  }
+
+  var census = settled([(40, 72)])
+  expect look_after(edit census, 2000, scraps) == [:merger]
+  for _ in 0..2 { expect look_after(edit census, 60_000, scraps).is_empty() }
+}

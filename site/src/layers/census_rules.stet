@@ -3,7 +3,7 @@
 part of census
 
 spec fn runs_across(densities: Densities, boundary: Boundary) -> Bool {
-  2 * breadth(densities, boundary.seam) > columns and boundary.depth == boundary.seam.sum()
+  2 * span(densities, boundary.seam) > columns and boundary.depth == boundary.seam.sum()
 }
 
 spec fn qualifies(densities: Densities, seam: Seam) -> Bool {

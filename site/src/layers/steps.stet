@@ -10,6 +10,9 @@ const least_rise = 60
 // A step has to level out within this many rows.
 const reach = 7
 
+// Every roll is full of scraps of step, which are narrower than this.
+const least_width = 8
+
 // An unbroken line from wall to wall, given by its row in each column.
 pub type Seam = List<Row>
   where it.size == columns and every x in 1..columns { (it[x] - it[x - 1]).abs() <= 1 }
@@ -40,6 +43,29 @@ pub fn breadth(densities: Densities, seam: Seam) -> Int {
   var found = 0
   for column in 0..columns {
     if is_step(densities, column, seam[column]) { found += 1 }
+  }
+
+  found
+}
+
+// Whether the seam lies on a step in this column, and stays on it for longer than a scrap lasts.
+pub fn runs_along(densities: Densities, seam: Seam, column: Column) -> Bool {
+  claim result == any left in 0..=columns - 8 {
+    left <= column < left + 8 and every x in left..left + 8 { is_step(densities, x, seam[x]) }
+  }
+
+  any left in max(column - least_width + 1, 0)..=min(column, columns - least_width) {
+    every x in left..left + least_width { is_step(densities, x, seam[x]) }
+  }
+}
+
+// The seam's breadth, leaving out scraps.
+pub fn span(densities: Densities, seam: Seam) -> Int {
+  claim result == range_list(0, columns).count(x => runs_along(densities, seam, x))
+
+  var found = 0
+  for column in 0..columns {
+    if runs_along(densities, seam, column) { found += 1 }
   }
 
   found
