@@ -1,6 +1,6 @@
 import shading { vec2 }
 import ./layers/census { Boundary }
-import ./layers/steps { breadth }
+import ./layers/steps { span }
 import ./physics/grid { corner_at }
 import ./physics/latte { hurry_the_milk, undo_cooling }
 import ./physics/pour { Pour }
@@ -35,7 +35,7 @@ fn checked_survey(edit simulation: Simulation) -> Survey {
     densities = weights.map(weight => i32((weight * 100).to_int_clamped()))
 
     // Two meet at four rows, and this one may have moved two to get there.
-    expect 2 * breadth(densities, one.seam) <= columns or is_within(6, one, kept)
+    expect 2 * span(densities, one.seam) <= columns or is_within(6, one, kept)
   }
 
   survey

@@ -138,6 +138,7 @@ fn Census.add_newcomers(
 
     boundary = @follow_uncounted(seam, elapsed_ms)
     if breadth(densities, seam) < breadth_to_qualify { continue }
+    if 2 * span(densities, seam) <= columns { continue }
     if not has_room(found, boundary.depth) { continue }
     if kept.any(one => share_a_step(densities, one.seam, seam)) { continue }
     if boundary.is_counted() { births.push(Event { change: :birth, depth: boundary.depth }) }
@@ -232,14 +233,14 @@ fn Census.find_again(self, earlier: Boundary, densities: Densities, proposed: [S
   proved require earlier.depth == earlier.seam.sum()
   claim match result {
     some(seam) => earlier.is_near(seam.sum())
-      and 2 * breadth(densities, seam) > columns
+      and 2 * span(densities, seam) > columns
       and keeps_to_its_step(earlier.seam, seam, densities)
     none => has_gone(earlier, densities, proposed)
   }
 
   // The tracer only proposes, so the old line stays if the new one has strayed from its step.
   retraced = retrace(@densities, densities, earlier.seam)
-  if 2 * breadth(densities, earlier.seam) > columns {
+  if 2 * span(densities, earlier.seam) > columns {
     is_followed =
       earlier.could_be(retraced, densities) and not has_strayed(densities, earlier.seam, retraced)
     return if is_followed { retraced } else { earlier.seam }
@@ -255,7 +256,7 @@ fn Census.find_again(self, earlier: Boundary, densities: Densities, proposed: [S
 }
 
 fn Boundary.could_be(self, seam: Seam, densities: Densities) -> Bool {
-  @is_near(seam.sum()) and 2 * breadth(densities, seam) > columns
+  @is_near(seam.sum()) and 2 * span(densities, seam) > columns
 }
 
 fn has_strayed(densities: Densities, from: Seam, to: Seam) -> Bool {

@@ -7,7 +7,7 @@ spec fn runs_across(densities: Densities, boundary: Boundary) -> Bool {
 }
 
 spec fn qualifies(densities: Densities, seam: Seam) -> Bool {
-  6 * breadth(densities, seam) >= 5 * columns
+  6 * breadth(densities, seam) >= 5 * columns and 2 * span(densities, seam) > columns
 }
 
 // Each is over four rows below the last, on average.
@@ -115,8 +115,8 @@ spec fn is_a_true_merger(
 
 // The line where it lay is off the step, and no step was proposed within two rows of it.
 spec fn has_gone(ended: Boundary, densities: Densities, proposed: [Seam]) -> Bool {
-  2 * breadth(densities, ended.seam) <= columns and every seam in proposed {
-    (seam.sum() - ended.depth).abs() > 2 * columns or 2 * breadth(densities, seam) <= columns
+  2 * span(densities, ended.seam) <= columns and every seam in proposed {
+    (seam.sum() - ended.depth).abs() > 2 * columns or 2 * span(densities, seam) <= columns
   }
 }
 
@@ -159,7 +159,7 @@ spec fn stays_counted(earlier: Boundary, later: Boundary, densities: Densities) 
 spec fn keeps_to_its_step(from: Seam, to: Seam, densities: Densities) -> Bool {
   opaque
 
-  2 * breadth(densities, from) <= columns
+  2 * span(densities, from) <= columns
     or every x in 0..columns { is_a_fair_move(densities, x, from[x], to[x]) }
 }
 
