@@ -222,3 +222,30 @@ test "no row of scraps makes a layer, or keeps one" (pattern: Scraps) {
   expect look_after(edit census, 2000, scraps) == [:merger]
   for _ in 0..2 { expect look_after(edit census, 60_000, scraps).is_empty() }
 }
+
+// Counts a step at row 40 and a weak one `gap` rows from it. Then the weak one closes in from the
+// left wall, a row at a time, until the two lie together in `joined` columns, and the rest fades.
+fn join_and_fade(edit census: Census, gap: Int, joined: Int) -> List<Change> {
+  var changes = List<Change>()
+  for closed in 0..=gap.abs() {
+    weak = List.filled_by(columns, x => {
+      apart = (x + 1 - joined).clamp(gap.abs() - closed, gap.abs())
+      Ledge {
+        row: if gap > 0 { 40 + apart } else { 40 - apart },
+        weight: 200,
+        left: x,
+        right: x + 1,
+      }
+    })
+
+    changes += look_after(edit census, 2000, weak + [Ledge { row: 40 }])
+  }
+
+  changes + look_after(edit census, 2000, [Ledge { row: 40 }])
+}
+
+test "a boundary isn't kept by its neighbor's step once its own has gone" {
+  var census = settled([(40, 72), (54, 72)])
+  expect join_and_fade(edit census, 14, 38) == [:merger]
+  expect census.layer_count() == 2
+}
