@@ -2,7 +2,9 @@
 // have been there at every survey for a minute. Once counted, one is followed until its step goes
 // or it meets another.
 import ../physics/grid { Column, Row, cell_count, columns }
-import ./steps { Densities, Seam, breadth, is_step, leaves_its_step, share_a_step, span, steepness }
+import ./steps {
+  Densities, Seam, breadth, is_step, leaves_its_step, share_a_step, span, span_apart, steepness,
+}
 import ./tracing { most_rows_moved, retrace }
 
 part census_rules
@@ -37,6 +39,7 @@ pub type Census { pub readonly densities: Densities, pub readonly boundaries: Li
     boundary.is_counted() or qualifies(@densities, boundary.seam)
   }
   claim are_distinct(@boundaries)
+  claim none_borrows_a_step(@densities, @boundaries)
 
 pub fn Census.new() -> Census { Census { densities: List.filled(cell_count, i32(0)) } }
 

@@ -249,3 +249,18 @@ test "a boundary isn't kept by its neighbor's step once its own has gone" {
   expect join_and_fade(edit census, 14, 38) == [:merger]
   expect census.layer_count() == 2
 }
+
+type WideGap = Int where 5 <= it <= 20
+type Joined = Int where 0 <= it <= columns
+
+test "a drink that's left with one step has two layers, however the other went" (
+  gap: WideGap,
+  is_above: Bool,
+  joined: Joined,
+) {
+  set_time_limit(5m)
+  offset = if is_above { -gap } else { gap }
+  var census = settled([(40, 72), (40 + offset, 72)])
+  expect join_and_fade(edit census, offset, joined) == [:merger]
+  expect census.layer_count() == 2
+}

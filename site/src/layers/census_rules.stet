@@ -15,6 +15,20 @@ spec fn are_distinct(boundaries: [Boundary]) -> Bool {
   every i in 1..boundaries.size { boundaries[i].depth - boundaries[i - 1].depth > 4 * columns }
 }
 
+// Each of two lines would still run across the glass without the step that the other lies on.
+spec fn have_their_own_steps(densities: Densities, one: Seam, other: Seam) -> Bool {
+  2 * span_apart(densities, one, other) > columns
+    and 2 * span_apart(densities, other, one) > columns
+}
+
+spec fn none_borrows_a_step(densities: Densities, boundaries: [Boundary]) -> Bool {
+  every one in boundaries {
+    every other in boundaries {
+      one == other or have_their_own_steps(densities, one.seam, other.seam)
+    }
+  }
+}
+
 // A boundary is new, or else it's one from the last survey that has stayed where it was.
 spec fn has_earned_its_age(boundary: Boundary, before: [Boundary], elapsed_ms: Int) -> Bool {
   boundary.age_ms == 0 or any earlier in before { has_aged(earlier, boundary, elapsed_ms) }

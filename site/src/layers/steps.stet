@@ -71,6 +71,20 @@ pub fn span(densities: Densities, seam: Seam) -> Int {
   found
 }
 
+// The part of that span where the seam is over two rows from another. Any closer, and the two are
+// on the same piece of step.
+pub fn span_apart(densities: Densities, seam: Seam, other: Seam) -> Int {
+  claim result == range_list(0, columns)
+    .count(x => (seam[x] - other[x]).abs() > 2 and runs_along(densities, seam, x))
+
+  var found = 0
+  for x in 0..columns {
+    if (seam[x] - other[x]).abs() > 2 and runs_along(densities, seam, x) { found += 1 }
+  }
+
+  found
+}
+
 // The rises along a seam, added up over the columns where it lies on a step.
 pub fn steepness(densities: Densities, seam: Seam) -> Int {
   all_columns.sum(x => if is_step(densities, x, seam[x]) { rise(densities, x, seam[x]) } else { 0 })
