@@ -1,6 +1,6 @@
 import shading { vec2 }
 import ./layers/census { Boundary }
-import ./layers/steps { span }
+import ./layers/steps { span, span_apart }
 import ./physics/grid { corner_at }
 import ./physics/latte { hurry_the_milk, undo_cooling }
 import ./physics/pour { Pour }
@@ -23,6 +23,7 @@ fn checked_survey(edit simulation: Simulation) -> Survey {
   expect simulation.latte.seconds * 1000.0 - F64(simulation.surveyed_at_ms) < 2200.0
 
   before = simulation.census.boundaries.filter(one => one.is_counted())
+  densities_before = simulation.census.densities
   survey = simulation.survey()
   after = simulation.census.boundaries.filter(one => one.is_counted())
   kept = after.filter(one => is_within(2, one, before))
@@ -35,7 +36,11 @@ fn checked_survey(edit simulation: Simulation) -> Survey {
     densities = weights.map(weight => i32((weight * 100).to_int_clamped()))
 
     // Two meet at four rows, and this one may have moved two to get there.
-    expect 2 * span(densities, one.seam) <= columns or is_within(6, one, kept)
+    if 2 * span(densities, one.seam) <= columns or is_within(6, one, kept) { continue }
+
+    // Or else it has run into another's step, and has too little of its own.
+    moved = tracing.retrace(densities_before, densities, one.seam)
+    expect kept.any(other => 2 * span_apart(densities, moved, other.seam) <= columns)
   }
 
   survey

@@ -119,6 +119,8 @@ fn Census.add_newcomers(
   elapsed_ms: Size,
 ) -> (List<Boundary>, List<Event>) {
   proved require are_distinct(kept) and every one in kept { one.is_counted() }
+  proved require none_borrows_a_step(densities, kept)
+  claim none_borrows_a_step(densities, result.0)
   claim are_distinct(result.0) and every one in kept { result.0.has(one) }
   claim every one in result.0 {
     kept.has(one) or is_a_newcomer(one, densities, @boundaries, result.1, elapsed_ms)
@@ -142,7 +144,7 @@ fn Census.add_newcomers(
     boundary = @follow_uncounted(seam, elapsed_ms)
     if breadth(densities, seam) < breadth_to_qualify { continue }
     if 2 * span(densities, seam) <= columns { continue }
-    if not has_room(found, boundary.depth) { continue }
+    if not has_room(found, boundary, densities) { continue }
     if kept.any(one => share_a_step(densities, one.seam, seam)) { continue }
     if boundary.is_counted() { births.push(Event { change: :birth, depth: boundary.depth }) }
     put_in_order(edit found, boundary)
@@ -158,6 +160,7 @@ fn Census.follow_counted(
   proposed: [Seam],
   elapsed_ms: Size,
 ) -> (List<Boundary>, List<Event>) {
+  claim none_borrows_a_step(densities, result.0)
   claim are_distinct(result.0) and every later in result.0 {
     later.is_counted()
       and runs_across(densities, later)
@@ -205,7 +208,7 @@ fn Census.follow_counted(
 
     later = Boundary { seam, depth: seam.sum(), age_ms: earlier.age_ms + elapsed_ms }
     prove runs_across(densities, later) and stays_counted(earlier, later, densities)
-    if has_room(kept, later.depth) {
+    if has_room(kept, later, densities) {
       put_in_order(edit kept, later)
     } else {
       prove every one in counted[..done] { one.depth != earlier.depth }
@@ -227,7 +230,7 @@ proof fn a_crowded_boundary_has_met(
 ) {
   require runs_across(densities, moved) and stays_counted(ended, moved, densities)
   require every one in kept { continues_another(one, ended, densities, before) }
-  require not has_room(kept, moved.depth)
+  require not has_room(kept, moved, densities)
   claim has_met(ended, densities, before, kept)
 }
 
@@ -275,12 +278,17 @@ fn has_strayed(densities: Densities, from: Seam, to: Seam) -> Bool {
   false
 }
 
-fn has_room(found: [Boundary], depth: Int) -> Bool {
-  found.all(other => (other.depth - depth).abs() > 2 * most_drift)
+fn has_room(found: [Boundary], boundary: Boundary, densities: Densities) -> Bool {
+  found.all(other => {
+    (other.depth - boundary.depth).abs() > 2 * most_drift
+      and 2 * span_apart(densities, boundary.seam, other.seam) > columns
+      and 2 * span_apart(densities, other.seam, boundary.seam) > columns
+  })
 }
 
 fn put_in_order(edit found: List<Boundary>, take boundary: Boundary) {
-  proved require are_distinct(found) and has_room(found, boundary.depth)
+  proved require are_distinct(found)
+  proved require every other in found { (other.depth - boundary.depth).abs() > 4 * columns }
   claim are_distinct(found)
   claim is_permutation(found, old found + [boundary])
 

@@ -29,6 +29,12 @@ spec fn none_borrows_a_step(densities: Densities, boundaries: [Boundary]) -> Boo
   }
 }
 
+// Two lines are within four rows on average, or one of them needs the other's step.
+spec fn are_together(densities: Densities, one: Boundary, seam: Seam) -> Bool {
+  (one.depth - seam.sum()).abs() <= 4 * columns
+    or not have_their_own_steps(densities, one.seam, seam)
+}
+
 // A boundary is new, or else it's one from the last survey that has stayed where it was.
 spec fn has_earned_its_age(boundary: Boundary, before: [Boundary], elapsed_ms: Int) -> Bool {
   boundary.age_ms == 0 or any earlier in before { has_aged(earlier, boundary, elapsed_ms) }
@@ -46,10 +52,10 @@ spec fn keeps_its_age(later: Boundary, before: [Boundary], elapsed_ms: Int) -> B
   }
 }
 
-// A step that's broad enough has a boundary within four rows, or is a part of a counted one's step.
+// A step that's broad enough is together with a boundary, or is a part of a counted one's step.
 spec fn is_heeded(seam: Seam, densities: Densities, after: [Boundary]) -> Bool {
   not qualifies(densities, seam) or any one in after {
-    (one.depth - seam.sum()).abs() <= 4 * columns
+    are_together(densities, one, seam)
       or (one.is_counted() and share_a_step(densities, one.seam, seam))
   }
 }
@@ -134,7 +140,7 @@ spec fn has_gone(ended: Boundary, densities: Densities, proposed: [Seam]) -> Boo
   }
 }
 
-// Followed along its own step, it has come within four rows of another counted boundary, which was
+// Followed along its own step, it has come together with another counted boundary, which was
 // followed along its own too.
 spec fn has_met(
   ended: Boundary,
@@ -146,7 +152,7 @@ spec fn has_met(
     continues_another(kept, ended, densities, before) and any moved: Boundary {
       runs_across(densities, moved)
         and stays_counted(ended, moved, densities)
-        and (moved.depth - kept.depth).abs() <= 4 * columns
+        and are_together(densities, kept, moved.seam)
     }
   }
 }
