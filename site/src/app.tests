@@ -1,6 +1,9 @@
+import shading { vec2 }
 import test_tabs { css, open_tab, role, wait }
 import ./scene/layout
-import ./visitor { camera_of, color, figure, open_cafe, point, runs_down, watch, watch_for_next }
+import ./visitor {
+  camera_of, color, figure, open_cafe, point, runs_down, touch, watch, watch_for_next,
+}
 
 with test_tabs
 
@@ -61,6 +64,19 @@ test "the jug follows the pointer, and pours for as long as it's held" {
   tab.pointer_up()
   watch(tab, 1s)
   expect color(tab, -20, -135).is_wall()
+}
+
+test "the pour stops when the jug is let go, though another finger has touched the ice" {
+  set_time_limit(15m)
+  tab = open_cafe()
+  tab.set_gpu_drawing(false)
+  tab.click("Fresh glass")
+  touch(tab, 1, vec2(0, -167))
+  touch(tab, 2, vec2(55, -40))
+  tab.finger_up(finger: 2)
+  expect tab.is_visible("Stop")
+  tab.finger_up(finger: 1)
+  expect tab.is_visible("Pour")
 }
 
 test "layers form, and the glass, the strip and the figures agree about them" {

@@ -59,6 +59,11 @@ pub fn point(tab: BrowserTab, x: F32, y: F32) {
   tab.point_at(css("canvas"), across, down)
 }
 
+pub fn touch(tab: BrowserTab, finger: Int, place: Vec2) {
+  (across, down) = pixel(tab, place)
+  tab.finger_down(css("canvas"), across, down, finger: finger)
+}
+
 pub fn figure(tab: BrowserTab, selector: Str) -> F64 {
   tab.texts(css(selector))[0].cut(' ').0.to_float() else panic("that isn't a number")
 }
