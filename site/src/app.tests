@@ -2,7 +2,7 @@ import shading { vec2 }
 import test_tabs { css, open_tab, role, wait }
 import ./scene/layout
 import ./visitor {
-  camera_of, color, figure, open_cafe, point, runs_down, touch, watch, watch_for_next,
+  camera_of, color, figure, open_cafe, point, runs_down, slide, touch, watch, watch_for_next,
 }
 
 with test_tabs
@@ -77,6 +77,28 @@ test "the pour stops when the jug is let go, though another finger has touched t
   expect tab.is_visible("Stop")
   tab.finger_up(finger: 1)
   expect tab.is_visible("Pour")
+}
+
+test "the jug obeys the finger that took it, whatever another does and whichever lifts first" {
+  set_time_limit(15m)
+  tab = open_cafe()
+  tab.set_gpu_drawing(false)
+  tab.click("Fresh glass")
+
+  // These are the hand, the drink, the ice, the strip and the jug itself.
+  for elsewhere in [vec2(-55, -40), vec2(0, -40), vec2(55, -40), vec2(120, -40), vec2(20, -190)] {
+    for lifts_first in [1, 2] {
+      touch(tab, 1, vec2(0, -167))
+      touch(tab, 2, elsewhere)
+      slide(tab, 1, vec2(0, -177))
+      slide(tab, 2, elsewhere + vec2(0, -10))
+      expect tab.value("Height") == "20"
+      tab.finger_up(finger: lifts_first)
+      expect tab.is_visible("Stop") == (lifts_first == 2)
+      tab.finger_up(finger: 3 - lifts_first)
+      expect tab.is_visible("Pour")
+    }
+  }
 }
 
 test "layers form, and the glass, the strip and the figures agree about them" {

@@ -64,6 +64,11 @@ pub fn touch(tab: BrowserTab, finger: Int, place: Vec2) {
   tab.finger_down(css("canvas"), across, down, finger: finger)
 }
 
+pub fn slide(tab: BrowserTab, finger: Int, place: Vec2) {
+  (across, down) = pixel(tab, place)
+  tab.finger_move(css("canvas"), across, down, finger: finger)
+}
+
 pub fn figure(tab: BrowserTab, selector: Str) -> F64 {
   tab.texts(css(selector))[0].cut(' ').0.to_float() else panic("that isn't a number")
 }
