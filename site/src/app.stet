@@ -56,10 +56,10 @@ view Page() {
         role="img"
         aria-label="A tall glass of latte, between a hand and an ice cube, with a strip that charts its layers."
         on.mount={@screen = element}
-        on.pointerdown={controls.grab(place_of(event), @status)}
-        on.pointermove={controls.drag(place_of(event))}
-        on.pointerup={controls.let_go()}
-        on.pointercancel={controls.let_go()}
+        on.pointerdown={if event.button == 0 { controls.grab(event.id, place_of(event), @status) }}
+        on.pointermove={controls.drag(event.id, place_of(event))}
+        on.pointerup={controls.let_go(event.id)}
+        on.pointercancel={controls.let_go(event.id)}
       ></canvas>
       if @has_gpu == true {
         <StripCaptions story={@status.story} camera={@status.camera}/>

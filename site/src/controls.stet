@@ -14,7 +14,9 @@ const middle_height: F32 = 78
 
 pub var wishes = Wishes {}
 pub var glasses_served = 1
-var grip: Grip? = none
+
+// What each pointer has hold of, by its id. No two hold the same thing.
+var grips = Map<Int, Grip>()
 
 pub live is_touching = @wishes.touches != Touches {}
 
@@ -50,13 +52,17 @@ fn height_held_at(place: Vec2) -> F32? {
   if place.y > -4 { none } else { (-place.y).clamp(12, full_level - 10) }
 }
 
-pub fn grab(place: Vec2, status: Status) {
-  @grip = grip_at(place, status)
-  drag(place)
+pub fn grab(pointer: Int, place: Vec2, status: Status) {
+  // A mouse's last release may have gone to a menu.
+  let_go(pointer)
+  wanted = grip_at(place, status) else return
+  if @grips.any((_, held) => held == wanted) { return }
+  @grips[pointer] = wanted
+  drag(pointer, place)
 }
 
-pub fn drag(place: Vec2) {
-  held = @grip else return
+pub fn drag(pointer: Int, place: Vec2) {
+  held = @grips.get(pointer) else return
   match held {
     :jug => {
       @wishes.pour.height = (lowest_spout_y - place.y).round().to_int_clamped(lowest, highest)
@@ -69,10 +75,10 @@ pub fn drag(place: Vec2) {
   }
 }
 
-pub fn let_go() {
-  if @grip == :jug { @wishes.is_pouring = false }
-  @wishes.spoon_at = none
-  @grip = none
+pub fn let_go(pointer: Int) {
+  held = @grips.swap_remove(pointer) else return
+  if held == :jug { @wishes.is_pouring = false }
+  if held == :spoon { @wishes.spoon_at = none }
 }
 
 pub view Controls(has_coffee: Bool) {
