@@ -1,5 +1,5 @@
 import shading { vec2 }
-import test_tabs { css, open_tab, role, wait }
+import test_tabs { BrowserTab, css, open_tab, role, wait }
 import ./scene/layout
 import ./visitor {
   camera_of, color, figure, open_cafe, point, runs_down, slide, touch, watch, watch_for_next,
@@ -99,6 +99,29 @@ test "the jug obeys the finger that took it, whatever another does and whichever
       expect tab.is_visible("Pour")
     }
   }
+}
+
+test "a press on the page's words, or high above the strip, does nothing to the drink" {
+  set_time_limit(15m)
+  tab = open_cafe()
+  tab.set_gpu_drawing(false)
+  tab.click("Fresh glass")
+  canvas = tab.bounding_box(css("canvas"))
+  for words in ["h1", ".layers", ".clock", "[role=status]", ".hint", ".births", ".axis"] {
+    box = tab.bounding_box(css(words))
+    tab.point_at(css("main"), box.x + box.width / 2.0, box.y + box.height / 2.0)
+    expect press_does_nothing(tab)
+  }
+
+  tab.point_at(css("canvas"), canvas.width - 50.0, 50.0)
+  expect press_does_nothing(tab)
+}
+
+fn press_does_nothing(tab: BrowserTab) -> Bool {
+  tab.pointer_down()
+  is_pouring = tab.is_visible("Stop")
+  tab.pointer_up()
+  not is_pouring and tab.texts(css("[aria-pressed=true]")) == ["Latte"]
 }
 
 test "layers form, and the glass, the strip and the figures agree about them" {
