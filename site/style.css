@@ -20,7 +20,7 @@ canvas:active { cursor: grabbing; }
 .pour { min-width: 4rem; }
 
 /* Its width keeps the heading clear of the glass, which grows with the height of the window. */
-.heading { position: absolute; z-index: 1; top: 1.6rem; left: 2vw; width: min(19rem, 47vw - 41vh); pointer-events: none; text-shadow: 0 1px 6px #000c; }
+.heading { position: absolute; z-index: 1; top: 1.6rem; left: 2vw; width: min(19rem, 47vw - 41vh); text-shadow: 0 1px 6px #000c; }
 .heading h1 { margin: 0; font-size: clamp(1.1rem, 2.5vw, 2.1rem); font-style: italic; font-weight: 400; }
 .heading dl { display: flex; flex-wrap: wrap; gap: 0 1.3rem; margin: 0.8rem 0; }
 .heading dt { color: #bfb39f; font-size: 0.7rem; letter-spacing: 0.08em; text-transform: uppercase; }

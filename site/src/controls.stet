@@ -38,13 +38,13 @@ task serve_when_idle {
 }
 
 fn grip_at(place: Vec2, status: Status) -> Grip? {
+  if place.x >= strip_left { return none }
   if place.y < rim_y {
-    return if status.jug_share > 0 { :jug } else { none }
+    return if status.jug_share > 0 and place.x > -strip_left { :jug } else { none }
   }
 
   if place.x < -half_width { return :hand }
-  if place.x <= half_width { return :spoon }
-  if place.x < strip_left { :ice } else { none }
+  if place.x <= half_width { :spoon } else { :ice }
 }
 
 // The ice and the hand stay where they're left, unless that's on the counter.
