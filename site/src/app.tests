@@ -275,6 +275,29 @@ test "another glass is poured after five idle minutes, unless something is held 
   expect tab.is_visible("Stop")
 }
 
+test "a glass is still there after five minutes in another tab" {
+  set_time_limit(15m)
+  tab = open_cafe()
+  tab.set_gpu_drawing(false)
+  tab.type("Height", "3")
+  wait(8s)
+  warmth = figure(tab, ".degrees")
+  tab.hide()
+  wait(301s)
+  tab.show()
+  wait(200ms)
+  expect tab.value("Height") == "3" and (figure(tab, ".degrees") - warmth).abs() < 0.2
+}
+
+test "a glass is still there after the GPU is lost" {
+  set_time_limit(15m)
+  tab = open_cafe()
+  watch(tab, 8s)
+  tab.lose_gpu(missing_for: 1s)
+  wait(2500ms)
+  expect color(tab, -20, -130).is_coffee() and figure(tab, ".degrees") > 41.0
+}
+
 test "the café fits a phone, and comes back after the GPU is lost" {
   set_time_limit(15m)
   tab = open_cafe()
