@@ -298,6 +298,43 @@ test "a glass is still there after the GPU is lost" {
   expect color(tab, -20, -130).is_coffee() and figure(tab, ".degrees") > 41.0
 }
 
+type Interruption = hidden | gpu_lost | gpu_lost_while_hidden | resized
+
+fn interrupt(tab: BrowserTab, interruption: Interruption) {
+  match interruption {
+    :hidden | :gpu_lost_while_hidden => {
+      tab.hide()
+      if interruption is :gpu_lost_while_hidden { tab.lose_gpu(missing_for: 1s) }
+      wait(20m)
+      tab.show()
+    }
+    :gpu_lost => {
+      tab.lose_gpu(missing_for: 1s)
+      wait(2s)
+    }
+    :resized => tab.resize(1100, 560)
+  }
+}
+
+test "a glass, its figures and its strip outlast whatever interrupts the watching" {
+  set_time_limit(15m)
+  tab = open_cafe()
+  tab.type("Height", "1")
+  watch_for_next(tab, ".births")
+  for interruption in Interruption.all {
+    tab.set_gpu_drawing(false)
+    (births, warmth) = (figure(tab, ".births"), figure(tab, ".degrees"))
+    interrupt(tab, interruption)
+    watch(tab, 600ms)
+    expect figure(tab, ".births") >= births and warmth - 0.3 < figure(tab, ".degrees") <= warmth
+    expect color(tab, -20, -130).is_coffee() and color(tab, -20, -8).is_milk()
+
+    // The strip still begins with the milk alone, and goes on to the coffee.
+    expect color(tab, 78, -60).r > 200 and color(tab, 78, -125).r < 40
+    expect color(tab, 170, -60).r > 200 and color(tab, 170, -125).is_coffee()
+  }
+}
+
 test "the café fits a phone, and comes back after the GPU is lost" {
   set_time_limit(15m)
   tab = open_cafe()
