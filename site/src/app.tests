@@ -275,6 +275,19 @@ test "another glass is poured after five idle minutes, unless something is held 
   expect tab.is_visible("Stop")
 }
 
+test "the five idle minutes start again when the tab comes back into view" {
+  tab = open_tab("/")
+  tab.click("Fresh glass")
+  wait(4m)
+  tab.hide()
+  wait(6m)
+  tab.show()
+  wait(299s)
+  expect tab.is_visible("Pour")
+  wait(2s)
+  expect tab.is_visible("Stop")
+}
+
 test "a glass is still there after five minutes in another tab" {
   set_time_limit(15m)
   tab = open_cafe()

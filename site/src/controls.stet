@@ -14,6 +14,7 @@ const middle_height: F32 = 78
 
 pub var wishes = Wishes {}
 pub var glasses_served = 1
+var is_in_view = true
 
 // What each pointer has hold of, by its id. No two hold the same thing.
 var grips = Map<Int, Grip>()
@@ -26,9 +27,16 @@ fn serve_fresh_glass() {
   @glasses_served += 1
 }
 
+task notice_hiding {
+  loop {
+    @is_in_view = Window.is_visible()
+    await Window.wait_for(["visibilitychange"])
+  }
+}
+
 // For someone who's only watching, the barista now and then pours another from a new height.
 task serve_when_idle {
-  run while not @is_touching
+  run while @is_in_view and not @is_touching
   restart on @wishes, @glasses_served
 
   await sleep(5m)
