@@ -12,6 +12,7 @@ const config = site.Config { wasm: ["site/src/simulation"] }
 
 var screen: HTMLCanvasElement? = none
 var has_gpu: Bool? = none
+var gpus_found = 0
 var status = Status {}
 
 // A browser may take its GPU away, as after a long sleep, and then have none for a while.
@@ -19,6 +20,7 @@ task find_gpu {
   loop {
     @has_gpu = await gpu.start()
     if @has_gpu == true {
+      @gpus_found += 1
       await gpu.lost()
       @has_gpu = none
     }
@@ -28,13 +30,19 @@ task find_gpu {
 }
 
 task play {
-  run while @has_gpu == true and @screen is some(canvas)
+  run while @screen is some(canvas)
   restart on controls.glasses_served
 
-  var world = World(controls.wishes)
+  await until @has_gpu == true
+  var world = World(controls.wishes), gpu_in_use = @gpus_found
   var last_frame = await Window.next_frame(), ticks_due = 0.5
   loop {
     now = await Window.next_frame()
+
+    // The glass stands still while there's no GPU, and goes on from there with the next one.
+    await until @has_gpu == true
+    if gpu_in_use != @gpus_found { world.move_to_new_gpu() }
+    gpu_in_use = @gpus_found
 
     // The gap is limited, so that a slow machine runs the world slowly and doesn't fall behind.
     pace = if controls.wishes.is_hurried { 3.0 } else { 1.0 }

@@ -65,6 +65,13 @@ pub fn World.new(wishes: Wishes) -> World {
   }
 }
 
+// What a lost GPU held is only pictures, which can be made again.
+pub fn World.move_to_new_gpu(edit self) {
+  @fields = Fields()
+  @flecks = Flecks()
+  @strip.move_to_new_gpu()
+}
+
 pub fn World.advance(edit self, ticks: Int, wishes: Wishes) {
   for _ in 0..ticks { @tick(wishes) }
   snapshot = @simulation.snapshot()

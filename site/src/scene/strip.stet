@@ -27,22 +27,32 @@ const frame_color = srgb(0xa98a5c)
 data Mark { is_birth: Bool, survey: Int, height: F32 }
 
 // `paper` is a loop, with a column for each survey. A texel has the drink's strength, how much line
-// there is, and whether there was any liquid.
+// there is, and whether there was any liquid. `on_paper` has those surveys, from the oldest on.
 pub type Strip {
   paper: Texture,
+  on_paper: Deque<Survey> = Deque(),
   surveys: Size = 0,
   marks: List<Mark> = [],
   boundaries: List<F32> = [],
 }
 
-pub fn Strip.new() -> Strip {
+pub fn Strip.new() -> Strip { Strip { paper: blank_paper() } }
+
+fn blank_paper() -> Texture {
   sampler = Sampler { repeats: true, mipmaps: false }
-  Strip { paper: graphics.create_writable_texture(capacity, paper_height, sampler: sampler) }
+  graphics.create_writable_texture(capacity, paper_height, sampler: sampler)
+}
+
+pub fn Strip.move_to_new_gpu(edit self) {
+  @paper = blank_paper()
+  oldest = @surveys - @on_paper.size
+  for i in 0..@on_paper.size { @add_sliver(oldest + i, @on_paper[i]) }
 }
 
 pub fn Strip.record(edit self, survey: Survey) {
-  sliver = gpu.Buffer.of(List.filled_by(paper_height, y => texel_at(survey, (F32(y) + 0.5) / 2)))
-  @paper.fill_part(@surveys % capacity, 0, 1, paper_height, (_, y) => sliver.items()[y])
+  @add_sliver(@surveys, survey)
+  if @on_paper.size == capacity { _ = @on_paper.pop_front() }
+  @on_paper.push_back(survey)
   @surveys += 1
   @boundaries = survey.boundaries
   @marks.retain(mark => @surveys - mark.survey < capacity)
@@ -53,6 +63,11 @@ pub fn Strip.record(edit self, survey: Survey) {
       height: happening.height,
     })
   }
+}
+
+fn Strip.add_sliver(self, number: Size, survey: Survey) {
+  sliver = gpu.Buffer.of(List.filled_by(paper_height, y => texel_at(survey, (F32(y) + 0.5) / 2)))
+  @paper.fill_part(number % capacity, 0, 1, paper_height, (_, y) => sliver.items()[y])
 }
 
 fn texel_at(survey: Survey, height: F32) -> Rgba {
