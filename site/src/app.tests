@@ -263,6 +263,43 @@ test "a spoon that's dragged down through the blend pulls darker liquid after it
   expect color(tab, -15, -24).r > color(tab, -15, -24).b
 }
 
+fn press_times(tab: BrowserTab, key: Str, count: Int) {
+  for _ in 0..count { tab.press(key) }
+}
+
+test "the keyboard can stir, place the ice and the hand, and aim the jug, as a mouse can" {
+  set_time_limit(15m)
+  tab = open_cafe()
+  tab.click("Fresh glass")
+  tab.press_in(css("canvas"), "space")
+  tab.set_gpu_drawing(false)
+  press_times(tab, "down", 5)
+  watch(tab, 600ms)
+  expect color(tab, 0, -50).b > color(tab, 0, -50).r  // This is the steel.
+  tab.press("space")
+
+  for (toward, back) in [("right", "left"), ("left", "right")] {
+    press_times(tab, toward, 14)
+    tab.press("space")
+    press_times(tab, "down", 2)
+    tab.press("space")
+    press_times(tab, back, 14)
+  }
+
+  watch(tab, 1s)
+  expect color(tab, 57, -36).is_blue() and color(tab, -50, -39).is_skin()
+  expect color(tab, 0, -50).is_milk()
+
+  press_times(tab, "left", 5)
+  press_times(tab, "up", 34)
+  tab.press("space")
+  watch(tab, 1500ms)
+  expect tab.value("Height") == "13" and color(tab, -20, -135).is_coffee()
+  expect tab.is_visible("Stop")
+  tab.press("tab")
+  expect tab.is_visible("Pour")
+}
+
 test "another glass is poured after five idle minutes, unless something is held to this one" {
   tab = open_tab("/")
   tab.click("Fresh glass")
