@@ -11,6 +11,12 @@ main { display: grid; grid-template: minmax(16rem, 1fr) auto / minmax(0, 1fr); h
 .stage > .alert { inset: auto 1rem 1rem; }
 canvas { inset: 0; width: 100%; height: 100%; touch-action: none; cursor: grab; }
 canvas:active { cursor: grabbing; }
+canvas:focus-visible { outline-offset: -2px; }
+
+canvas:not(:focus-visible) ~ .for-keys { display: none; }
+.ring { width: 1.2rem; height: 1.2rem; translate: -50% -50%; border: 2px solid #fff; border-radius: 50%; box-shadow: 0 0 0 2px #140d09; }
+.ring.holding { border-color: #e0a35c; border-width: 4px; }
+#keys { top: 0.5rem; right: 0.5rem; max-width: 14rem; padding: 0.2rem 0.5rem; font-size: 0.8rem; background: #140d09cc; }
 
 .controls { display: flex; flex-wrap: wrap; align-items: end; justify-content: center; gap: 0.6rem 2rem; padding: 0.7rem; background: #140d09; }
 .controls .row { --gap: 0.5rem; justify-content: center; }

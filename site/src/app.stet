@@ -6,6 +6,7 @@ import shading { Vec2, vec2 }
 import site
 import ./captions { Heading, Scale, StripCaptions }
 import ./controls { Controls }
+import ./keyboard { KeyboardPointer }
 import ./world { Status, World, ticks_per_second }
 
 const config = site.Config { wasm: ["site/src/simulation"] }
@@ -61,14 +62,19 @@ view Page() {
     <Heading story={@status.story} shows_hint={not controls.is_touching}/>
     <div class="stage">
       <canvas
-        role="img"
+        role="application"
+        tabindex="0"
+        aria-describedby="keys"
         aria-label="A tall glass of latte, between a hand and an ice cube, with a strip that charts its layers."
         on.mount={@screen = element}
         on.pointerdown={if event.button == 0 { controls.grab(event.id, place_of(event), @status) }}
         on.pointermove={controls.drag(event.id, place_of(event))}
         on.pointerup={controls.let_go(event.id)}
         on.pointercancel={controls.let_go(event.id)}
+        on.keydown={keyboard.press(event, @status)}
+        on.blur={keyboard.let_go()}
       ></canvas>
+      <KeyboardPointer camera={@status.camera}/>
       if @has_gpu == true {
         <StripCaptions story={@status.story} camera={@status.camera}/>
       }

@@ -83,6 +83,8 @@ pub fn drag(pointer: Int, place: Vec2) {
   }
 }
 
+pub fn is_holding(pointer: Int) -> Bool { @grips.has(pointer) }
+
 pub fn let_go(pointer: Int) {
   held = @grips.swap_remove(pointer) else return
   if held == :jug { @wishes.is_pouring = false }
