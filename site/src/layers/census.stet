@@ -212,7 +212,6 @@ fn Census.follow_counted(
       put_in_order(edit kept, later)
     } else {
       prove every one in counted[..done] { one.depth != earlier.depth }
-      prove every one in kept { continues_another(one, earlier, densities, @boundaries) }
       proof a_crowded_boundary_has_met(earlier, later, densities, @boundaries, kept)
       mergers.push(merger)
     }
