@@ -2,7 +2,8 @@ import shading { vec2 }
 import test_tabs { BrowserTab, css, open_tab, role, wait }
 import ./scene/layout
 import ./visitor {
-  camera_of, color, figure, open_cafe, point, runs_down, slide, touch, watch, watch_for_next,
+  camera_of, color, figure, open_cafe, point, runs_down, seconds_on_clock, slide, touch, watch,
+  watch_for_next,
 }
 
 with test_tabs
@@ -298,6 +299,42 @@ test "the keyboard can stir, place the ice and the hand, and aim the jug, as a m
   expect tab.is_visible("Stop")
   tab.press("tab")
   expect tab.is_visible("Pour")
+}
+
+// Waits in view, and returns whether the glass's clock went on all the while. With so few frames,
+// the world runs slowly.
+fn is_one_glass_for(tab: BrowserTab, minutes: Int) -> Bool {
+  tab.set_gpu_drawing(false)
+  tab.set_frame_rate(1)
+  for _ in 0..minutes {
+    before = seconds_on_clock(tab)
+    wait(1m)
+    if seconds_on_clock(tab) <= before { return false }
+  }
+
+  true
+}
+
+test "a glass that she poured is still there after eleven minutes, and so is its Height" {
+  set_time_limit(15m)
+  tab = open_cafe()
+  tab.click("Fresh glass")
+  tab.type("Height", "3")
+  tab.click("Pour")
+  expect is_one_glass_for(tab, 11) and tab.value("Height") == "3"
+}
+
+test "the first glass is still there after eleven minutes, if she has once stirred or iced it" {
+  set_time_limit(15m)
+  (from, to) = each((vec2(0, -70), vec2(0, -40)), (vec2(55, -40), vec2(55, 8)))
+  tab = open_cafe()
+  tab.set_gpu_drawing(false)
+  point(tab, from.x, from.y)
+  tab.pointer_down()
+  wait(1s)
+  point(tab, to.x, to.y)
+  tab.pointer_up()
+  expect is_one_glass_for(tab, 11) and tab.value("Height") == "36"
 }
 
 test "another glass is poured after five idle minutes, unless something is held to this one" {

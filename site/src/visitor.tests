@@ -73,6 +73,11 @@ pub fn figure(tab: BrowserTab, selector: Str) -> F64 {
   tab.texts(css(selector))[0].cut(' ').0.to_float() else panic("that isn't a number")
 }
 
+pub fn seconds_on_clock(tab: BrowserTab) -> Int {
+  parts = tab.texts(css(".clock"))[0].split(':').list().filter_map(part => part.to_int())
+  60 * parts[0] + parts[1]
+}
+
 // The middle of each run of matching colors, going down a line through the glass's height.
 pub fn runs_down(tab: BrowserTab, x: F32, matches: fn(Color) -> Bool) -> List<F32> {
   // This is about a pixel, since the strip's lines are only two pixels thick.
