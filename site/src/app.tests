@@ -337,43 +337,30 @@ test "the first glass is still there after eleven minutes, if she has once stirr
   expect is_one_glass_for(tab, 11) and tab.value("Height") == "36"
 }
 
-test "another glass is poured after five idle minutes, unless something is held to this one" {
-  tab = open_tab("/")
-  tab.click("Fresh glass")
-  tab.click("Ice")
-  wait(6m)
-  tab.click("Ice")
-  wait(299s)
-  expect tab.is_visible("Pour")
-  wait(2s)
-  expect tab.is_visible("Stop")
-}
-
-test "the five idle minutes start again when the tab comes back into view" {
-  tab = open_tab("/")
-  tab.click("Fresh glass")
-  wait(4m)
-  tab.hide()
-  wait(6m)
-  tab.show()
-  wait(299s)
-  expect tab.is_visible("Pour")
-  wait(2s)
-  expect tab.is_visible("Stop")
+test "someone who has only pressed Heat is poured another glass five minutes later" {
+  set_time_limit(15m)
+  tab = open_cafe()
+  expect is_one_glass_for(tab, 1)
+  tab.click("Heat")
+  expect is_one_glass_for(tab, 4)
+  before = seconds_on_clock(tab)
+  wait(59s)
+  expect seconds_on_clock(tab) > before and tab.is_disabled(css(".pour"))
+  wait(4s)
+  expect seconds_on_clock(tab) == 0 and tab.is_visible("Stop")
 }
 
 test "a glass is still there after five minutes in another tab" {
   set_time_limit(15m)
   tab = open_cafe()
   tab.set_gpu_drawing(false)
-  tab.type("Height", "3")
   wait(8s)
   warmth = figure(tab, ".degrees")
   tab.hide()
   wait(301s)
   tab.show()
   wait(200ms)
-  expect tab.value("Height") == "3" and (figure(tab, ".degrees") - warmth).abs() < 0.2
+  expect tab.value("Height") == "36" and (figure(tab, ".degrees") - warmth).abs() < 0.2
 }
 
 test "a glass is still there after the GPU is lost" {

@@ -16,6 +16,9 @@ pub var wishes = Wishes {}
 pub var glasses_served = 1
 var is_in_view = true
 
+// Whether she has done more than watch, at any time in this visit.
+var has_had_a_hand = false
+
 // What each pointer has hold of, by its id. No two hold the same thing.
 var grips = Map<Int, Grip>()
 
@@ -36,7 +39,7 @@ task notice_hiding {
 
 // For someone who's only watching, the barista now and then pours another from a new height.
 task serve_when_idle {
-  run while @is_in_view and not @is_touching
+  run while @is_in_view and not @has_had_a_hand
   restart on @wishes, @glasses_served
 
   await sleep(5m)
@@ -65,6 +68,7 @@ pub fn grab(pointer: Int, place: Vec2, status: Status) {
   let_go(pointer)
   wanted = grip_at(place, status) else return
   if @grips.any((_, held) => held == wanted) { return }
+  @has_had_a_hand = true
   @grips[pointer] = wanted
   drag(pointer, place)
 }
@@ -107,27 +111,53 @@ pub view Controls(has_coffee: Bool) {
 view PourControls(has_coffee: Bool) {
   <div class="row">
     <label>
-      "Height" <input type="range" min={lowest} max={highest} value={edit @wishes.pour.height}/>
+      "Height"
+      <input
+        type="range"
+        min={lowest}
+        max={highest}
+        value={edit @wishes.pour.height}
+        on.input={@has_had_a_hand = true}
+      />
     </label>
     <label>
       "Speed"
-      <input type="range" min={slowest} max={fastest} value={edit @wishes.pour.speed}/>
+      <input
+        type="range"
+        min={slowest}
+        max={fastest}
+        value={edit @wishes.pour.speed}
+        on.input={@has_had_a_hand = true}
+      />
     </label>
     <button
       class="pour primary"
       disabled={not has_coffee}
-      on.click={@wishes.is_pouring = not @wishes.is_pouring}
+      on.click={
+        @has_had_a_hand = true
+        @wishes.is_pouring = not @wishes.is_pouring
+      }
     >
       if @wishes.is_pouring and has_coffee { "Stop" } else { "Pour" }
     </button>
-    <button on.click={serve_fresh_glass()}><Icon name={icons.rotate_ccw}/>"Fresh glass"</button>
+    <button
+      on.click={
+        @has_had_a_hand = true
+        serve_fresh_glass()
+      }
+    >
+      <Icon name={icons.rotate_ccw}/>"Fresh glass"
+    </button>
   </div>
 }
 
 view HoldButton(edit height: F32?, children: view()) {
   <button
     aria-pressed={@height is not none}
-    on.click={@height = if @height is none { middle_height } else { none }}
+    on.click={
+      @has_had_a_hand = true
+      @height = if @height is none { middle_height } else { none }
+    }
   >
     children()
   </button>

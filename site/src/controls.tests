@@ -79,3 +79,31 @@ test "the barista serves a watcher, and never again after one touch, even one th
   look_around(tab)
   expect is_left_alone(tab)
 }
+
+fn is_served_in_five_minutes(tab: BrowserTab) -> Bool {
+  before = settings(tab)
+  wait(299s)
+  if settings(tab) != before { return false }
+  wait(2s)
+  settings(tab) != before
+}
+
+test "the five idle minutes start again with each new way of looking" {
+  set_time_limit(5m)
+  tab = open_tab("/")
+  for label in ways_of_looking.reversed() {
+    wait(4m)
+    tab.click(label)
+    expect is_served_in_five_minutes(tab)
+  }
+}
+
+test "the five idle minutes start again when the tab comes back into view" {
+  set_time_limit(5m)
+  tab = open_tab("/")
+  wait(4m)
+  tab.hide()
+  wait(6m)
+  tab.show()
+  expect tab.value("Height") == "36" and is_served_in_five_minutes(tab)
+}
