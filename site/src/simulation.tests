@@ -113,6 +113,33 @@ test "a layer isn't counted after its step has worn away" {
   expect simulation.census.layer_count() == 6
 }
 
+// Leaves a fresh glass for so many ticks, and then pours. Returns each survey up to `seconds`.
+fn pour_after(ticks: Int, pour: Pour, seconds: Int) -> List<Survey> {
+  var simulation = start(), surveys = List<Survey>(), done = 0
+  while simulation.latte.seconds < F64(seconds) {
+    simulation.tick(Handling { pour: if done < ticks { none } else { pour } })
+    done += 1
+    if done % ticks_per_survey == 0 { surveys.push(checked_survey(edit simulation)) }
+  }
+
+  surveys
+}
+
+// What the clock read at each birth, or at each merger.
+fn times_of(change: Change, surveys: [Survey]) -> List<Int> {
+  surveys.flat_map(seen => {
+    seen.happenings.filter(one => one.change == change).map(_ => seen.seconds.to_int_clamped())
+  })
+}
+
+test "a layer isn't counted after the gap between its boundaries has filled" {
+  set_time_limit(10m)
+  surveys = pour_after(120, Pour { height: 50, speed: 20 }, 11 * 60)
+  births = times_of(:birth, surveys)
+  expect births.size == 6 and births[5] == 6 * 60 + 20
+  expect times_of(:merger, surveys).size == 2 and surveys[surveys.size - 1].layer_count == 5
+}
+
 // The most liquid that goes round the left half of a band counterclockwise, and round its right
 // half clockwise. Both of those sink at the wall, and turn inward along the band's floor.
 fn rolls(stream: [F32], top: [Int], bottom: [Int]) -> (F32, F32) {

@@ -264,3 +264,18 @@ test "a drink that's left with one step has two layers, however the other went" 
   expect join_and_fade(edit census, offset, joined) == [:merger]
   expect census.layer_count() == 2
 }
+
+// The density rises evenly from under `top` to under `bottom`, in the columns up to `right`.
+fn filling(top: Int, bottom: Int, right: Int = columns) -> List<Ledge> {
+  List.filled_by(bottom - top - 1, i => Ledge { row: top + 1 + i, weight: 500, right })
+}
+
+test "two boundaries merge when the gap between them fills, and the steeper stays" {
+  (upper, lower, row) = each((600, 500, 40), (500, 600, 45))
+  var census = settled([(40, 72), (45, 72)])
+  apart = [Ledge { row: 40, weight: upper }, Ledge { row: 45, weight: lower }]
+  expect look_after(edit census, 2000, apart).is_empty()
+  expect look_after(edit census, 2000, filling(40, 45, right: 36) + apart).is_empty()
+  expect look_after(edit census, 2000, filling(40, 45, right: 37) + apart) == [:merger]
+  expect census.layer_count() == 2 and (census.boundaries[0].depth - row * columns).abs() <= columns
+}
