@@ -3,7 +3,8 @@
 // or it meets another.
 import ../physics/grid { Column, Row, cell_count, columns }
 import ./steps {
-  Densities, Seam, breadth, is_step, leaves_its_step, share_a_step, span, span_apart, steepness,
+  Densities, Seam, breadth, breadth_shared, is_step, leaves_its_step, share_a_step, span,
+  span_apart, steepness,
 }
 import ./tracing { most_rows_moved, retrace }
 
@@ -40,6 +41,7 @@ pub type Census { pub readonly densities: Densities, pub readonly boundaries: Li
   }
   claim are_distinct(@boundaries)
   claim none_borrows_a_step(@densities, @boundaries)
+  claim no_step_is_counted_twice(@densities, @boundaries)
 
 pub fn Census.new() -> Census { Census { densities: List.filled(cell_count, i32(0)) } }
 

@@ -29,6 +29,20 @@ spec fn none_borrows_a_step(densities: Densities, boundaries: [Boundary]) -> Boo
   }
 }
 
+spec fn lie_on_one_step(densities: Densities, one: Seam, other: Seam) -> Bool {
+  2 * breadth_shared(densities, one, other) > columns
+}
+
+spec fn no_step_is_counted_twice(densities: Densities, boundaries: [Boundary]) -> Bool {
+  every one in boundaries {
+    every other in boundaries {
+      if one != other and one.is_counted() and other.is_counted() {
+        not lie_on_one_step(densities, one.seam, other.seam)
+      }
+    }
+  }
+}
+
 // Two lines are within four rows on average, or one of them needs the other's step.
 spec fn are_together(densities: Densities, one: Boundary, seam: Seam) -> Bool {
   (one.depth - seam.sum()).abs() <= 4 * columns
@@ -56,7 +70,7 @@ spec fn keeps_its_age(later: Boundary, before: [Boundary], elapsed_ms: Int) -> B
 spec fn is_heeded(seam: Seam, densities: Densities, after: [Boundary]) -> Bool {
   not qualifies(densities, seam) or any one in after {
     are_together(densities, one, seam)
-      or (one.is_counted() and share_a_step(densities, one.seam, seam))
+      or (one.is_counted() and lie_on_one_step(densities, one.seam, seam))
   }
 }
 

@@ -100,8 +100,22 @@ pub fn leaves_its_step(densities: Densities, column: Column, from: Row, to: Row)
   is_step(densities, column, from) and not is_one_step(densities, column, from, to)
 }
 
+// In how many columns two seams lie on one unbroken step.
+pub fn breadth_shared(densities: Densities, one: Seam, other: Seam) -> Int {
+  claim result == range_list(0, columns).count(x => {
+    every row in min(one[x], other[x])..max(one[x], other[x]) + 1 { is_step(densities, x, row) }
+  })
+
+  var found = 0
+  for x in 0..columns {
+    if is_one_step(densities, x, one[x], other[x]) { found += 1 }
+  }
+
+  found
+}
+
 pub fn share_a_step(densities: Densities, one: Seam, other: Seam) -> Bool {
-  2 * all_columns.count(x => is_one_step(densities, x, one[x], other[x])) > columns
+  2 * breadth_shared(densities, one, other) > columns
 }
 
 // However steep a blend is, it has no step where it's even.
