@@ -1,6 +1,6 @@
 import shading { vec2 }
 import ./layers/census { Boundary }
-import ./layers/steps { span, span_apart }
+import ./layers/steps { share_a_step, span, span_apart }
 import ./physics/grid { corner_at }
 import ./physics/latte { hurry_the_milk, undo_cooling }
 import ./physics/pour { Pour }
@@ -38,9 +38,12 @@ fn checked_survey(edit simulation: Simulation) -> Survey {
     // Two meet at four rows, and this one may have moved two to get there.
     if 2 * span(densities, one.seam) <= columns or is_within(6, one, kept) { continue }
 
-    // Or else it has run into another's step, and has too little of its own.
+    // Or else it has run into another's step, and has too little of its own or no gap between.
     moved = tracing.retrace(densities_before, densities, one.seam)
-    expect kept.any(other => 2 * span_apart(densities, moved, other.seam) <= columns)
+    expect kept.any(other => {
+      2 * span_apart(densities, moved, other.seam) <= columns
+        or share_a_step(densities, moved, other.seam)
+    })
   }
 
   survey

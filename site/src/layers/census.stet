@@ -121,8 +121,8 @@ fn Census.add_newcomers(
   elapsed_ms: Size,
 ) -> (List<Boundary>, List<Event>) {
   proved require are_distinct(kept) and every one in kept { one.is_counted() }
-  proved require none_borrows_a_step(densities, kept)
-  claim none_borrows_a_step(densities, result.0)
+  proved require none_borrows_a_step(densities, kept) and no_step_is_counted_twice(densities, kept)
+  claim none_borrows_a_step(densities, result.0) and no_step_is_counted_twice(densities, result.0)
   claim are_distinct(result.0) and every one in kept { result.0.has(one) }
   claim every one in result.0 {
     kept.has(one) or is_a_newcomer(one, densities, @boundaries, result.1, elapsed_ms)
@@ -147,7 +147,6 @@ fn Census.add_newcomers(
     if breadth(densities, seam) < breadth_to_qualify { continue }
     if 2 * span(densities, seam) <= columns { continue }
     if not has_room(found, boundary, densities) { continue }
-    if kept.any(one => share_a_step(densities, one.seam, seam)) { continue }
     if boundary.is_counted() { births.push(Event { change: :birth, depth: boundary.depth }) }
     put_in_order(edit found, boundary)
   }
@@ -162,7 +161,7 @@ fn Census.follow_counted(
   proposed: [Seam],
   elapsed_ms: Size,
 ) -> (List<Boundary>, List<Event>) {
-  claim none_borrows_a_step(densities, result.0)
+  claim none_borrows_a_step(densities, result.0) and no_step_is_counted_twice(densities, result.0)
   claim are_distinct(result.0) and every later in result.0 {
     later.is_counted()
       and runs_across(densities, later)
@@ -284,6 +283,7 @@ fn has_room(found: [Boundary], boundary: Boundary, densities: Densities) -> Bool
     (other.depth - boundary.depth).abs() > 2 * most_drift
       and 2 * span_apart(densities, boundary.seam, other.seam) > columns
       and 2 * span_apart(densities, other.seam, boundary.seam) > columns
+      and not (other.is_counted() and share_a_step(densities, other.seam, boundary.seam))
   })
 }
 

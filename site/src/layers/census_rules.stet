@@ -43,10 +43,12 @@ spec fn no_step_is_counted_twice(densities: Densities, boundaries: [Boundary]) -
   }
 }
 
-// Two lines are within four rows on average, or one of them needs the other's step.
+// A line is within four rows of a boundary on average, or one of them needs the other's step, or
+// it's a part of a counted one's own step.
 spec fn are_together(densities: Densities, one: Boundary, seam: Seam) -> Bool {
   (one.depth - seam.sum()).abs() <= 4 * columns
     or not have_their_own_steps(densities, one.seam, seam)
+    or (one.is_counted() and lie_on_one_step(densities, one.seam, seam))
 }
 
 // A boundary is new, or else it's one from the last survey that has stayed where it was.
@@ -66,12 +68,9 @@ spec fn keeps_its_age(later: Boundary, before: [Boundary], elapsed_ms: Int) -> B
   }
 }
 
-// A step that's broad enough is together with a boundary, or is a part of a counted one's step.
+// A step that's broad enough is together with a boundary.
 spec fn is_heeded(seam: Seam, densities: Densities, after: [Boundary]) -> Bool {
-  not qualifies(densities, seam) or any one in after {
-    are_together(densities, one, seam)
-      or (one.is_counted() and lie_on_one_step(densities, one.seam, seam))
-  }
+  not qualifies(densities, seam) or any one in after { are_together(densities, one, seam) }
 }
 
 // It was there at the last survey but wasn't counted, and now it is.

@@ -115,6 +115,9 @@ pub fn breadth_shared(densities: Densities, one: Seam, other: Seam) -> Int {
 }
 
 pub fn share_a_step(densities: Densities, one: Seam, other: Seam) -> Bool {
+  // It doesn't matter which is which.
+  claim result == (2 * breadth_shared(densities, other, one) > columns)
+
   2 * breadth_shared(densities, one, other) > columns
 }
 
