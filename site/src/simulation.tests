@@ -143,6 +143,14 @@ test "a layer isn't counted after the gap between its boundaries has filled" {
   expect times_of(:merger, surveys).size == 2 and surveys[surveys.size - 1].layer_count == 5
 }
 
+test "a layer whose boundaries hover at four rows apart merges only once" {
+  set_time_limit(10m)
+  surveys = pour_after(93, Pour { height: 10, speed: 5 }, 18 * 60)
+  births = times_of(:birth, surveys)
+  expect births.size == 6 and births[5] == 5 * 60 + 39
+  expect times_of(:merger, surveys).size == 2 and surveys[surveys.size - 1].layer_count == 5
+}
+
 // The most liquid that goes round the left half of a band counterclockwise, and round its right
 // half clockwise. Both of those sink at the wall, and turn inward along the band's floor.
 fn rolls(stream: [F32], top: [Int], bottom: [Int]) -> (F32, F32) {

@@ -279,3 +279,40 @@ test "two boundaries merge when the gap between them fills, and the steeper stay
   expect look_after(edit census, 2000, filling(40, 45, right: 37) + apart) == [:merger]
   expect census.layer_count() == 2 and (census.boundaries[0].depth - row * columns).abs() <= columns
 }
+
+// A gap is summed over the columns, as a depth is, so this is four and a half rows.
+const hovering = 9 * columns / 2
+
+// Surveys a steep step under row 40, and a weaker one that's `gap` below it. The gap is filled in
+// so many columns. The lines are proposed as they are, since the tracer might round them.
+fn look_at_pair(edit census: Census, elapsed_ms: Size, gap: Int, filled: Int = 0) -> List<Change> {
+  line: Seam = List.filled_by(columns, x => Row((40 * columns + gap + x) / columns))
+  densities = densities_by((x, y) => {
+    (top, bottom) = (min(40, line[x]), max(40, line[x]))
+    between = if x < filled { (y - top - 1).clamp(0, bottom - top - 1) } else { 0 }
+    900 * Int(y > 40) + 500 * Int(y > line[x]) + 100 * between
+  })
+
+  census.survey(densities, [List.filled(columns, 40), line], elapsed_ms).map(event => event.change)
+}
+
+fn watch_pair(edit census: Census, minutes: Int, gap: Int, filled: Int = 0) -> List<Change> {
+  var changes = List<Change>()
+  for _ in 0..=3 * minutes {
+    changes += look_at_pair(edit census, 20_000, gap, filled: filled)
+  }
+
+  changes
+}
+
+test "two steps that have met and then hover are one boundary, until they part" {
+  var census = Census()
+  expect watch_pair(edit census, 1, hovering) == [:birth, :birth]
+  expect look_at_pair(edit census, 2000, 4 * columns) == [:merger]
+  expect watch_pair(edit census, 3, hovering).is_empty()
+  for _ in 0..3 {
+    expect look_at_pair(edit census, 20_000, 7 * columns).is_empty()
+  }
+
+  expect look_at_pair(edit census, 20_000, 7 * columns) == [:birth]
+}
