@@ -316,3 +316,96 @@ test "two steps that have met and then hover are one boundary, until they part" 
 
   expect look_at_pair(edit census, 20_000, 7 * columns) == [:birth]
 }
+
+// These lie on each side of four and five rows, and of a quarter and a half of the columns.
+type Distance = Int where it is 288 | 289 | 324 | 360 | 361 | 432
+type Filled = Int where it is 0 | 18 | 19 | 36 | 37
+type Stay = Int where 1 <= it <= 3
+type Stays = List<(Distance, Filled, Stay)> where it.size <= 5
+
+test "the births and mergers of a step beside another agree with a plain model" (stays: Stays) {
+  set_time_limit(5m)
+  var census = settled([(40, 72), (46, 72)]), sightings = 3, have_met = false
+  for (gap, filled, surveys) in stays {
+    for _ in 0..surveys {
+      // The surveys are half a minute apart, so a step is counted from its third in a row.
+      was_counted = sightings >= 3
+      is_apart = if have_met and not was_counted {
+        gap > 360 and filled <= 18
+      } else {
+        gap > 288 and filled <= 36
+      }
+
+      sightings = if is_apart { sightings + 1 } else { 0 }
+      has_merged = was_counted and not is_apart
+      have_met = have_met or has_merged
+      expected: List<Change> = if has_merged {
+        [:merger]
+      } else if sightings == 3 {
+        [:birth]
+      } else {
+        []
+      }
+
+      expect look_at_pair(edit census, 30_000, gap, filled: filled) == expected
+    }
+  }
+}
+
+type Meeting = closing_in | joining | filling_up
+
+// Leaves one boundary at row 40, which has met another.
+fn after_meeting(meeting: Meeting) -> Census {
+  var census = settled([(40, 72), (if meeting is :joining { 54 } else { 46 }, 72)])
+  changes = match meeting {
+    :closing_in =>
+      look_at_pair(edit census, 2000, 6 * columns) + look_at_pair(edit census, 2000, 4 * columns)
+    :joining => join_and_fade(edit census, 14, 38)
+    :filling_up => look_at_pair(edit census, 2000, 6 * columns)
+      + look_at_pair(edit census, 2000, 6 * columns, filled: 72)
+  }
+
+  expect changes == [:merger]
+  census
+}
+
+test "a boundary that has met another in any way keeps newcomers further off, above and below" {
+  set_time_limit(2m)
+  var census = after_meeting(each(:closing_in, :joining, :filling_up))
+  side = each(1, -1)
+  expect watch_pair(edit census, 1, side * 5 * columns).is_empty()
+  expect watch_pair(edit census, 1, side * 7 * columns, filled: 19).is_empty()
+  expect watch_pair(edit census, 1, side * (5 * columns + 1), filled: 18) == [:birth]
+}
+
+test "a thin layer is still born beside any other boundary" {
+  // One at row 40 has lost a neighbor without meeting it, while two others met elsewhere.
+  var census = settled([(40, 72), (46, 72), (90, 72), (96, 72)])
+  expect look(edit census, [(40, 72), (91, 72), (95, 72)]) == [:merger, :merger]
+  stays: List<(Int, Int)> = [(40, 72), (45, 72), (91, 72), (96, 72)]
+  for _ in 0..3 { expect look(edit census, stays).is_empty() }
+  expect look(edit census, stays) == [:birth] and census.boundaries[1].depth == 45 * columns
+}
+
+test "newcomers are kept further off wherever that boundary goes, but only while it's counted" {
+  var census = after_meeting(:closing_in)
+  for row in 41..50 {
+    expect look(edit census, [(row, 72), (row + 5, 72)]).is_empty()
+  }
+
+  expect look(edit census, []) == [:merger]
+  for _ in 0..3 { expect look(edit census, [(49, 72), (54, 72)]).is_empty() }
+  expect look(edit census, [(49, 72), (54, 72)]) == [:birth, :birth]
+}
+
+test "a boundary that meets two at once makes both keep newcomers further off" {
+  weights = each([900, 300, 600], [900, 600, 300], [300, 600, 900])
+  var census = settled([(39, 72), (44, 72), (49, 72)])
+  apart = List.filled_by(3, i => Ledge { row: 39 + 5 * i, weight: weights[i] })
+  closer = List.filled_by(3, i => Ledge { row: 40 + 4 * i, weight: weights[i] })
+  expect look_after(edit census, 2000, apart).is_empty()
+  expect look_after(edit census, 2000, closer) == [:merger]
+  for _ in 0..5 {
+    expect look(edit census, [(35, 72), (40, 72), (48, 72), (53, 72)]).is_empty()
+  }
+}
