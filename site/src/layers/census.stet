@@ -18,8 +18,12 @@ const most_drift = most_rows_moved * columns
 // A step has to be this broad until it's counted, so that one on the margin doesn't come and go.
 const breadth_to_qualify = columns * 5 / 6
 
-// `depth` is the sum of the seam's rows.
-pub data Boundary { seam: Seam, depth: Int, age_ms: Int }
+// Two that have met have to part by more than this, or they could merge again and again.
+const wary_distance = 5 * columns
+const wary_breadth_shared = columns / 4
+
+// `depth` is the sum of the seam's rows. A boundary is wary once it has met another, and stayed.
+pub data Boundary { seam: Seam, depth: Int, age_ms: Int, is_wary: Bool = false }
 
 pub fn Boundary.is_counted(self) -> Bool {
   claim result == (@age_ms >= 60_000)
@@ -68,6 +72,13 @@ pub fn Census.survey(
   // No step that's proposed is overlooked, and one that has stayed doesn't start its minute again.
   claim every seam in proposed { is_heeded(seam, densities, @boundaries) }
   claim every later in @boundaries { keeps_its_age(later, old @boundaries, elapsed_ms) }
+
+  // Only a meeting makes a boundary wary, and no step spends its minute close to one that is.
+  claim every later in @boundaries { is_rightly_wary(later, densities, old @boundaries) }
+  claim every later in @boundaries {
+    (any earlier in old @boundaries { stays_counted(earlier, later, densities) })
+      or is_clear_of_the_wary(later.seam, densities, @boundaries)
+  }
 
   // A boundary is counted only with a birth, and ends only with a merger.
   claim every later in @boundaries { is_announced(later, densities, old @boundaries, result) }
@@ -125,7 +136,9 @@ fn Census.add_newcomers(
   claim none_borrows_a_step(densities, result.0) and no_step_is_counted_twice(densities, result.0)
   claim are_distinct(result.0) and every one in kept { result.0.has(one) }
   claim every one in result.0 {
-    kept.has(one) or is_a_newcomer(one, densities, @boundaries, result.1, elapsed_ms)
+    kept.has(one)
+      or (is_a_newcomer(one, densities, @boundaries, result.1, elapsed_ms)
+        and is_clear_of_the_wary(one.seam, densities, kept))
   }
 
   claim every seam in proposed { is_heeded(seam, densities, result.0) }
@@ -147,6 +160,7 @@ fn Census.add_newcomers(
     if breadth(densities, seam) < breadth_to_qualify { continue }
     if 2 * span(densities, seam) <= columns { continue }
     if not has_room(found, boundary, densities) { continue }
+    if kept.any(one => one.keeps_off(seam, densities)) { continue }
     if boundary.is_counted() { births.push(Event { change: :birth, depth: boundary.depth }) }
     put_in_order(edit found, boundary)
   }
@@ -166,6 +180,7 @@ fn Census.follow_counted(
     later.is_counted()
       and runs_across(densities, later)
       and has_earned_its_age(later, @boundaries, elapsed_ms)
+      and is_rightly_wary(later, densities, @boundaries)
       and any earlier in @boundaries { stays_counted(earlier, later, densities) }
   }
 
@@ -189,11 +204,16 @@ fn Census.follow_counted(
     every i in 0..j { counted[i].depth != counted[j].depth }
   }
 
+  followed = @follow_each(counted, densities, proposed, elapsed_ms)
   var kept = List<Boundary>(), mergers = List<Event>()
   for done, earlier in counted {
     invariant kept.size + mergers.size == done
     invariant every later in kept {
       any one in counted[..done] { stays_counted(one, later, densities) }
+    }
+
+    invariant every later in kept {
+      any i in 0..done { followed[i] == some(later) }
     }
 
     invariant every one in counted[..done] { is_accounted_for(one, densities, kept, mergers) }
@@ -202,12 +222,11 @@ fn Census.follow_counted(
     }
 
     merger = Event { change: :merger, depth: earlier.depth }
-    seam = @find_again(earlier, densities, proposed) else {
+    later = followed[done] else {
       mergers.push(merger)
       continue
     }
 
-    later = Boundary { seam, depth: seam.sum(), age_ms: earlier.age_ms + elapsed_ms }
     prove runs_across(densities, later) and stays_counted(earlier, later, densities)
     if has_room(kept, later, densities) {
       put_in_order(edit kept, later)
@@ -230,8 +249,65 @@ proof fn a_crowded_boundary_has_met(
 ) {
   require runs_across(densities, moved) and stays_counted(ended, moved, densities)
   require every one in kept { continues_another(one, ended, densities, before) }
+  require every one in kept { one.is_wary or not are_together(densities, one, moved.seam) }
   require not has_room(kept, moved, densities)
   claim has_met(ended, densities, before, kept)
+}
+
+// Each counted boundary as it is now, or none if its step has gone. Any that meet are made wary,
+// whichever of them is to stay.
+fn Census.follow_each(
+  self,
+  counted: [Boundary],
+  densities: Densities,
+  proposed: [Seam],
+  elapsed_ms: Size,
+) -> List<Boundary?> {
+  proved require every one in counted { one.is_counted() and @boundaries.has(one) }
+  proved require every j in 0..counted.size {
+    every i in 0..j { counted[i].depth != counted[j].depth }
+  }
+
+  claim result.size == counted.size and every i in 0..result.size {
+    has_become(counted[i], result[i], densities, proposed, elapsed_ms)
+  }
+
+  claim every i in 0..result.size {
+    if result[i] is some(later) { is_rightly_wary(later, densities, @boundaries) }
+  }
+
+  claim every i in 0..result.size {
+    if result[i] is some(later) { later.is_wary or not is_meeting(i, result, densities) }
+  }
+
+  var moved = List<Boundary?>()
+  for done, earlier in counted {
+    invariant moved.size == done and every i in 0..done {
+      has_become(counted[i], moved[i], densities, proposed, elapsed_ms)
+        and if moved[i] is some(later) { later.is_wary == counted[i].is_wary }
+    }
+
+    moved.push(@find_again(earlier, densities, proposed).map(seam => {
+      Boundary { ..earlier, seam, depth: seam.sum(), age_ms: earlier.age_ms + elapsed_ms }
+    }))
+  }
+
+  List.filled_by(moved.size, i => {
+    one = try moved[i]
+    Boundary { ..one, is_wary: one.is_wary or meets_another(i, moved, densities) }
+  })
+}
+
+fn meets_another(index: Int, followed: [Boundary?], densities: Densities) -> Bool {
+  proved require 0 <= index < followed.size
+  claim result == is_meeting(index, followed, densities)
+
+  one = followed[index] else return false
+  for j, other in followed {
+    if j != index and other is some(found) and one.meets(found.seam, densities) { return true }
+  }
+
+  false
 }
 
 // Where a counted boundary is in the new densities, or none if its step has gone.
@@ -279,12 +355,22 @@ fn has_strayed(densities: Densities, from: Seam, to: Seam) -> Bool {
 }
 
 fn has_room(found: [Boundary], boundary: Boundary, densities: Densities) -> Bool {
-  found.all(other => {
-    (other.depth - boundary.depth).abs() > 2 * most_drift
-      and 2 * span_apart(densities, boundary.seam, other.seam) > columns
-      and 2 * span_apart(densities, other.seam, boundary.seam) > columns
-      and not (other.is_counted() and share_a_step(densities, other.seam, boundary.seam))
-  })
+  found.all(other => not other.meets(boundary.seam, densities))
+}
+
+fn Boundary.meets(self, seam: Seam, densities: Densities) -> Bool {
+  claim result == are_together(densities, self, seam)
+
+  (@depth - seam.sum()).abs() <= 2 * most_drift
+    or 2 * span_apart(densities, seam, @seam) <= columns
+    or 2 * span_apart(densities, @seam, seam) <= columns
+    or (@is_counted() and share_a_step(densities, @seam, seam))
+}
+
+fn Boundary.keeps_off(self, newcomer: Seam, densities: Densities) -> Bool {
+  if not @is_wary { return false }
+  (@depth - newcomer.sum()).abs() <= wary_distance
+    or breadth_shared(densities, @seam, newcomer) > wary_breadth_shared
 }
 
 fn put_in_order(edit found: List<Boundary>, take boundary: Boundary) {
@@ -298,7 +384,7 @@ fn put_in_order(edit found: List<Boundary>, take boundary: Boundary) {
 }
 
 fn Census.follow_uncounted(self, seam: Seam, elapsed_ms: Size) -> Boundary {
-  claim result.seam == seam and result.depth == seam.sum()
+  claim result.seam == seam and result.depth == seam.sum() and not result.is_wary
   claim has_earned_its_age(result, @boundaries, elapsed_ms)
   claim keeps_its_age(result, @boundaries, elapsed_ms)
   claim not result.is_counted() or has_come_of_age(result, @boundaries, elapsed_ms)

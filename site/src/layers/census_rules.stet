@@ -51,6 +51,28 @@ spec fn are_together(densities: Densities, one: Boundary, seam: Seam) -> Bool {
     or (one.is_counted() and lie_on_one_step(densities, one.seam, seam))
 }
 
+// Beside a wary boundary, a line is within five rows on average, or shares its step in over a
+// quarter of the columns.
+spec fn is_kept_off(densities: Densities, one: Boundary, seam: Seam) -> Bool {
+  one.is_wary
+    and ((one.depth - seam.sum()).abs() <= 5 * columns
+      or 4 * breadth_shared(densities, one.seam, seam) > columns)
+}
+
+spec fn is_clear_of_the_wary(seam: Seam, densities: Densities, boundaries: [Boundary]) -> Bool {
+  every one in boundaries { not is_kept_off(densities, one, seam) }
+}
+
+// A boundary that's wary already was, or else another counted one has come together with it.
+spec fn is_rightly_wary(later: Boundary, densities: Densities, before: [Boundary]) -> Bool {
+  not later.is_wary or any earlier in before {
+    stays_counted(earlier, later, densities)
+      and (earlier.is_wary or any other in before {
+        other.depth != earlier.depth and could_reach(other, later, densities)
+      })
+  }
+}
+
 // A boundary is new, or else it's one from the last survey that has stayed where it was.
 spec fn has_earned_its_age(boundary: Boundary, before: [Boundary], elapsed_ms: Int) -> Bool {
   boundary.age_ms == 0 or any earlier in before { has_aged(earlier, boundary, elapsed_ms) }
@@ -68,9 +90,11 @@ spec fn keeps_its_age(later: Boundary, before: [Boundary], elapsed_ms: Int) -> B
   }
 }
 
-// A step that's broad enough is together with a boundary.
+// A step that's broad enough is together with a boundary, or too close to a wary one.
 spec fn is_heeded(seam: Seam, densities: Densities, after: [Boundary]) -> Bool {
-  not qualifies(densities, seam) or any one in after { are_together(densities, one, seam) }
+  not qualifies(densities, seam) or any one in after {
+    are_together(densities, one, seam) or is_kept_off(densities, one, seam)
+  }
 }
 
 // It was there at the last survey but wasn't counted, and now it is.
@@ -89,6 +113,7 @@ spec fn is_a_newcomer(
 ) -> Bool {
   qualifies(densities, one.seam)
     and one.depth == one.seam.sum()
+    and not one.is_wary
     and has_earned_its_age(one, before, elapsed_ms)
     and keeps_its_age(one, before, elapsed_ms)
     and (not one.is_counted() or events.has(Event { change: :birth, depth: one.depth }))
@@ -154,7 +179,7 @@ spec fn has_gone(ended: Boundary, densities: Densities, proposed: [Seam]) -> Boo
 }
 
 // Followed along its own step, it has come together with another counted boundary, which was
-// followed along its own too.
+// followed along its own too, and is now wary.
 spec fn has_met(
   ended: Boundary,
   densities: Densities,
@@ -162,11 +187,37 @@ spec fn has_met(
   after: [Boundary],
 ) -> Bool {
   any kept in after {
-    continues_another(kept, ended, densities, before) and any moved: Boundary {
-      runs_across(densities, moved)
-        and stays_counted(ended, moved, densities)
-        and are_together(densities, kept, moved.seam)
-    }
+    kept.is_wary
+      and continues_another(kept, ended, densities, before)
+      and could_reach(ended, kept, densities)
+  }
+}
+
+// What has become of a counted boundary, before any that meet are merged.
+spec fn has_become(
+  earlier: Boundary,
+  now: Boundary?,
+  densities: Densities,
+  proposed: [Seam],
+  elapsed_ms: Int,
+) -> Bool {
+  later = now else return has_gone(earlier, densities, proposed)
+  runs_across(densities, later)
+    and stays_counted(earlier, later, densities)
+    and has_aged(earlier, later, elapsed_ms)
+}
+
+spec fn is_meeting(index: Int, followed: [Boundary?], densities: Densities) -> Bool {
+  followed[index] is some(one) and any j in 0..followed.size {
+    j != index and followed[j] is some(other) and are_together(densities, one, other.seam)
+  }
+}
+
+spec fn could_reach(earlier: Boundary, kept: Boundary, densities: Densities) -> Bool {
+  any moved: Boundary {
+    runs_across(densities, moved)
+      and stays_counted(earlier, moved, densities)
+      and are_together(densities, kept, moved.seam)
   }
 }
 
@@ -184,6 +235,7 @@ spec fn continues_another(
 spec fn stays_counted(earlier: Boundary, later: Boundary, densities: Densities) -> Bool {
   earlier.is_counted()
     and later.is_counted()
+    and (later.is_wary or not earlier.is_wary)
     and (earlier.depth - later.depth).abs() <= 2 * columns
     and keeps_to_its_step(earlier.seam, later.seam, densities)
 }
