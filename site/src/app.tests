@@ -210,6 +210,46 @@ test "the hand comes to the glass by its button, and can be slid down it" {
   expect color(tab, -50, -35).is_skin() and color(tab, -50, -83).is_wall()
 }
 
+// Takes hold of whatever is on that side of the glass, and leaves it at a height.
+fn hold_at(tab: BrowserTab, x: F32, height: F32) {
+  point(tab, x, -60)
+  tab.pointer_down()
+  point(tab, x, -height)
+  tab.pointer_up()
+  wait(1s)
+}
+
+test "the caption says when the ice or the hand is above the drink, until it's lowered" {
+  set_time_limit(15m)
+  (x, above, usual) = each(
+    (55, "The ice is above the drink. Lower it", "Ice makes"),
+    (-55, "Your hand is above the drink. Lower it", "warmer than your hand"),
+  )
+
+  tab = open_cafe()
+  tab.set_gpu_drawing(false)
+  tab.click("Fresh glass")
+  hold_at(tab, F32(x), 140)
+  expect tab.has_text(role(:status), above)
+  hold_at(tab, F32(x), 80)
+  expect tab.has_text(role(:status), usual)
+}
+
+test "the caption is about whichever is beside the drink, unless there's a pour" {
+  set_time_limit(15m)
+  tab = open_cafe()
+  tab.set_gpu_drawing(false)
+  tab.click("Fresh glass")
+  hold_at(tab, 55, 140)
+  hold_at(tab, -55, 80)
+  expect tab.has_text(role(:status), "warmer than your hand")
+  hold_at(tab, -55, 140)
+  expect tab.has_text(role(:status), "The ice and your hand are above the drink. Lower them")
+  tab.click("Pour")
+  wait(1s)
+  expect tab.has_text(role(:status), "The coffee plunges")
+}
+
 test "the other lenses show cooled milk sinking down both walls, and the flecks that ride it" {
   set_time_limit(15m)
   tab = open_cafe()
