@@ -1,4 +1,6 @@
-import ./physics/cooling { Touches }
+import ./physics/cooling { Touches, cool }
+import ./physics/drink { Drink }
+import ./physics/grid { rows }
 import ./simulation { Happening }
 
 const calm = Survey {
@@ -36,4 +38,27 @@ test "births and mergers are added up apart" {
 test "a hand is only said to warm a drink that's cooler than it is" {
   expect told(calm, touches: Touches { hand: 50 }).chapter == :held
   expect told(Survey { ..calm, degrees: 36.0 }, touches: Touches { hand: 50 }).chapter == :warmed
+}
+
+// How much more or less heat a drink loses in a moment for being touched.
+fn effect_of(touches: Touches, level: F32) -> Int {
+  var touched = Drink(), untouched = Drink()
+  cool(edit touched, touches, level / F32(rows), 0.05)
+  cool(edit untouched, Touches {}, level / F32(rows), 0.05)
+  (touched.cells.sum(cell => cell.heat) - untouched.cells.sum(cell => cell.heat)).abs()
+}
+
+test "whatever touches no liquid is said to be above it, and nothing that works on it is" {
+  set_time_limit(2m)
+  level = F32(each(102, 104, 110, 119, 136))
+  is_ice = each(true, false)
+  beside = effect_of(if is_ice { Touches { ice: 50 } } else { Touches { hand: 50 } }, level)
+  for height in 12..=170 {
+    touches = if is_ice { Touches { ice: F32(height) } } else { Touches { hand: F32(height) } }
+    words = told(Survey { ..calm, level }, touches: touches).chapter.words
+
+    // Each one's edge is a little blurred, so it may do a trace of its work from just above.
+    effect = effect_of(touches, level)
+    expect if words.contains("above the drink") { 40 * effect < beside } else { effect > 0 }
+  }
 }
