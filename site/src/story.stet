@@ -1,5 +1,5 @@
 // What there is to tell about the glass, as of its latest survey.
-import ./physics/cooling { hand_degrees, room_degrees }
+import ./physics/cooling { hand_degrees, hand_reach, ice_reach, room_degrees }
 import ./physics/drink { milk_degrees }
 import ./physics/latte { Handling }
 import ./simulation { Survey }
@@ -15,6 +15,9 @@ pub table Chapter | words: Str {
   iced            | "Ice makes the liquid at the wall heavy enough to sink through a weak step."
   warmed          | "Liquid climbs the wall by your hand, and spreads out under the step above."
   held            | "The drink is still warmer than your hand. Below 37 °C, you'll begin to warm it."
+  ice_above       | "The ice is above the drink. Lower it to chill the liquid at the wall."
+  hand_above      | "Your hand is above the drink. Lower it until it's beside the liquid."
+  both_above      | "The ice and your hand are above the drink. Lower them until they're beside the liquid."
 }
 
 pub data Story {
@@ -27,18 +30,37 @@ pub data Story {
 }
 
 pub fn Story.follow(edit self, survey: Survey, handling: Handling) {
-  @chapter =
-    chapter_for(handling, survey.degrees) else chapter_of(survey, survey.seconds - @seconds)
+  @chapter = chapter_for(handling, survey) else chapter_of(survey, survey.seconds - @seconds)
   @births += survey.happenings.count(happening => happening.change is :birth)
   @mergers += survey.happenings.count(happening => happening.change is :merger)
   (@layer_count, @degrees, @seconds) = (survey.layer_count, survey.degrees, survey.seconds)
 }
 
-fn chapter_for(handling: Handling, degrees: F64) -> Chapter? {
+fn chapter_for(handling: Handling, survey: Survey) -> Chapter? {
   if handling.pour is not none { return :pouring }
-  if handling.touches.ice is not none { return :iced }
-  if handling.touches.hand is none { return none }
-  if degrees < F64(hand_degrees) { :warmed } else { :held }
+  chapter_of_touches(
+    place_of(handling.touches.ice, ice_reach, survey.level),
+    place_of(handling.touches.hand, hand_reach, survey.level),
+    survey.degrees < F64(hand_degrees),
+  )
+}
+
+// Where the ice or the hand is. It's only above the drink if all of it is.
+type Place = away | above | beside
+
+fn place_of(held_at: F32?, reach: F32, level: F32) -> Place {
+  middle = held_at else return :away
+  if middle - reach >= level { :above } else { :beside }
+}
+
+table chapter_of_touches(ice: Place, hand: Place, is_cooler_than_hand: Bool) -> Chapter? {
+  :beside | _       | _     => :iced
+  _       | :beside | true  => :warmed
+  _       | :beside | false => :held
+  :above  | :above  | _     => :both_above
+  :above  | :away   | _     => :ice_above
+  :away   | :above  | _     => :hand_above
+  :away   | :away   | _     => none
 }
 
 fn chapter_of(survey: Survey, seconds_since_last: F64) -> Chapter {

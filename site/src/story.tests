@@ -40,6 +40,21 @@ test "a hand is only said to warm a drink that's cooler than it is" {
   expect told(Survey { ..calm, degrees: 36.0 }, touches: Touches { hand: 50 }).chapter == :warmed
 }
 
+fn chapter_over_milk(touches: Touches) -> Chapter {
+  told(Survey { ..calm, level: 102 }, touches: touches).chapter
+}
+
+test chapter_over_milk {
+  Touches { ice: 114.9 }          => :iced
+  Touches { ice: 115 }            => :ice_above
+  Touches { hand: 123.9 }         => :held
+  Touches { hand: 124 }           => :hand_above
+  Touches { hand: 50, ice: 50 }   => :iced
+  Touches { hand: 126, ice: 50 }  => :iced
+  Touches { hand: 50, ice: 126 }  => :held
+  Touches { hand: 126, ice: 126 } => :both_above
+}
+
 // How much more or less heat a drink loses in a moment for being touched.
 fn effect_of(touches: Touches, level: F32) -> Int {
   var touched = Drink(), untouched = Drink()

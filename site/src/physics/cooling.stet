@@ -19,6 +19,10 @@ const hand = Outside { degrees: hand_degrees, contact: 0.3 }
 // and the ice on the right.
 pub data Touches { hand: F32? = none, ice: F32? = none }
 
+// Each covers this much of the wall, above and below where it's held.
+pub const hand_reach: F32 = 22
+pub const ice_reach: F32 = 13
+
 pub fn cool(edit drink: Drink, touches: Touches, cell_height: F32, seconds: F32) {
   // Nothing changes but the heat of the cells that touch a side wall or the surface.
   claim drink.in_jug == old drink.in_jug
@@ -26,7 +30,8 @@ pub fn cool(edit drink: Drink, touches: Touches, cell_height: F32, seconds: F32)
 
   for row in 0..rows {
     height = (F32(rows - row) - 0.5) * cell_height
-    (by_hand, by_ice) = (cover(touches.hand, 22, height), cover(touches.ice, 13, height))
+    (by_hand, by_ice) =
+      (cover(touches.hand, hand_reach, height), cover(touches.ice, ice_reach, height))
     exposure = cell_height * seconds
     air_by_glass.draw_heat(edit drink, :left_wall(row), exposure * (1 - by_hand))
     hand.draw_heat(edit drink, :left_wall(row), exposure * by_hand)
