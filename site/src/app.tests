@@ -125,6 +125,26 @@ fn press_does_nothing(tab: BrowserTab) -> Bool {
   not is_pouring and tab.texts(css("[aria-pressed=true]")) == ["Latte"]
 }
 
+test "only a mouse's main button takes hold" {
+  set_time_limit(15m)
+  tab = open_cafe()
+  tab.click("Fresh glass")
+  tab.right_click(css("canvas"))
+  watch(tab, 1s)
+  expect color(tab, 64, 5).is_blue() and tab.texts(css("[aria-pressed=true]")) == ["Latte"]
+  expect tab.is_visible("Pour") and tab.has_text(role(:status), "Warm milk")
+
+  // These are the hand, the drink and the jug.
+  for place in [vec2(-55, -40), vec2(0, -40), vec2(0, -167)] {
+    point(tab, place.x, place.y)
+    tab.right_click(css("canvas"))
+    expect tab.value("Height") == "36" and tab.texts(css("[aria-pressed=true]")) == ["Latte"]
+  }
+
+  tab.click(css("canvas"))
+  expect tab.attribute("Ice", "aria-pressed") == "true"
+}
+
 test "layers form, and the glass, the strip and the figures agree about them" {
   set_time_limit(15m)
   tab = open_cafe()
