@@ -196,6 +196,21 @@ test "black coffee that lies on white milk is two layers for as long as it's wat
   expect color(tab, 18, pointer + 8).r > color(tab, 18, pointer - 8).r + 100
 }
 
+test "the strip shows one merger for a layer whose boundaries hover at four rows apart" {
+  set_time_limit(15m)
+  tab = open_cafe()
+  tab.set_gpu_drawing(false)
+  tab.click("Fresh glass")
+  tab.type("Height", "10")
+  tab.type("Speed", "5")
+  wait(1s)
+  tab.click("Pour")
+  while seconds_on_clock(tab) < 5 * 60 + 39 { wait(200ms) }
+  expect figure(tab, ".births") == 6.0
+  while seconds_on_clock(tab) < 18 * 60 { wait(1s) }
+  expect tab.texts(css(".key span")) == ["6 births", "2 mergers"] and figure(tab, ".layers") == 5.0
+}
+
 test "ice stays where it's held and chills the drink, until it's put back on the counter" {
   set_time_limit(15m)
   tab = open_cafe()
