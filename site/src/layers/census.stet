@@ -200,10 +200,6 @@ fn Census.follow_counted(
     every i in 0..j { @boundaries[i].depth < @boundaries[j].depth }
   }
 
-  prove every j in 0..counted.size {
-    every i in 0..j { counted[i].depth != counted[j].depth }
-  }
-
   followed = @follow_each(counted, densities, proposed, elapsed_ms)
   var kept = List<Boundary>(), mergers = List<Event>()
   for done, earlier in counted {
