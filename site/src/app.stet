@@ -7,7 +7,8 @@ import site
 import ./captions { Heading, Scale, StripCaptions }
 import ./controls { Controls }
 import ./keyboard { KeyboardPointer }
-import ./world { Status, World, ticks_per_second }
+import ./serving { ticks_per_second }
+import ./world { Status, World }
 
 const config = site.Config { wasm: ["site/src/simulation"] }
 

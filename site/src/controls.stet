@@ -5,7 +5,8 @@ import ./physics/cooling { Touches }
 import ./physics/pour { Pour, fastest, highest, lowest, slowest }
 import ./scene/layout { full_level, half_width, lowest_spout_y, rim_y, strip_left }
 import ./scene/lens { Lens }
-import ./world { Status, Wishes }
+import ./serving { Wishes }
+import ./world { Status }
 
 type Grip = jug | hand | ice | spoon
 

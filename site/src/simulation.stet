@@ -38,7 +38,7 @@ pub data Survey {
 }
 
 // All that's needed to draw the drink. `stream` is as in Currents.
-pub data Snapshot { blend: Blend, stream: List<F32>, level: F32, jug_share: F32, seconds: F64 }
+pub data Snapshot { blend: Blend, stream: List<F32>, level: F32, seconds: F64 }
 
 export fn start() -> Simulation { Simulation { latte: Latte(), census: Census() } }
 
@@ -50,12 +50,13 @@ export fn Simulation.tick(edit self, handling: Handling) {
   for _ in 0..steps_per_tick { @latte.step(handling) }
 }
 
+export fn Simulation.jug_share(self) -> F32 { F32(@latte.drink.in_jug) / F32(shot) }
+
 export fn Simulation.snapshot(self) -> Snapshot {
   Snapshot {
     blend: Blend.of(@latte.drink.cells),
     stream: copy @latte.currents.stream,
     level: @latte.level(),
-    jug_share: F32(@latte.drink.in_jug) / F32(shot),
     seconds: @latte.seconds,
   }
 }

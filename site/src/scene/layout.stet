@@ -26,6 +26,9 @@ pub const strip_left: F32 = 76
 // The strip takes the room that the window has to spare.
 pub fn strip_right(shown: Camera2d) -> F32 { min(shown.top_left.x + shown.size.x - 9, 250) }
 
+// `place` runs from 0 at the strip's left to 1 at its right.
+pub fn strip_x(shown: Camera2d, place: F32) -> F32 { mix(strip_left, strip_right(shown), place) }
+
 pub inline fn box(top_left: Vec2, bottom_right: Vec2) -> Quad {
   Quad.rectangle((top_left + bottom_right) / 2, bottom_right - top_left, 0)
 }

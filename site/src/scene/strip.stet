@@ -5,16 +5,12 @@ import graphics { RenderPass, Sampler, Texture }
 import shading {
   Quad, Rgba, Vec2, abs, black, rgba, smoothstep, sqrt, srgb, transparent, vec2, white,
 }
+import ../chart { Chart, full_capacity }
 import ../physics/grid { rows }
 import ../simulation { Survey }
-import ./layout { box, full_level, outer_half_width, strip_left, strip_right }
+import ./layout { box, full_level, outer_half_width, strip_left, strip_right, strip_x }
 import ./liquid { latte_color }
 import ./shapes { coverage, draw_within, glow, paint, rounded_box }
-
-// The strip starts with room for this many surveys. It squeezes them to fit until it's at its
-// capacity, and then lets the oldest slide off.
-const first_room = 100
-const capacity = 1200
 
 // The paper has two texels for each millimeter of height.
 const paper_height = 2 * rows
@@ -24,50 +20,27 @@ const birth_color = srgb(0xffd23f)
 const merger_color = srgb(0x5fd4f0)
 const frame_color = srgb(0xa98a5c)
 
-data Mark { is_birth: Bool, survey: Int, height: F32 }
-
 // `paper` is a loop, with a column for each survey. A texel has the drink's strength, how much line
-// there is, and whether there was any liquid. `on_paper` has those surveys, from the oldest on.
-pub type Strip {
-  paper: Texture,
-  on_paper: Deque<Survey> = Deque(),
-  surveys: Size = 0,
-  marks: List<Mark> = [],
-  boundaries: List<F32> = [],
-}
+// there is, and whether there was any liquid.
+pub type Strip { paper: Texture, surveys_drawn: Int = 0 }
 
-pub fn Strip.new() -> Strip { Strip { paper: blank_paper() } }
-
-fn blank_paper() -> Texture {
+pub fn Strip.new() -> Strip {
   sampler = Sampler { repeats: true, mipmaps: false }
-  graphics.create_writable_texture(capacity, paper_height, sampler: sampler)
+  Strip { paper: graphics.create_writable_texture(full_capacity, paper_height, sampler: sampler) }
 }
 
-pub fn Strip.move_to_new_gpu(edit self) {
-  @paper = blank_paper()
-  oldest = @surveys - @on_paper.size
-  for i in 0..@on_paper.size { @add_sliver(oldest + i, @on_paper[i]) }
-}
-
-pub fn Strip.record(edit self, survey: Survey) {
-  @add_sliver(@surveys, survey)
-  if @on_paper.size == capacity { _ = @on_paper.pop_front() }
-  @on_paper.push_back(survey)
-  @surveys += 1
-  @boundaries = survey.boundaries
-  @marks.retain(mark => @surveys - mark.survey < capacity)
-  for happening in survey.happenings {
-    @marks.push(Mark {
-      is_birth: happening.change is :birth,
-      survey: @surveys,
-      height: happening.height,
-    })
+// Adds a sliver for each of the chart's surveys that isn't on the paper yet.
+pub fn Strip.catch_up(edit self, chart: Chart) {
+  for number in max(@surveys_drawn, chart.slid_off)..chart.surveys_taken() {
+    @add_sliver(number, chart.surveys[number - chart.slid_off])
   }
+
+  @surveys_drawn = chart.surveys_taken()
 }
 
 fn Strip.add_sliver(self, number: Size, survey: Survey) {
   sliver = gpu.Buffer.of(List.filled_by(paper_height, y => texel_at(survey, (F32(y) + 0.5) / 2)))
-  @paper.fill_part(number % capacity, 0, 1, paper_height, (_, y) => sliver.items()[y])
+  @paper.fill_part(number % full_capacity, 0, 1, paper_height, (_, y) => sliver.items()[y])
 }
 
 fn texel_at(survey: Survey, height: F32) -> Rgba {
@@ -76,22 +49,21 @@ fn texel_at(survey: Survey, height: F32) -> Rgba {
   rgba(survey.profile[row], line, if height < survey.level { 1 } else { 0 }, 1)
 }
 
-pub fn Strip.draw(self, edit pass: RenderPass) {
+pub fn Strip.draw(self, edit pass: RenderPass, chart: Chart, boundaries: [F32]) {
   right = strip_right(pass.camera)
-  shown = min(@surveys, capacity)
-  pitch = (right - strip_left) / F32(max(shown, first_room))
-  now_x = strip_left + F32(shown) * pitch
-  (oldest, count) = (F32((@surveys - shown) % capacity), F32(shown))
+  pitch = (right - strip_left) * chart.pitch()
+  now_x = strip_x(pass.camera, chart.place_of(chart.surveys_taken()))
+  (oldest, count) = (F32(chart.slid_off % full_capacity), F32(chart.surveys.size))
 
   draw_within(edit pass, box(vec2(strip_left - 3, -full_level - 3), vec2(right + 3, 3)), at => {
     along = max(min((at.x - strip_left) / pitch, count - 0.5), 0.5)
     up = (-at.y).clamp(0.25, full_level - 0.25) / full_level
-    texel = @paper.sample(vec2((oldest + along) / F32(capacity), up))
+    texel = @paper.sample(vec2((oldest + along) / F32(full_capacity), up))
     paper_color(at, texel, right, coverage(at.x - now_x))
   })
 
-  @draw_pointers(edit pass, now_x)
-  @draw_marks(edit pass, now_x, pitch)
+  draw_pointers(edit pass, boundaries, now_x)
+  draw_marks(edit pass, chart)
 }
 
 fn paper_color(at: Vec2, texel: Rgba, right: F32, written: F32) -> Rgba {
@@ -108,11 +80,9 @@ fn paper_color(at: Vec2, texel: Rgba, right: F32, written: F32) -> Rgba {
 }
 
 // Each counted boundary has a pointer beside the glass, and one at the strip's newest edge.
-fn Strip.draw_pointers(self, edit pass: RenderPass, now_x: F32) {
-  tips = @boundaries.flat_map(height => [
-    vec2(outer_half_width + 1, -height),
-    vec2(now_x + 0.5, -height),
-  ])
+fn draw_pointers(edit pass: RenderPass, boundaries: [F32], now_x: F32) {
+  tips =
+    boundaries.flat_map(height => [vec2(outer_half_width + 1, -height), vec2(now_x + 0.5, -height)])
   pass.draw_quads(
     gpu.Buffer.of(tips),
     :alpha,
@@ -127,11 +97,17 @@ fn Strip.draw_pointers(self, edit pass: RenderPass, now_x: F32) {
 // A badge's `age` is in surveys.
 data Badge { is_birth: Bool, at: Vec2, age: F32 }
 
-fn Strip.draw_marks(self, edit pass: RenderPass, now_x: F32, pitch: F32) {
-  badges = @marks.map(mark => {
-    age = F32(@surveys - mark.survey)
-    Badge { is_birth: mark.is_birth, at: vec2(now_x - age * pitch, -mark.height), age }
-  })
+fn draw_marks(edit pass: RenderPass, chart: Chart) {
+  var badges = List<Badge>()
+  for i, survey in chart.surveys {
+    for happening in survey.happenings {
+      badges.push(Badge {
+        is_birth: happening.change is :birth,
+        at: vec2(strip_x(pass.camera, chart.place_of(chart.slid_off + i + 1)), -happening.height),
+        age: F32(chart.surveys.size - i - 1),
+      })
+    }
+  }
 
   pass.draw_quads(
     gpu.Buffer.of(badges),

@@ -1,0 +1,62 @@
+// A glass of latte and the things around it, as they are at one instant.
+import shading { Vec2 }
+import ./physics/cooling { Touches }
+import ./physics/latte { Handling }
+import ./physics/pour { Pour }
+import ./scene/hold { Hold }
+import ./scene/jug { Jug }
+import ./scene/lens { Lens }
+import ./scene/spoon { Spoon }
+import ./simulation { Simulation, Survey, ticks_per_survey }
+import ./story { Story }
+
+pub const ticks_per_second = 60
+
+// What the person has asked for.
+pub data Wishes {
+  pour: Pour = Pour {},
+  is_pouring: Bool = true,
+  touches: Touches = Touches {},
+  spoon_at: Vec2? = none,
+  lens: Lens = :latte,
+  is_hurried: Bool = false,
+}
+
+// `boundaries` has the heights of those that were counted at the latest survey.
+pub type Serving {
+  pub readonly simulation: Simulation,
+  pub readonly jug: Jug,
+  pub readonly hand: Hold = Hold {},
+  pub readonly ice: Hold = Hold {},
+  pub readonly spoon: Spoon = Spoon {},
+  pub readonly story: Story = Story {},
+  pub readonly boundaries: List<F32> = [],
+  pub readonly ticks: Size = 0,
+}
+
+pub fn Serving.new(pour: Pour) -> Serving {
+  Serving { simulation: simulation.start(), jug: Jug(pour) }
+}
+
+// Returns a survey, if it was time for one.
+pub fn Serving.tick(edit self, wishes: Wishes) -> Survey? {
+  @jug.tick(wishes.pour, wishes.is_pouring)
+  @hand.tick(wishes.touches.hand)
+  @ice.tick(wishes.touches.ice)
+  @spoon.tick(wishes.spoon_at)
+  handling = Handling {
+    pour: if @jug.is_pouring() { wishes.pour } else { none },
+    stir: @spoon.stir(F32(ticks_per_second)),
+    touches: Touches { hand: @hand.touching_at(), ice: @ice.touching_at() },
+  }
+
+  @simulation.tick(handling)
+  @jug.share = @simulation.jug_share()
+  @ticks += 1
+  if @ticks % ticks_per_survey != 0 { return none }
+
+  survey = @simulation.survey()
+  @story.follow(survey, handling)
+  @boundaries = survey.boundaries
+  survey
+}
