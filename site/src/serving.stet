@@ -1,6 +1,7 @@
 // A glass of latte and the things around it, as they are at one instant.
 import shading { Vec2 }
 import ./physics/cooling { Touches }
+import ./physics/drink { Drink }
 import ./physics/latte { Handling }
 import ./physics/pour { Pour }
 import ./scene/hold { Hold }
@@ -38,8 +39,30 @@ pub fn Serving.new(pour: Pour) -> Serving {
   Serving { simulation: simulation.start(), jug: Jug(pour) }
 }
 
+pub fn Serving.duplicate(self) -> Serving {
+  claim identical(result, self)
+
+  Serving {
+    simulation: @simulation.duplicate(),
+    jug: @jug,
+    hand: @hand,
+    ice: @ice,
+    spoon: @spoon,
+    story: @story,
+    boundaries: @boundaries,
+    ticks: @ticks,
+  }
+}
+
+pub fn Serving.surveys_taken(self) -> Int { @ticks / ticks_per_survey }
+
 // Returns a survey, if it was time for one.
 pub fn Serving.tick(edit self, wishes: Wishes) -> Survey? {
+  claim never uses Drink.new
+  claim never uses Drink.duplicate
+  claim @ticks == old @ticks + 1 and (result is none) == (@ticks % ticks_per_survey != 0)
+  claim if result is none { identical(@story, old @story) }
+
   @jug.tick(wishes.pour, wishes.is_pouring)
   @hand.tick(wishes.touches.hand)
   @ice.tick(wishes.touches.ice)

@@ -42,8 +42,15 @@ pub data Snapshot { blend: Blend, stream: List<F32>, level: F32, seconds: F64 }
 
 export fn start() -> Simulation { Simulation { latte: Latte(), census: Census() } }
 
+export fn Simulation.duplicate(self) -> Simulation {
+  claim identical(result, self)
+
+  Simulation { latte: @latte.duplicate(), census: @census, surveyed_at_ms: @surveyed_at_ms }
+}
+
 export fn Simulation.tick(edit self, handling: Handling) {
   claim never uses Drink.new
+  claim never uses Drink.duplicate
   claim before Latte.step(_, given) { identical(given, handling) }
   claim if handling.pour is none { @latte.drink.in_jug == old @latte.drink.in_jug }
 

@@ -2,7 +2,7 @@
 import browser
 import graphics
 import shading { Camera2d, black, smoothstep }
-import ./chart { Chart, full_capacity }
+import ./history { History }
 import ./scene/cafe
 import ./scene/fields { Fields }
 import ./scene/flecks { Flecks }
@@ -14,7 +14,7 @@ import ./scene/lens { Lens }
 import ./scene/liquid
 import ./scene/steam
 import ./scene/strip { Strip }
-import ./serving { Serving, Wishes, ticks_per_second }
+import ./serving { Wishes, ticks_per_second }
 import ./story { Story }
 
 // What the page needs to know about the world.
@@ -25,8 +25,7 @@ pub data Status {
 }
 
 pub type World {
-  now: Serving,
-  chart: Chart,
+  history: History,
   fields: Fields,
   flecks: Flecks,
   strip: Strip,
@@ -35,8 +34,7 @@ pub type World {
 
 pub fn World.new(wishes: Wishes) -> World {
   World {
-    now: Serving(wishes.pour),
-    chart: Chart(full_capacity),
+    history: History(wishes),
     fields: Fields(),
     flecks: Flecks(),
     strip: Strip(),
@@ -51,34 +49,31 @@ pub fn World.move_to_new_gpu(edit self) {
 }
 
 pub fn World.advance(edit self, ticks: Int, wishes: Wishes) {
-  for _ in 0..ticks {
-    if @now.tick(wishes) is some(survey) { @chart.record(survey) }
-  }
-
-  @strip.catch_up(@chart)
-  snapshot = @now.simulation.snapshot()
+  @history.advance(ticks, wishes)
+  @strip.catch_up(@history.chart)
+  snapshot = @history.now.simulation.snapshot()
   @fields.load(snapshot)
   @flecks.drift(@fields, F32(ticks), F32(snapshot.seconds - @seconds_in_glass))
   @seconds_in_glass = snapshot.seconds
 }
 
 pub fn World.status(self, aspect: F32) -> Status {
-  Status { camera: @camera(aspect), jug_share: @now.jug.share, story: @now.story }
+  Status { camera: @camera(aspect), jug_share: @history.now.jug.share, story: @history.now.story }
 }
 
 fn World.camera(self, aspect: F32) -> Camera2d {
-  layout.camera(aspect, smoothstep(0, 1, @now.jug.gone))
+  layout.camera(aspect, smoothstep(0, 1, @history.now.jug.gone))
 }
 
 pub fn World.draw(self, canvas: HTMLCanvasElement, lens: Lens) {
   frame = graphics.Frame.new(canvas)
   camera = @camera(F32(frame.width) / F32(frame.height))
-  shown = @now
+  shown = @history.now
   (time, degrees) = (F32(shown.ticks) / F32(ticks_per_second), F32(shown.story.degrees))
   frame.render_to_screen(black, (edit pass) => {
     pass.camera = camera
     cafe.draw(edit pass, time)
-    @strip.draw(edit pass, @chart, shown.boundaries)
+    @strip.draw(edit pass, @history.chart, shown.boundaries)
     steam.draw(edit pass, @fields.level, degrees, time)
     liquid.draw(edit pass, @fields, lens, degrees)
     @flecks.draw(edit pass, @fields, lens)

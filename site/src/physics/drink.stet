@@ -38,7 +38,7 @@ pub fn Edge.cell(self) -> CellIndex {
   }
 }
 
-// It can't be copied, so no earlier or altered drink can be put in its place.
+// Only `duplicate` can copy it, so a claim can rule out putting an earlier drink in its place.
 pub unique type Drink {
   pub readonly cells: List<Cell>,
   pub readonly in_jug: Int = shot,
@@ -63,6 +63,17 @@ pub unique type Drink {
 pub fn Drink.new() -> Drink {
   milk = Cell { coffee: 0, milk: milk_per_cell, heat: milk_per_cell * milk_degrees }
   Drink { cells: List.filled(cell_count, milk) }
+}
+
+pub fn Drink.duplicate(self) -> Drink {
+  claim identical(result, self)
+
+  Drink {
+    cells: @cells,
+    in_jug: @in_jug,
+    lost_through_glass: @lost_through_glass,
+    lost_through_surface: @lost_through_surface,
+  }
 }
 
 // Pours coffee onto the surface, for as long as the jug has any.

@@ -29,6 +29,17 @@ pub type Latte {
 
 pub fn Latte.new() -> Latte { Latte { drink: Drink(), currents: Currents() } }
 
+pub fn Latte.duplicate(self) -> Latte {
+  claim identical(result, self)
+
+  Latte {
+    drink: @drink.duplicate(),
+    currents: @currents,
+    seconds: @seconds,
+    step_seconds: @step_seconds,
+  }
+}
+
 pub fn Latte.cell_height(self) -> F32 { 1 - F32(@drink.in_jug) / F32(full_cell * cell_count) }
 
 pub fn Latte.level(self) -> F32 { F32(rows) * @cell_height() }
@@ -41,6 +52,7 @@ pub fn Latte.step(edit self, handling: Handling) {
 
   // It's the same drink throughout. Only the stream adds to it, and only cooling takes its heat.
   claim never uses Drink.new
+  claim never uses Drink.duplicate
   claim never uses Drink.pour except [Pour.land]
   claim never uses Drink.lose_heat except [cooling.cool]
 
