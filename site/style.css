@@ -25,6 +25,12 @@ canvas:not(:focus-visible) ~ .for-keys { display: none; }
 .controls [aria-pressed="true"] { color: #1c110a; background: #f4e8d5; }
 .pour { min-width: 4rem; }
 
+/* The buttons' room is kept for them, so that the slider and the strip don't move as they appear. */
+.look-back { display: flex; flex: 100%; flex-wrap: wrap; align-items: center; justify-content: center; gap: 0.3rem 1.5rem; }
+.look-back label { display: flex; flex: 1 1 18rem; align-items: center; gap: 0.7rem; max-width: 35rem; white-space: nowrap; }
+.look-back .row { width: 19rem; min-height: 2.25rem; }
+.look-back p { margin: 0; color: #a9a290; font-size: 0.8rem; }
+
 /* Its width keeps the heading clear of the glass, which grows with the height of the window. */
 .heading { position: absolute; z-index: 1; top: 1.6rem; left: 2vw; width: min(19rem, 47vw - 41vh); text-shadow: 0 1px 6px #000c; }
 .heading h1 { margin: 0; font-size: clamp(1.1rem, 2.5vw, 2.1rem); font-style: italic; font-weight: 400; }

@@ -7,6 +7,7 @@ import site
 import ./captions { Heading, Scale, StripCaptions }
 import ./controls { Controls }
 import ./keyboard { KeyboardPointer }
+import ./look_back { LookBack }
 import ./serving { ticks_per_second }
 import ./world { Status, World }
 
@@ -16,6 +17,7 @@ var screen: HTMLCanvasElement? = none
 var has_gpu: Bool? = none
 var gpus_found = 0
 var status = Status {}
+live shown = @status.shown(controls.wishes.looking_at)
 
 // A browser may take its GPU away, as after a long sleep, and then have none for a while.
 task find_gpu {
@@ -35,6 +37,8 @@ task play {
   run while @screen is some(canvas)
   restart on controls.glasses_served
 
+  // The last glass's moments mustn't be offered while this one waits for a frame or a GPU.
+  @status = Status { camera: @status.camera }
   await until @has_gpu == true
   var world = World(controls.wishes), gpu_in_use = @gpus_found
   var last_frame = await Window.next_frame(), ticks_due = 0.5
@@ -60,7 +64,7 @@ task play {
 
 view Page() {
   <main class="dark">
-    <Heading story={@status.story} shows_hint={not controls.is_touching}/>
+    <Heading shown={@shown} is_looking_back={controls.is_looking_back} is_touching={controls.is_touching}/>
     <div class="stage">
       <canvas
         role="application"
@@ -77,12 +81,12 @@ view Page() {
       ></canvas>
       <KeyboardPointer camera={@status.camera}/>
       if @has_gpu == true {
-        <StripCaptions story={@status.story} camera={@status.camera}/>
+        <StripCaptions story={@shown.story} camera={@status.camera}/>
       }
       <Scale lens={controls.wishes.lens} camera={@status.camera}/>
       if @has_gpu == false { <p class="alert">"This page needs WebGPU."</p> }
     </div>
-    <Controls has_coffee={@status.jug_share > 0}/>
+    <Controls shown={@shown}><LookBack stops={@status.stops}/></Controls>
   </main>
 }
 

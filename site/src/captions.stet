@@ -1,10 +1,14 @@
 // The words that lie over the scene.
 import shading { Camera2d, vec2 }
+import ./history { Stop }
 import ./scene/layout { full_level, half_width, strip_left, strip_right }
 import ./scene/lens { Lens }
-import ./story { Story }
+import ./story { Chapter, Story }
 
-pub view Heading(story: Story, shows_hint: Bool) {
+pub view Heading(shown: Stop, is_looking_back: Bool, is_touching: Bool) {
+  story = shown.story
+  chapter = if is_looking_back { Chapter.looking_back } else { story.chapter }
+
   <header class="heading">
     <h1>"Layers in a Latte"</h1>
     <dl>
@@ -12,8 +16,8 @@ pub view Heading(story: Story, shows_hint: Bool) {
       <div><dt>"Warmth"</dt><dd class="degrees">"{story.degrees.to_fixed(1)} °C"</dd></div>
       <div><dt>"Time"</dt><dd class="clock">{story.clock()}</dd></div>
     </dl>
-    <p role="status">{story.chapter.words}</p>
-    if shows_hint {
+    <p role="status">{chapter.words}</p>
+    if not is_touching and not is_looking_back {
       <p class="hint wide-only">
         "Drag the hand or the ice to the glass, or drag through the drink to stir it."
       </p>

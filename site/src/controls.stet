@@ -1,6 +1,7 @@
 // What the person is asking for, by the controls under the scene or by taking hold of things in it.
 import icons { Icon }
 import shading { Vec2 }
+import ./history { Stop }
 import ./physics/cooling { Touches }
 import ./physics/pour { Pour, fastest, highest, lowest, slowest }
 import ./scene/layout { full_level, half_width, lowest_spout_y, rim_y, strip_left }
@@ -24,12 +25,22 @@ var has_had_a_hand = false
 var grips = Map<Int, Grip>()
 
 pub live is_touching = @wishes.touches != Touches {}
+pub live is_looking_back = @wishes.looking_at is not none
 
 fn serve_fresh_glass() {
   @wishes.is_pouring = false
   @wishes.touches = Touches {}
+  back_to_now()
   @glasses_served += 1
 }
+
+pub fn look_at(moment: Size) {
+  @has_had_a_hand = true
+  for pointer in @grips.keys() { let_go(pointer) }
+  @wishes.looking_at = moment
+}
+
+pub fn back_to_now() { @wishes.looking_at = none }
 
 task notice_hiding {
   loop {
@@ -50,9 +61,9 @@ task serve_when_idle {
 }
 
 fn grip_at(place: Vec2, status: Status) -> Grip? {
-  if place.x >= strip_left { return none }
+  if place.x >= strip_left or @is_looking_back { return none }
   if place.y < rim_y {
-    return if status.jug_share > 0 and place.x > -strip_left { :jug } else { none }
+    return if status.shown(none).has_coffee and place.x > -strip_left { :jug } else { none }
   }
 
   if place.x < -half_width { return :hand }
@@ -96,20 +107,25 @@ pub fn let_go(pointer: Int) {
   if held == :spoon { @wishes.spoon_at = none }
 }
 
-pub view Controls(has_coffee: Bool) {
+pub view Controls(shown: Stop, children: view()) {
+  touches = if @is_looking_back { shown.touches } else { @wishes.touches }
+
   <footer class="controls">
-    <PourControls has_coffee={has_coffee}/>
+    children()
+    <PourControls can_pour={shown.has_coffee and not @is_looking_back}/>
     <div class="row">
-      <HoldButton height={edit @wishes.touches.hand}>
+      <HoldButton height={edit @wishes.touches.hand} is_on={touches.hand is not none}>
         <Icon name={icons.hand}/>"Warm hand"
       </HoldButton>
-      <HoldButton height={edit @wishes.touches.ice}><Icon name={icons.snowflake}/>"Ice"</HoldButton>
+      <HoldButton height={edit @wishes.touches.ice} is_on={touches.ice is not none}>
+        <Icon name={icons.snowflake}/>"Ice"
+      </HoldButton>
     </div>
     <ViewControls/>
   </footer>
 }
 
-view PourControls(has_coffee: Bool) {
+view PourControls(can_pour: Bool) {
   <div class="row">
     <label>
       "Height"
@@ -133,13 +149,13 @@ view PourControls(has_coffee: Bool) {
     </label>
     <button
       class="pour primary"
-      disabled={not has_coffee}
+      disabled={not can_pour}
       on.click={
         @has_had_a_hand = true
         @wishes.is_pouring = not @wishes.is_pouring
       }
     >
-      if @wishes.is_pouring and has_coffee { "Stop" } else { "Pour" }
+      if @wishes.is_pouring and can_pour { "Stop" } else { "Pour" }
     </button>
     <button
       on.click={
@@ -152,9 +168,10 @@ view PourControls(has_coffee: Bool) {
   </div>
 }
 
-view HoldButton(edit height: F32?, children: view()) {
+view HoldButton(edit height: F32?, is_on: Bool, children: view()) {
   <button
-    aria-pressed={@height is not none}
+    aria-pressed={is_on}
+    disabled={@is_looking_back}
     on.click={
       @has_had_a_hand = true
       @height = if @height is none { middle_height } else { none }

@@ -40,12 +40,18 @@ fn look_around(tab: BrowserTab) {
   tab.show()
 }
 
-type Meddling = slide(Text) | press_twice(Text) | stop_and_pour | hold(key: Text, count: Int)
+type Meddling =
+  | slide(Text)
+  | look_back
+  | press_twice(Text)
+  | stop_and_pour
+  | hold(key: Text, count: Int)
 
 // Wherever it can, this leaves the controls just as it found them.
 fn meddle(tab: BrowserTab, meddling: Meddling) {
   match meddling {
     :slide(slider) => for value in ["7", tab.value(slider)] { tab.type(slider, value) }
+    :look_back => for value in ["0", "1"] { tab.type("Look back", value) }
     :press_twice(label) => for _ in 0..2 { tab.click(label) }
     :stop_and_pour => for label in ["Stop", "Pour"] { tab.click(label) }
     :hold(key, count) => {
@@ -62,6 +68,7 @@ test "the barista serves a watcher, and never again after one touch, even one th
   meddling: Meddling = each(
     :slide("Height"),
     :slide("Speed"),
+    :look_back,
     :press_twice("Fresh glass"),
     :press_twice("Ice"),
     :press_twice("Warm hand"),

@@ -1,6 +1,8 @@
 // One glass's present, and the earlier moments that it has kept.
 import ./chart { Capacity, Chart, full_capacity }
+import ./physics/cooling { Touches }
 import ./serving { Serving, Wishes }
+import ./story { Story }
 
 const seconds_between_moments = 30
 
@@ -27,6 +29,10 @@ pub fn History.new(wishes: Wishes, capacity: Capacity = full_capacity) -> Histor
 }
 
 pub fn History.advance(edit self, ticks: Int, wishes: Wishes) {
+  // Looking back leaves the glass alone.
+  claim if wishes.looking_at is not none { identical(self, old self) }
+
+  if wishes.looking_at is not none { return }
   for _ in 0..ticks { @tick(wishes) }
 }
 
@@ -63,4 +69,20 @@ fn half_minute_of(serving: Serving) -> Int {
   claim result == serving.story.seconds.to_int_clamped() / 30
 
   serving.story.seconds.to_int_clamped() / seconds_between_moments
+}
+
+pub fn History.shown(self, looking_at: Size?) -> read Serving {
+  claim identical(result, if looking_at is some(moment) { @moments[moment] } else { @now })
+
+  if looking_at is some(moment) { @moments[moment] } else { @now }
+}
+
+// What the page needs to know about a moment, or about the present.
+pub data Stop { story: Story = Story {}, has_coffee: Bool = true, touches: Touches = Touches {} }
+
+// There's one for each moment, and then one for the present.
+pub fn History.stops(self) -> List<Stop> { @moments.map(moment => stop_at(moment)) + [stop_at(@now)] }
+
+fn stop_at(serving: Serving) -> Stop {
+  Stop { story: serving.story, has_coffee: serving.jug.share > 0, touches: serving.touches }
 }

@@ -13,7 +13,7 @@ import ./story { Story }
 
 pub const ticks_per_second = 60
 
-// What the person has asked for.
+// What the person has asked for. `looking_at` is a position among the glass's moments.
 pub data Wishes {
   pour: Pour = Pour {},
   is_pouring: Bool = true,
@@ -21,15 +21,18 @@ pub data Wishes {
   spoon_at: Vec2? = none,
   lens: Lens = :latte,
   is_hurried: Bool = false,
+  looking_at: Size? = none,
 }
 
-// `boundaries` has the heights of those that were counted at the latest survey.
+// `boundaries` has the heights of those that were counted at the latest survey. `touches` is where
+// the ice and the hand were last asked to be, which they may not have reached yet.
 pub type Serving {
   pub readonly simulation: Simulation,
   pub readonly jug: Jug,
   pub readonly hand: Hold = Hold {},
   pub readonly ice: Hold = Hold {},
   pub readonly spoon: Spoon = Spoon {},
+  pub readonly touches: Touches = Touches {},
   pub readonly story: Story = Story {},
   pub readonly boundaries: List<F32> = [],
   pub readonly ticks: Size = 0,
@@ -48,6 +51,7 @@ pub fn Serving.duplicate(self) -> Serving {
     hand: @hand,
     ice: @ice,
     spoon: @spoon,
+    touches: @touches,
     story: @story,
     boundaries: @boundaries,
     ticks: @ticks,
@@ -63,6 +67,7 @@ pub fn Serving.tick(edit self, wishes: Wishes) -> Survey? {
   claim @ticks == old @ticks + 1 and (result is none) == (@ticks % ticks_per_survey != 0)
   claim if result is none { identical(@story, old @story) }
 
+  @touches = wishes.touches
   @jug.tick(wishes.pour, wishes.is_pouring)
   @hand.tick(wishes.touches.hand)
   @ice.tick(wishes.touches.ice)

@@ -1,6 +1,6 @@
 // How the page's tests open the café, and point and look at places in its scene.
 import shading { Camera2d, Vec2, vec2 }
-import test_tabs { BrowserTab, becomes_true, css, open_blank_tab, wait }
+import test_tabs { BrowserTab, becomes_true, css, open_blank_tab, role, wait }
 import ./scene/layout
 
 pub data Color { r: Int, g: Int, b: Int }
@@ -32,13 +32,14 @@ pub fn watch(tab: BrowserTab, time: Duration) {
   wait(200ms)
 }
 
-// The camera moves in soon after the jug empties.
+pub fn is_looking_back(tab: BrowserTab) -> Bool { tab.has_text(role(:status), "You're looking back") }
+
+// The camera moves in soon after the jug empties. Pour is always disabled while she looks back, and
+// in these tests only the first moment has a jug.
 pub fn camera_of(tab: BrowserTab) -> Camera2d {
   canvas = tab.bounding_box(css("canvas"))
-  layout.camera(
-    F32(canvas.width / canvas.height),
-    if tab.is_disabled(css(".pour")) { 1 } else { 0 },
-  )
+  has_jug = if is_looking_back(tab) { seconds_on_clock(tab) == 0 } else { tab.is_enabled(css(".pour")) }
+  layout.camera(F32(canvas.width / canvas.height), if has_jug { 0 } else { 1 })
 }
 
 // Where a place in the scene is on the canvas.
@@ -103,3 +104,13 @@ pub fn watch_for_next(tab: BrowserTab, selector: Str) {
   expect becomes_true(90s, () => figure(tab, selector) > before)
   watch(tab, 200ms)
 }
+
+// Lets the world run, undrawn, until its clock first says at least this.
+pub fn run_to(tab: BrowserTab, minutes: Int, seconds: Int) {
+  tab.set_gpu_drawing(false)
+  while seconds_on_clock(tab) < 60 * minutes + seconds - 20 { wait(500ms) }
+  while seconds_on_clock(tab) < 60 * minutes + seconds { wait(100ms) }
+}
+
+// The figures in the heading, and then those above the strip.
+pub fn figures(tab: BrowserTab) -> List<Text> { tab.texts(css("dd, .key span")) }

@@ -2,7 +2,7 @@
 import browser
 import graphics
 import shading { Camera2d, black, smoothstep }
-import ./history { History }
+import ./history { History, Stop }
 import ./scene/cafe
 import ./scene/fields { Fields }
 import ./scene/flecks { Flecks }
@@ -15,20 +15,18 @@ import ./scene/liquid
 import ./scene/steam
 import ./scene/strip { Strip }
 import ./serving { Wishes, ticks_per_second }
-import ./story { Story }
 
-// What the page needs to know about the world.
-pub data Status {
-  camera: Camera2d = layout.camera(1, 0),
-  jug_share: F32 = 1,
-  story: Story = Story {},
-}
+// What the page needs to know about the world. A glass starts with one moment, and the present.
+pub data Status { camera: Camera2d = layout.camera(1, 0), stops: List<Stop> = [Stop {}, Stop {}] }
+
+pub fn Status.shown(self, looking_at: Size?) -> Stop { @stops[looking_at else (@stops.size - 1)] }
 
 pub type World {
   history: History,
   fields: Fields,
   flecks: Flecks,
   strip: Strip,
+  looking_at: Size? = none,
   seconds_in_glass: F64 = 0.0,
 }
 
@@ -43,32 +41,40 @@ pub fn World.new(wishes: Wishes) -> World {
 
 // What a lost GPU held is only pictures, which can be made again.
 pub fn World.move_to_new_gpu(edit self) {
+  @flecks = Flecks(level: @fields.level)
   @fields = Fields()
-  @flecks = Flecks()
   @strip = Strip()
 }
 
 pub fn World.advance(edit self, ticks: Int, wishes: Wishes) {
   @history.advance(ticks, wishes)
   @strip.catch_up(@history.chart)
-  snapshot = @history.now.simulation.snapshot()
+  snapshot = @history.shown(wishes.looking_at).simulation.snapshot()
   @fields.load(snapshot)
-  @flecks.drift(@fields, F32(ticks), F32(snapshot.seconds - @seconds_in_glass))
+
+  // The flecks can't ride the currents from one moment to another, so they're scattered afresh.
+  if wishes.looking_at != @looking_at {
+    (@flecks, @seconds_in_glass) = (Flecks(level: snapshot.level), snapshot.seconds)
+  }
+
+  @looking_at = wishes.looking_at
+  ticks_passed = if @looking_at is none { ticks } else { 0 }
+  @flecks.drift(@fields, F32(ticks_passed), F32(snapshot.seconds - @seconds_in_glass))
   @seconds_in_glass = snapshot.seconds
 }
 
 pub fn World.status(self, aspect: F32) -> Status {
-  Status { camera: @camera(aspect), jug_share: @history.now.jug.share, story: @history.now.story }
+  Status { camera: @camera(aspect), stops: @history.stops() }
 }
 
 fn World.camera(self, aspect: F32) -> Camera2d {
-  layout.camera(aspect, smoothstep(0, 1, @history.now.jug.gone))
+  layout.camera(aspect, smoothstep(0, 1, @history.shown(@looking_at).jug.gone))
 }
 
 pub fn World.draw(self, canvas: HTMLCanvasElement, lens: Lens) {
   frame = graphics.Frame.new(canvas)
   camera = @camera(F32(frame.width) / F32(frame.height))
-  shown = @history.now
+  shown = @history.shown(@looking_at)
   (time, degrees) = (F32(shown.ticks) / F32(ticks_per_second), F32(shown.story.degrees))
   frame.render_to_screen(black, (edit pass) => {
     pass.camera = camera

@@ -19,9 +19,10 @@ data Fleck { trail: [Vec2; tail_pieces + 1], age: F32 }
 
 pub type Flecks { all: gpu.Buffer<Fleck>, seed: u32 = 0 }
 
-pub fn Flecks.new() -> Flecks {
+// Without a level, they're scattered through the milk of a fresh glass.
+pub fn Flecks.new(level: F32 = 100) -> Flecks {
   all = gpu.Buffer.filled_by(fleck_count, k => Fleck {
-    trail: [somewhere(u32.wrap(k), 100); tail_pieces + 1],
+    trail: [somewhere(u32.wrap(k), level); tail_pieces + 1],
     age: F32(k) / F32(fleck_count),
   })
 

@@ -1,0 +1,39 @@
+// The controls for going back to an earlier moment.
+import icons { Icon }
+import ./controls
+import ./history { Stop }
+
+// There's a stop for each moment, and then one for the present.
+pub view LookBack(stops: [Stop]) {
+  present = stops.size - 1
+  chosen = controls.wishes.looking_at else present
+
+  <div class="look-back">
+    <label>
+      "Look back"
+      <input
+        id="look-back"
+        type="range"
+        min="0"
+        max={present}
+        value={chosen}
+        aria-valuetext={if chosen == present { "Now" } else { stops[chosen].story.clock() }}
+        on.input={if value < present { controls.look_at(value) } else { controls.back_to_now() }}
+      />
+    </label>
+    <div class="row">
+      if controls.is_looking_back {
+        <button
+          on.click={
+            controls.back_to_now()
+            Window.focus("look-back")
+          }
+        >
+          <Icon name={icons.skip_forward}/>"Back to now"
+        </button>
+      } else {
+        <p>"Slide back to see an earlier moment."</p>
+      }
+    </div>
+  </div>
+}
