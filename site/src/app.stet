@@ -64,7 +64,11 @@ task play {
 
 view Page() {
   <main class="dark">
-    <Heading shown={@shown} is_looking_back={controls.is_looking_back} is_touching={controls.is_touching}/>
+    <Heading
+      shown={@shown}
+      is_looking_back={controls.is_looking_back}
+      is_touching={controls.is_touching}
+    />
     <div class="stage">
       <canvas
         role="application"
@@ -73,7 +77,7 @@ view Page() {
         aria-label="A tall glass of latte, between a hand and an ice cube, with a strip that charts its layers."
         on.mount={@screen = element}
         on.pointerdown={if event.button == 0 { controls.grab(event.id, place_of(event), @status) }}
-        on.pointermove={controls.drag(event.id, place_of(event))}
+        on.pointermove={controls.drag(event.id, place_of(event), @status)}
         on.pointerup={controls.let_go(event.id)}
         on.pointercancel={controls.let_go(event.id)}
         on.keydown={keyboard.press(event, @status)}

@@ -2,8 +2,8 @@ import shading { vec2 }
 import test_tabs { BrowserTab, css, open_tab, role, wait }
 import ./scene/layout
 import ./visitor {
-  camera_of, color, figure, open_cafe, point, runs_down, seconds_on_clock, slide, touch, watch,
-  watch_for_next,
+  camera_of, color, figure, is_looking_back, is_one_glass_for, open_cafe, point, runs_down,
+  seconds_on_clock, slide, touch, watch, watch_for_next,
 }
 
 with test_tabs
@@ -86,8 +86,8 @@ test "the jug obeys the finger that took it, whatever another does and whichever
   tab.set_gpu_drawing(false)
   tab.click("Fresh glass")
 
-  // These are the hand, the drink, the ice, the strip and the jug itself.
-  for elsewhere in [vec2(-55, -40), vec2(0, -40), vec2(55, -40), vec2(120, -40), vec2(20, -190)] {
+  // These are the hand, the drink, the ice, the wall above the strip and the jug itself.
+  for elsewhere in [vec2(-55, -40), vec2(0, -40), vec2(55, -40), vec2(120, -170), vec2(20, -190)] {
     for lifts_first in [1, 2] {
       touch(tab, 1, vec2(0, -167))
       touch(tab, 2, elsewhere)
@@ -122,7 +122,7 @@ fn press_does_nothing(tab: BrowserTab) -> Bool {
   tab.pointer_down()
   is_pouring = tab.is_visible("Stop")
   tab.pointer_up()
-  not is_pouring and tab.texts(css("[aria-pressed=true]")) == ["Latte"]
+  not is_pouring and not is_looking_back(tab) and tab.texts(css("[aria-pressed=true]")) == ["Latte"]
 }
 
 test "only a mouse's main button takes hold" {
@@ -374,20 +374,6 @@ test "the keyboard can stir, place the ice and the hand, and aim the jug, as a m
   expect tab.is_visible("Stop")
   tab.press("tab")
   expect tab.is_visible("Pour")
-}
-
-// Waits in view, and returns whether the glass's clock went on all the while. With so few frames,
-// the world runs slowly.
-fn is_one_glass_for(tab: BrowserTab, minutes: Int) -> Bool {
-  tab.set_gpu_drawing(false)
-  tab.set_frame_rate(1)
-  for _ in 0..minutes {
-    before = seconds_on_clock(tab)
-    wait(1m)
-    if seconds_on_clock(tab) <= before { return false }
-  }
-
-  true
 }
 
 test "a glass that she poured is still there after eleven minutes, and so is its Height" {

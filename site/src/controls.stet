@@ -4,12 +4,12 @@ import shading { Vec2 }
 import ./history { Stop }
 import ./physics/cooling { Touches }
 import ./physics/pour { Pour, fastest, highest, lowest, slowest }
-import ./scene/layout { full_level, half_width, lowest_spout_y, rim_y, strip_left }
+import ./scene/layout { full_level, half_width, is_on_strip, lowest_spout_y, rim_y, strip_left }
 import ./scene/lens { Lens }
 import ./serving { Wishes }
 import ./world { Status }
 
-type Grip = jug | hand | ice | spoon
+type Grip = jug | hand | ice | spoon | strip
 
 // A button holds the ice or the hand at this height.
 const middle_height: F32 = 78
@@ -36,11 +36,14 @@ fn serve_fresh_glass() {
 
 pub fn look_at(moment: Size) {
   @has_had_a_hand = true
-  for pointer in @grips.keys() { let_go(pointer) }
+  let_go_of(held => held != :strip)
   @wishes.looking_at = moment
 }
 
-pub fn back_to_now() { @wishes.looking_at = none }
+pub fn back_to_now() {
+  let_go_of(held => held == :strip)
+  @wishes.looking_at = none
+}
 
 task notice_hiding {
   loop {
@@ -61,6 +64,7 @@ task serve_when_idle {
 }
 
 fn grip_at(place: Vec2, status: Status) -> Grip? {
+  if is_on_strip(status.camera, place) { return :strip }
   if place.x >= strip_left or @is_looking_back { return none }
   if place.y < rim_y {
     return if status.shown(none).has_coffee and place.x > -strip_left { :jug } else { none }
@@ -82,10 +86,10 @@ pub fn grab(pointer: Int, place: Vec2, status: Status) {
   if @grips.any((_, held) => held == wanted) { return }
   @has_had_a_hand = true
   @grips[pointer] = wanted
-  drag(pointer, place)
+  drag(pointer, place, status)
 }
 
-pub fn drag(pointer: Int, place: Vec2) {
+pub fn drag(pointer: Int, place: Vec2, status: Status) {
   held = @grips.get(pointer) else return
   match held {
     :jug => {
@@ -96,6 +100,10 @@ pub fn drag(pointer: Int, place: Vec2) {
     :hand => @wishes.touches.hand = height_held_at(place)
     :spoon => @wishes.spoon_at = place
     :ice => @wishes.touches.ice = height_held_at(place)
+    :strip => {
+      look_at(status.moment_nearest(place.x) else return)
+      @wishes.is_holding_strip = true
+    }
   }
 }
 
@@ -105,6 +113,13 @@ pub fn let_go(pointer: Int) {
   held = @grips.swap_remove(pointer) else return
   if held == :jug { @wishes.is_pouring = false }
   if held == :spoon { @wishes.spoon_at = none }
+  if held == :strip { @wishes.is_holding_strip = false }
+}
+
+fn let_go_of(is_dropped: fn(Grip) -> Bool) {
+  for pointer, held in copy @grips {
+    if is_dropped(held) { let_go(pointer) }
+  }
 }
 
 pub view Controls(shown: Stop, children: view()) {

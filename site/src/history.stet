@@ -77,12 +77,24 @@ pub fn History.shown(self, looking_at: Size?) -> read Serving {
   if looking_at is some(moment) { @moments[moment] } else { @now }
 }
 
-// What the page needs to know about a moment, or about the present.
-pub data Stop { story: Story = Story {}, has_coffee: Bool = true, touches: Touches = Touches {} }
+// What the page needs to know about a moment, or about the present. `place` is on the strip.
+pub data Stop {
+  place: F32 = 0,
+  story: Story = Story {},
+  has_coffee: Bool = true,
+  touches: Touches = Touches {},
+}
 
 // There's one for each moment, and then one for the present.
-pub fn History.stops(self) -> List<Stop> { @moments.map(moment => stop_at(moment)) + [stop_at(@now)] }
+pub fn History.stops(self) -> List<Stop> {
+  @moments.map(moment => @stop_at(moment)) + [@stop_at(@now)]
+}
 
-fn stop_at(serving: Serving) -> Stop {
-  Stop { story: serving.story, has_coffee: serving.jug.share > 0, touches: serving.touches }
+fn History.stop_at(self, serving: Serving) -> Stop {
+  Stop {
+    place: @chart.place_of(serving.surveys_taken()),
+    story: serving.story,
+    has_coffee: serving.jug.share > 0,
+    touches: serving.touches,
+  }
 }

@@ -33,7 +33,7 @@ pub fn press(event: KeyEvent, status: Status) {
   if direction_of(event.key) is some(direction) {
     event.prevent_default()
     @place = kept_in_view(@place + direction * stride, status.camera)
-    controls.drag(pointer, @place)
+    controls.drag(pointer, @place, status)
   } else if event.key == " " {
     event.prevent_default()
     if event.repeat { return }

@@ -32,7 +32,7 @@ pub view LookBack(stops: [Stop]) {
           <Icon name={icons.skip_forward}/>"Back to now"
         </button>
       } else {
-        <p>"Slide back to see an earlier moment."</p>
+        <p>"Or press the strip, to see an earlier moment."</p>
       }
     </div>
   </div>

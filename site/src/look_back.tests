@@ -2,10 +2,35 @@
 import shading { vec2 }
 import test_tabs { BrowserTab, css, wait }
 import ./visitor {
-  Color, color, figures, is_looking_back, open_cafe, point, run_to, runs_down, slide, touch, watch,
+  Color, along_strip, color, figures, is_looking_back, is_one_glass_for, open_cafe, point,
+  point_in_close_up, times_of_next, run_to, runs_down, slide, touch, watch,
 }
 
 with test_tabs
+
+// When the first glass has its births and its mergers, in seconds.
+const first_births: List<Int> = [132, 164, 173, 186, 192, 197, 214]
+const first_mergers: List<Int> = [499, 523]
+
+// The first glass has had 78 surveys by 1:01, and from then on they're evenly spaced.
+fn surveys_by(seconds: Int) -> F32 { 78 + ((F32(seconds) - 61.19) / 2.16).ceil() }
+
+// Where a time is on the strip, once the first glass's clock has reached `now`.
+fn x_of(tab: BrowserTab, seconds: Int, now: Int) -> F32 {
+  along_strip(tab, surveys_by(seconds) / surveys_by(now))
+}
+
+// How many things of a color are on the strip at those times, each at a height of its own.
+fn count_marks(tab: BrowserTab, times: [Int], now: Int, matches: fn(Color) -> Bool) -> Int {
+  var heights = List<F32>()
+  for seconds in times {
+    for y in runs_down(tab, x_of(tab, seconds, now), matches, stride: 0.8) {
+      if heights.all(seen => (seen - y).abs() > 4) { heights.push(y) }
+    }
+  }
+
+  heights.size
+}
 
 fn moment_count(tab: BrowserTab) -> Int {
   (tab.attribute("Look back", "max") else panic("there's no max")).to_int() else panic("no number")
@@ -35,6 +60,8 @@ test "case 1: a moment is shown just as it was, and nothing moves while she look
   seventh: List<Text> = ["4", "41.0 °C", "3:02", "3 births", "0 mergers"]
   expect figures(tab) == seventh and runs_down(tab, 42, seen => seen.is_white()).size == 3
   expect is_looking_back(tab) and ["Pour", "Ice", "Warm hand"].all(label => tab.is_disabled(label))
+  expect count_marks(tab, first_births, 730, seen => seen.is_gold()) == 7
+  expect count_marks(tab, first_mergers, 730, seen => seen.is_blue()) == 2
 
   before = picture(tab)
   tab.set_gpu_drawing(false)
@@ -83,7 +110,7 @@ test "looking back lets go of whatever fingers and keys hold, and nothing can be
   wait(300ms)
   expect tab.is_visible("Stop") and tab.count(css(".ring.holding")) == 1
 
-  tab.press_in("Look back", "left")
+  touch(tab, 5, vec2(120, -40))
   expect tab.count(css(".ring.holding")) == 0 and tab.attribute("Ice", "aria-pressed") == "false"
   tab.press_in(css("canvas"), "space")
   touch(tab, 3, vec2(-55, -40))
@@ -91,7 +118,63 @@ test "looking back lets go of whatever fingers and keys hold, and nothing can be
   tab.press_in("Look back", "right")
   slide(tab, 1, vec2(0, -177))
   slide(tab, 2, vec2(55, 8))
-  expect tab.is_visible("Pour") and tab.value("Height") == "10"
+  slide(tab, 5, vec2(100, -40))
+  expect not is_looking_back(tab) and tab.is_visible("Pour") and tab.value("Height") == "10"
   expect tab.texts(css("[aria-pressed=true]")) == ["Ice", "Latte"]
   expect tab.count(css(".ring.holding")) == 0
+}
+
+// The middles of the dark lines that cross the milk near the strip's foot.
+fn cursor_edges(tab: BrowserTab, to: F32) -> List<F32> {
+  (left, right) = (along_strip(tab, 0), along_strip(tab, to))
+  List
+    .filled_by(((right - left) * 3).to_int_clamped(0, 999), k => left + 1 + F32(k) / 3)
+    .filter(x => color(tab, x, -3).r < 170)
+}
+
+test "pressing or dragging on the strip chooses the nearest moment, and a cursor marks it" {
+  set_time_limit(15m)
+  tab = open_cafe()
+  run_to(tab, 1, 35)
+  watch(tab, 200ms)
+  expect cursor_edges(tab, 0.8).is_empty()
+
+  // The strip has room for a hundred surveys, and its moments are 0, 64, 78 and 92 surveys along.
+  (left, right) = (along_strip(tab, 0), along_strip(tab, 1))
+  point(tab, left + (right - left) * 0.99, -60)
+  tab.pointer_down()
+  for (share, moment) in [
+    (0.99, 3), (0.86, 3), (0.84, 2), (0.33, 1), (0.31, 0), (0.72, 2), (0.7, 1),
+  ] {
+    point_in_close_up(tab, left + (right - left) * F32(share), -60)
+    wait(200ms)
+    expect tab.value("Look back") == "{moment}" and is_looking_back(tab)
+  }
+
+  tab.pointer_up()
+  point(tab, right, -60)
+  watch(tab, 200ms)
+  edges = cursor_edges(tab, 0.8)
+  expect tab.value("Look back") == "1" and not edges.is_empty()
+  expect edges.all(x => (x - along_strip(tab, 0.64)).abs() < 1.5)
+}
+
+test "case 2: looking back leaves the glass alone, and sends the barista away" {
+  set_time_limit(15m)
+  tab = open_cafe()
+  run_to(tab, 5, 0)
+  point(tab, along_strip(tab, 0.7), -60)
+  tab.pointer_down()
+  tab.pointer_up()
+  for lens in ["Heat", "Currents", "Latte"] {
+    tab.click(lens)
+    watch(tab, 300ms)
+    expect is_looking_back(tab) and color(tab, 0, -5).is_milk() == (lens == "Latte")
+  }
+
+  tab.click("Back to now")
+  expect times_of_next(tab, ".mergers", 2) == ["8:19", "8:43"]
+  run_to(tab, 10, 1)
+  expect figures(tab) == ["6", "37.9 °C", "10:01", "7 births", "2 mergers"]
+  expect is_one_glass_for(tab, 6)
 }

@@ -22,6 +22,7 @@ pub data Wishes {
   lens: Lens = :latte,
   is_hurried: Bool = false,
   looking_at: Size? = none,
+  is_holding_strip: Bool = false,
 }
 
 // `boundaries` has the heights of those that were counted at the latest survey. `touches` is where

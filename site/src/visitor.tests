@@ -32,13 +32,20 @@ pub fn watch(tab: BrowserTab, time: Duration) {
   wait(200ms)
 }
 
-pub fn is_looking_back(tab: BrowserTab) -> Bool { tab.has_text(role(:status), "You're looking back") }
+pub fn is_looking_back(tab: BrowserTab) -> Bool {
+  tab.has_text(role(:status), "You're looking back")
+}
 
 // The camera moves in soon after the jug empties. Pour is always disabled while she looks back, and
 // in these tests only the first moment has a jug.
 pub fn camera_of(tab: BrowserTab) -> Camera2d {
   canvas = tab.bounding_box(css("canvas"))
-  has_jug = if is_looking_back(tab) { seconds_on_clock(tab) == 0 } else { tab.is_enabled(css(".pour")) }
+  has_jug = if is_looking_back(tab) {
+    seconds_on_clock(tab) == 0
+  } else {
+    tab.is_enabled(css(".pour"))
+  }
+
   layout.camera(F32(canvas.width / canvas.height), if has_jug { 0 } else { 1 })
 }
 
@@ -60,6 +67,14 @@ pub fn point(tab: BrowserTab, x: F32, y: F32) {
   tab.point_at(css("canvas"), across, down)
 }
 
+// The camera stays close for as long as the strip is held, whichever moment is shown.
+pub fn point_in_close_up(tab: BrowserTab, x: F32, y: F32) {
+  canvas = tab.bounding_box(css("canvas"))
+  camera = layout.camera(F32(canvas.width / canvas.height), 1)
+  uv = ((vec2(x, y) - camera.top_left) / camera.size).to_f64()
+  tab.point_at(css("canvas"), uv.x * canvas.width, uv.y * canvas.height)
+}
+
 pub fn touch(tab: BrowserTab, finger: Int, place: Vec2) {
   (across, down) = pixel(tab, place)
   tab.finger_down(css("canvas"), across, down, finger: finger)
@@ -79,12 +94,16 @@ pub fn seconds_on_clock(tab: BrowserTab) -> Int {
   60 * parts[0] + parts[1]
 }
 
-// The middle of each run of matching colors, going down a line through the glass's height.
-pub fn runs_down(tab: BrowserTab, x: F32, matches: fn(Color) -> Bool) -> List<F32> {
-  // This is about a pixel, since the strip's lines are only two pixels thick.
-  stride: F32 = 0.34
+// The middle of each run of matching colors, going down a line through the glass's height. The
+// usual stride is about a pixel, since the strip's lines are only two pixels thick.
+pub fn runs_down(
+  tab: BrowserTab,
+  x: F32,
+  matches: fn(Color) -> Bool,
+  stride: F32 = 0.34,
+) -> List<F32> {
   var middles = List<F32>(), length: F32 = 0
-  for k in 0..400 {
+  for k in 0..(136 / stride).round().to_int_clamped() {
     y = F32(k) * stride - 136
     if matches(color(tab, x, y)) {
       length += stride
@@ -112,5 +131,35 @@ pub fn run_to(tab: BrowserTab, minutes: Int, seconds: Int) {
   while seconds_on_clock(tab) < 60 * minutes + seconds { wait(100ms) }
 }
 
+// Where a place in the scene is, if it's so far across the strip.
+pub fn along_strip(tab: BrowserTab, share: F32) -> F32 { layout.strip_x(camera_of(tab), share) }
+
 // The figures in the heading, and then those above the strip.
 pub fn figures(tab: BrowserTab) -> List<Text> { tab.texts(css("dd, .key span")) }
+
+// Waits in view, and returns whether the glass's clock went on all the while. With so few frames,
+// the world runs slowly.
+pub fn is_one_glass_for(tab: BrowserTab, minutes: Int) -> Bool {
+  tab.set_gpu_drawing(false)
+  tab.set_frame_rate(1)
+  for _ in 0..minutes {
+    before = seconds_on_clock(tab)
+    wait(1m)
+    if seconds_on_clock(tab) <= before { return false }
+  }
+
+  true
+}
+
+// What the clock reads each time that a figure goes up, for so many times.
+pub fn times_of_next(tab: BrowserTab, selector: Str, count: Int) -> List<Text> {
+  tab.set_gpu_drawing(false)
+  var times = List<Text>()
+  for _ in 0..count {
+    before = figure(tab, selector)
+    while figure(tab, selector) == before { wait(200ms) }
+    times.push(tab.texts(css(".clock"))[0])
+  }
+
+  times
+}

@@ -21,22 +21,24 @@ pub data Status { camera: Camera2d = layout.camera(1, 0), stops: List<Stop> = [S
 
 pub fn Status.shown(self, looking_at: Size?) -> Stop { @stops[looking_at else (@stops.size - 1)] }
 
+// `x` is across the scene.
+pub fn Status.moment_nearest(self, x: F32) -> Size? {
+  distances = @stops[..@stops.size - 1].map(stop => (layout.strip_x(@camera, stop.place) - x).abs())
+  distances.find(try distances.min())
+}
+
 pub type World {
   history: History,
   fields: Fields,
   flecks: Flecks,
   strip: Strip,
   looking_at: Size? = none,
+  closeness: F32 = 0,
   seconds_in_glass: F64 = 0.0,
 }
 
 pub fn World.new(wishes: Wishes) -> World {
-  World {
-    history: History(wishes),
-    fields: Fields(),
-    flecks: Flecks(),
-    strip: Strip(),
-  }
+  World { history: History(wishes), fields: Fields(), flecks: Flecks(), strip: Strip() }
 }
 
 // What a lost GPU held is only pictures, which can be made again.
@@ -49,7 +51,11 @@ pub fn World.move_to_new_gpu(edit self) {
 pub fn World.advance(edit self, ticks: Int, wishes: Wishes) {
   @history.advance(ticks, wishes)
   @strip.catch_up(@history.chart)
-  snapshot = @history.shown(wishes.looking_at).simulation.snapshot()
+  shown = @history.shown(wishes.looking_at)
+
+  // The camera keeps still while the strip is held, or the strip would move under the finger.
+  if not wishes.is_holding_strip { @closeness = smoothstep(0, 1, shown.jug.gone) }
+  snapshot = shown.simulation.snapshot()
   @fields.load(snapshot)
 
   // The flecks can't ride the currents from one moment to another, so they're scattered afresh.
@@ -64,22 +70,18 @@ pub fn World.advance(edit self, ticks: Int, wishes: Wishes) {
 }
 
 pub fn World.status(self, aspect: F32) -> Status {
-  Status { camera: @camera(aspect), stops: @history.stops() }
-}
-
-fn World.camera(self, aspect: F32) -> Camera2d {
-  layout.camera(aspect, smoothstep(0, 1, @history.shown(@looking_at).jug.gone))
+  Status { camera: layout.camera(aspect, @closeness), stops: @history.stops() }
 }
 
 pub fn World.draw(self, canvas: HTMLCanvasElement, lens: Lens) {
   frame = graphics.Frame.new(canvas)
-  camera = @camera(F32(frame.width) / F32(frame.height))
+  camera = layout.camera(F32(frame.width) / F32(frame.height), @closeness)
   shown = @history.shown(@looking_at)
   (time, degrees) = (F32(shown.ticks) / F32(ticks_per_second), F32(shown.story.degrees))
   frame.render_to_screen(black, (edit pass) => {
     pass.camera = camera
     cafe.draw(edit pass, time)
-    @strip.draw(edit pass, @history.chart, shown.boundaries)
+    @strip.draw(edit pass, @history.chart, shown, @looking_at is not none)
     steam.draw(edit pass, @fields.level, degrees, time)
     liquid.draw(edit pass, @fields, lens, degrees)
     @flecks.draw(edit pass, @fields, lens)

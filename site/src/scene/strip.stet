@@ -7,10 +7,11 @@ import shading {
 }
 import ../chart { Chart, full_capacity }
 import ../physics/grid { rows }
+import ../serving { Serving }
 import ../simulation { Survey }
 import ./layout { box, full_level, outer_half_width, strip_left, strip_right, strip_x }
 import ./liquid { latte_color }
-import ./shapes { coverage, draw_within, glow, paint, rounded_box }
+import ./shapes { coverage, draw_within, glow, paint, rounded_box, segment }
 
 // The paper has two texels for each millimeter of height.
 const paper_height = 2 * rows
@@ -18,7 +19,10 @@ const paper_height = 2 * rows
 // These match the key in style.css.
 const birth_color = srgb(0xffd23f)
 const merger_color = srgb(0x5fd4f0)
+
 const frame_color = srgb(0xa98a5c)
+const backing_color = srgb(0x1c110a)
+const cursor_color = srgb(0xf4e8d5)
 
 // `paper` is a loop, with a column for each survey. A texel has the drink's strength, how much line
 // there is, and whether there was any liquid.
@@ -49,7 +53,7 @@ fn texel_at(survey: Survey, height: F32) -> Rgba {
   rgba(survey.profile[row], line, if height < survey.level { 1 } else { 0 }, 1)
 }
 
-pub fn Strip.draw(self, edit pass: RenderPass, chart: Chart, boundaries: [F32]) {
+pub fn Strip.draw(self, edit pass: RenderPass, chart: Chart, shown: Serving, has_cursor: Bool) {
   right = strip_right(pass.camera)
   pitch = (right - strip_left) * chart.pitch()
   now_x = strip_x(pass.camera, chart.place_of(chart.surveys_taken()))
@@ -62,7 +66,9 @@ pub fn Strip.draw(self, edit pass: RenderPass, chart: Chart, boundaries: [F32]) 
     paper_color(at, texel, right, coverage(at.x - now_x))
   })
 
-  draw_pointers(edit pass, boundaries, now_x)
+  shown_x = strip_x(pass.camera, chart.place_of(shown.surveys_taken()))
+  if has_cursor { draw_cursor(edit pass, shown_x) }
+  draw_pointers(edit pass, shown.boundaries, shown_x)
   draw_marks(edit pass, chart)
 }
 
@@ -79,10 +85,26 @@ fn paper_color(at: Vec2, texel: Rgba, right: F32, written: F32) -> Rgba {
   paint(backing, ink, coverage(outside) * texel.b * written)
 }
 
-// Each counted boundary has a pointer beside the glass, and one at the strip's newest edge.
-fn draw_pointers(edit pass: RenderPass, boundaries: [F32], now_x: F32) {
-  tips =
-    boundaries.flat_map(height => [vec2(outer_half_width + 1, -height), vec2(now_x + 0.5, -height)])
+// It has a dark edge, so that it shows against the milk too.
+fn draw_cursor(edit pass: RenderPass, x: F32) {
+  (top, bottom) = (vec2(x, -full_level - 2), vec2(x, 0))
+  draw_within(edit pass, Quad.stroke(top, bottom, 4), at => {
+    outline = min(segment(at, top, bottom) - 0.45, (at - top).length() - 2)
+    paint(
+      paint(transparent, backing_color, coverage(outline - 0.6)),
+      cursor_color,
+      coverage(outline),
+    )
+  })
+}
+
+// Each counted boundary has a pointer beside the glass, and one on the strip at the time that's
+// shown.
+fn draw_pointers(edit pass: RenderPass, boundaries: [F32], shown_x: F32) {
+  tips = boundaries.flat_map(height => [
+    vec2(outer_half_width + 1, -height),
+    vec2(shown_x + 0.5, -height),
+  ])
   pass.draw_quads(
     gpu.Buffer.of(tips),
     :alpha,
@@ -120,7 +142,7 @@ fn draw_marks(edit pass: RenderPass, chart: Chart) {
 // A new badge is larger for a moment, to catch the eye.
 fn Badge.color_at(self, place: Vec2) -> Rgba {
   at = (place - @at) / (1 + 0.7 * smoothstep(10, 0, @age))
-  backing = paint(transparent, srgb(0x1c110a), coverage(at.length() - 2.3))
+  backing = paint(transparent, backing_color, coverage(at.length() - 2.3))
   if @is_birth {
     paint(
       backing,
