@@ -17,6 +17,10 @@ var screen: HTMLCanvasElement? = none
 var has_gpu: Bool? = none
 var gpus_found = 0
 var status = Status {}
+
+// The moments that she has gone on from since the last frame. Only a frame can reach the world.
+var goings_on = List<Size>()
+
 live shown = @status.shown(controls.wishes.looking_at)
 
 // A browser may take its GPU away, as after a long sleep, and then have none for a while.
@@ -39,6 +43,7 @@ task play {
 
   // The last glass's moments mustn't be offered while this one waits for a frame or a GPU.
   @status = Status { camera: @status.camera }
+  @goings_on.clear()
   await until @has_gpu == true
   var world = World(controls.wishes), gpu_in_use = @gpus_found
   var last_frame = await Window.next_frame(), ticks_due = 0.5
@@ -49,6 +54,7 @@ task play {
     await until @has_gpu == true
     if gpu_in_use != @gpus_found { world.move_to_new_gpu() }
     gpu_in_use = @gpus_found
+    for moment in @goings_on.take() { world.go_on_from(moment) }
 
     // The gap is limited, so that a slow machine runs the world slowly and doesn't fall behind.
     pace = if controls.wishes.is_hurried { 3.0 } else { 1.0 }
@@ -60,6 +66,14 @@ task play {
     world.draw(canvas, controls.wishes.lens)
     @status = world.status(F32(canvas.width) / F32(canvas.height))
   }
+}
+
+// The later moments go from the page at once, since without a GPU the next frame may be far off.
+fn go_on_from(moment: Size) {
+  stop = copy @status.stops[moment]
+  controls.go_on_from(stop)
+  @status.stops = @status.stops[..=moment] + [stop]
+  @goings_on.push(moment)
 }
 
 view Page() {
@@ -90,7 +104,9 @@ view Page() {
       <Scale lens={controls.wishes.lens} camera={@status.camera}/>
       if @has_gpu == false { <p class="alert">"This page needs WebGPU."</p> }
     </div>
-    <Controls shown={@shown}><LookBack stops={@status.stops}/></Controls>
+    <Controls shown={@shown}>
+      <LookBack stops={@status.stops} on.go_on={go_on_from(value)}/>
+    </Controls>
   </main>
 }
 

@@ -31,6 +31,15 @@ pub fn Chart.record(edit self, take survey: Survey) {
   @surveys.push(survey)
 }
 
+// Drops the surveys after so many had been taken, and returns them.
+pub fn Chart.cut_back(edit self, surveys_taken: Int) -> List<Survey> {
+  proved require @slid_off <= surveys_taken <= @surveys_taken()
+  claim @slid_off == old @slid_off and @surveys_taken() == surveys_taken
+  claim identical(@surveys + result, old @surveys)
+
+  @surveys.split_off(surveys_taken - @slid_off)
+}
+
 // How much of the strip's width each survey has.
 pub fn Chart.pitch(self) -> F32 { 1 / F32(max(@surveys.size, first_room)) }
 

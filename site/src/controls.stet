@@ -45,6 +45,14 @@ pub fn back_to_now() {
   @wishes.looking_at = none
 }
 
+// From here on, she's asking for what she was at that moment, but for no pour.
+pub fn go_on_from(moment: Stop) {
+  back_to_now()
+  @wishes.is_pouring = false
+  @wishes.pour.lands_at = moment.lands_at
+  @wishes.touches = moment.touches
+}
+
 task notice_hiding {
   loop {
     @is_in_view = Window.is_visible()

@@ -1,6 +1,7 @@
 // One glass's present, and the earlier moments that it has kept.
 import ./chart { Capacity, Chart, full_capacity }
 import ./physics/cooling { Touches }
+import ./physics/pour { Pour }
 import ./serving { Serving, Wishes }
 import ./story { Story }
 
@@ -20,6 +21,10 @@ pub type History {
   claim every j in 0..@moments.size {
     every i in 0..j { @moments[i].surveys_taken() < @moments[j].surveys_taken() }
   }
+  // Nothing else takes the present back.
+  claim every method except [go_on_from] {
+    @now.ticks > old @now.ticks or identical(@now, old @now)
+  }
 
 pub fn History.new(wishes: Wishes, capacity: Capacity = full_capacity) -> History {
   claim result.moments.size == 1 and identical(result.moments[0], result.now)
@@ -31,6 +36,8 @@ pub fn History.new(wishes: Wishes, capacity: Capacity = full_capacity) -> Histor
 pub fn History.advance(edit self, ticks: Int, wishes: Wishes) {
   // Looking back leaves the glass alone.
   claim if wishes.looking_at is not none { identical(self, old self) }
+  claim never uses History.go_on_from
+  claim never uses Serving.duplicate except [History.tick]
 
   if wishes.looking_at is not none { return }
   for _ in 0..ticks { @tick(wishes) }
@@ -71,6 +78,16 @@ fn half_minute_of(serving: Serving) -> Int {
   serving.story.seconds.to_int_clamped() / seconds_between_moments
 }
 
+pub fn History.go_on_from(edit self, moment: Size) {
+  require moment < @moments.size
+  claim identical(@now, (old @moments)[moment])
+  claim identical(@moments[..], (old @moments)[..moment + 1])
+
+  @now = @moments[moment].duplicate()
+  @moments.truncate(moment + 1)
+  _ = @chart.cut_back(@now.surveys_taken())
+}
+
 pub fn History.shown(self, looking_at: Size?) -> read Serving {
   claim identical(result, if looking_at is some(moment) { @moments[moment] } else { @now })
 
@@ -83,6 +100,7 @@ pub data Stop {
   story: Story = Story {},
   has_coffee: Bool = true,
   touches: Touches = Touches {},
+  lands_at: F32 = Pour {}.lands_at,
 }
 
 // There's one for each moment, and then one for the present.
@@ -96,5 +114,6 @@ fn History.stop_at(self, serving: Serving) -> Stop {
     story: serving.story,
     has_coffee: serving.jug.share > 0,
     touches: serving.touches,
+    lands_at: serving.lands_at,
   }
 }

@@ -1,4 +1,6 @@
-import ./simulation { ticks_per_survey }
+import random
+import shading { vec2 }
+import ./simulation { Survey, are_the_same, ticks_per_survey }
 
 const untouched = Wishes { is_pouring: false }
 
@@ -22,4 +24,68 @@ test "a moment is kept at the first survey of each half minute, until it slides 
   }
 
   expect clock[75] > 120.0 and history.moments[0].story.seconds > 60.0
+}
+
+// Pouring and stirring are rare and brief, since the clock hardly moves while they last.
+fn some_wishes(edit dice: random.Rng) -> (Wishes, Int) {
+  is_rough = dice.below(5) == 0
+  wishes = Wishes {
+    pour: Pour { height: 1 + dice.below(50), lands_at: F32(dice.below(72)) },
+    is_pouring: is_rough and dice.below(2) == 0,
+    spoon_at: if is_rough { vec2(F32(dice.below(50) - 25), -60) } else { none },
+    touches: Touches {
+      hand: if dice.below(2) == 0 { F32(dice.below(100)) } else { none },
+      ice: if dice.below(2) == 0 { F32(dice.below(100)) } else { none },
+    },
+  }
+
+  (wishes, dice.below(if is_rough { 45 } else { 200 }))
+}
+
+// The model never goes back. It's a new glass, which gets just the handling that wasn't dropped.
+test "however often she goes back, she has the glass that the kept handling alone would make" {
+  set_time_limit(10m)
+  var dice = random.new(each(1, 2, 3)), history = History(untouched), kept = List<Wishes>()
+  for _ in 0..4 {
+    enough = history.moments.size + 2
+    while history.moments.size < enough {
+      (wishes, ticks) = some_wishes(edit dice)
+      history.advance(ticks, wishes)
+      kept.grow_by(ticks, wishes)
+      history.advance(50, Wishes { ..wishes, looking_at: dice.below(history.moments.size) })
+    }
+
+    moment = history.moments.size - 1 - dice.below(3)
+    history.go_on_from(moment)
+    kept.truncate(history.now.ticks)
+    expect history.moments.size == moment + 1
+  }
+
+  (last_wishes, _) = some_wishes(edit dice)
+  history.advance(100, last_wishes)
+  kept.grow_by(100, last_wishes)
+
+  var model = Serving(untouched.pour), surveys = List<Survey>()
+  for wishes in kept {
+    if model.tick(wishes) is some(survey) { surveys.push(survey) }
+  }
+
+  now = history.now
+  expect are_the_same(now.simulation, model.simulation) and history.chart.surveys == surveys
+  expect (now.jug, now.hand, now.ice, now.spoon) == (model.jug, model.hand, model.ice, model.spoon)
+  expect now.story == model.story and now.story.seconds > 60.0
+}
+
+test "she can go on from a moment at the very edge of the strip" {
+  set_time_limit(5m)
+  var history = History(untouched, capacity: 30)
+  while history.moments[0].surveys_taken() != history.chart.slid_off
+      or history.chart.slid_off == 0 {
+    history.advance(ticks_per_survey, untouched)
+  }
+
+  history.go_on_from(0)
+  expect history.chart.surveys.is_empty() and history.stops().map(stop => stop.place) == [0, 0]
+  history.advance(16 * ticks_per_survey, untouched)
+  expect history.moments.map(moment => moment.story.clock()) == ["0:30", "1:01"]
 }

@@ -4,7 +4,7 @@ import ./controls
 import ./history { Stop }
 
 // There's a stop for each moment, and then one for the present.
-pub view LookBack(stops: [Stop]) {
+pub view LookBack(stops: [Stop], on.go_on: Size) {
   present = stops.size - 1
   chosen = controls.wishes.looking_at else present
 
@@ -30,6 +30,15 @@ pub view LookBack(stops: [Stop]) {
           }
         >
           <Icon name={icons.skip_forward}/>"Back to now"
+        </button>
+        <button
+          class="primary"
+          on.click={
+            on.go_on(chosen)
+            Window.focus("look-back")
+          }
+        >
+          <Icon name={icons.play}/>"Go on from here"
         </button>
       } else {
         <p>"Or press the strip, to see an earlier moment."</p>

@@ -1,9 +1,9 @@
 // The numbered cases are those of the ticket "Let me go back, and try the same glass another way".
 import shading { vec2 }
-import test_tabs { BrowserTab, css, wait }
+import test_tabs { BrowserTab, css, role, wait }
 import ./visitor {
-  Color, along_strip, color, figures, is_looking_back, is_one_glass_for, open_cafe, point,
-  point_in_close_up, times_of_next, run_to, runs_down, slide, touch, watch,
+  Color, along_strip, color, figure, figures, seconds_on_clock, is_looking_back, is_one_glass_for,
+  open_cafe, point, point_in_close_up, times_of_next, run_to, runs_down, slide, touch, watch,
 }
 
 with test_tabs
@@ -177,4 +177,96 @@ test "case 2: looking back leaves the glass alone, and sends the barista away" {
   run_to(tab, 10, 1)
   expect figures(tab) == ["6", "37.9 °C", "10:01", "7 births", "2 mergers"]
   expect is_one_glass_for(tab, 6)
+}
+
+// A moment is named by the half minute that it begins.
+fn go_on_from(tab: BrowserTab, minutes: Int, seconds: Int) {
+  tab.type("Look back", "{2 * minutes + seconds / 30}")
+  tab.click("Go on from here")
+}
+
+test "case 3: left alone again, a glass has the same births and mergers at the same times" {
+  set_time_limit(15m)
+  tab = open_cafe()
+  run_to(tab, 12, 10)
+  go_on_from(tab, 2, 0)
+  wait(100ms)
+  expect figures(tab) == ["0", "41.5 °C", "2:01", "0 births", "0 mergers"]
+    and moment_count(tab) == 5
+
+  var births = List<Int>(), mergers = List<Int>()
+  while seconds_on_clock(tab) < 12 * 60 + 30 {
+    wait(200ms)
+    births.grow_to(figure(tab, ".births").to_int_clamped(), seconds_on_clock(tab))
+    mergers.grow_to(figure(tab, ".mergers").to_int_clamped(), seconds_on_clock(tab))
+  }
+
+  expect births == first_births and mergers == first_mergers and moment_count(tab) == 26
+}
+
+test "case 6: the same milk can be poured another way" {
+  set_time_limit(15m)
+  tab = open_cafe()
+  run_to(tab, 6, 0)
+  tab.type("Height", "1")
+  tab.type("Speed", "5")
+  go_on_from(tab, 0, 0)
+  tab.click("Pour")
+  run_to(tab, 5, 0)
+  expect figure(tab, ".layers") == 2.0 and tab.texts(css(".key span")) == ["1 birth", "0 mergers"]
+
+  go_on_from(tab, 0, 0)
+  watch(tab, 2s)
+  expect color(tab, -20, -130).is_wall() and color(tab, 31, -153).is_coffee()
+  expect tab.has_text(role(:status), "Warm milk") and tab.is_enabled("Pour")
+}
+
+test "going on puts the ice, the hand and the jug's aim back, and leaves her other settings" {
+  set_time_limit(15m)
+  tab = open_cafe()
+  tab.set_gpu_drawing(false)
+  tab.click("Fresh glass")
+  touch(tab, 1, vec2(55, -40))
+  tab.finger_up(finger: 1)
+  run_to(tab, 0, 32)
+  for label in ["Ice", "Warm hand", "Hurry", "Currents"] { tab.click(label) }
+  touch(tab, 1, vec2(-20, -167))
+  tab.finger_up(finger: 1)
+  tab.click("Pour")
+  wait(300ms)
+
+  go_on_from(tab, 0, 30)
+  expect tab.texts(css("[aria-pressed=true]")) == ["Ice", "Currents", "Hurry"]
+  expect tab.is_visible("Pour") and tab.value("Height") == "10" and tab.is_focused("Look back")
+  tab.click("Latte")
+  watch(tab, 600ms)
+  expect color(tab, 57, -34).is_blue() and color(tab, -50, -83).is_wall()
+  expect color(tab, -20, -135).is_wall() and color(tab, 0, -135).is_wall()
+  tab.click("Pour")
+  watch(tab, 600ms)
+  expect color(tab, 0, -135).is_coffee() and color(tab, -20, -135).is_wall()
+}
+
+test "she can go on, look back and go on again while there's no GPU" {
+  set_time_limit(15m)
+  tab = open_cafe()
+  tab.set_gpu_drawing(false)
+  tab.click("Fresh glass")
+  run_to(tab, 1, 35)
+  tab.lose_gpu(missing_for: 3s)
+  wait(200ms)
+  go_on_from(tab, 1, 0)
+  expect moment_count(tab) == 3 and seconds_on_clock(tab) == 61
+  go_on_from(tab, 0, 30)
+  tab.type("Look back", "1")
+  wait(6s)
+  expect moment_count(tab) == 2 and seconds_on_clock(tab) == 30 and is_looking_back(tab)
+
+  tab.lose_gpu(missing_for: 3s)
+  wait(200ms)
+  tab.click("Go on from here")
+  tab.click("Fresh glass")
+  expect moment_count(tab) == 1
+  wait(6s)
+  expect moment_count(tab) == 1 and 0 < seconds_on_clock(tab) < 30
 }

@@ -26,7 +26,8 @@ pub data Wishes {
 }
 
 // `boundaries` has the heights of those that were counted at the latest survey. `touches` is where
-// the ice and the hand were last asked to be, which they may not have reached yet.
+// the ice and the hand were last asked to be, which they may not have reached yet. `lands_at` is
+// where the jug was last aimed.
 pub type Serving {
   pub readonly simulation: Simulation,
   pub readonly jug: Jug,
@@ -34,13 +35,14 @@ pub type Serving {
   pub readonly ice: Hold = Hold {},
   pub readonly spoon: Spoon = Spoon {},
   pub readonly touches: Touches = Touches {},
+  pub readonly lands_at: F32,
   pub readonly story: Story = Story {},
   pub readonly boundaries: List<F32> = [],
   pub readonly ticks: Size = 0,
 }
 
 pub fn Serving.new(pour: Pour) -> Serving {
-  Serving { simulation: simulation.start(), jug: Jug(pour) }
+  Serving { simulation: simulation.start(), jug: Jug(pour), lands_at: pour.lands_at }
 }
 
 pub fn Serving.duplicate(self) -> Serving {
@@ -53,6 +55,7 @@ pub fn Serving.duplicate(self) -> Serving {
     ice: @ice,
     spoon: @spoon,
     touches: @touches,
+    lands_at: @lands_at,
     story: @story,
     boundaries: @boundaries,
     ticks: @ticks,
@@ -68,7 +71,7 @@ pub fn Serving.tick(edit self, wishes: Wishes) -> Survey? {
   claim @ticks == old @ticks + 1 and (result is none) == (@ticks % ticks_per_survey != 0)
   claim if result is none { identical(@story, old @story) }
 
-  @touches = wishes.touches
+  (@touches, @lands_at) = (wishes.touches, wishes.pour.lands_at)
   @jug.tick(wishes.pour, wishes.is_pouring)
   @hand.tick(wishes.touches.hand)
   @ice.tick(wishes.touches.ice)

@@ -213,3 +213,14 @@ test "the same blend makes no layers if milk spreads as fast as heat" {
   expect first.degrees - last.degrees > 1.0 and last.profile[5] > last.profile[125] + 0.3
   expect surveys.all(seen => seen.layer_count == 0)
 }
+
+pub fn are_the_same(one: Simulation, other: Simulation) -> Bool {
+  books = [one.latte.drink.lost_through_glass, one.latte.drink.lost_through_surface]
+  one.latte.drink.cells == other.latte.drink.cells
+    and one.latte.drink.in_jug == other.latte.drink.in_jug
+    and books == [other.latte.drink.lost_through_glass, other.latte.drink.lost_through_surface]
+    and one.latte.currents == other.latte.currents
+    and (one.latte.seconds, one.latte.step_seconds)
+      == (other.latte.seconds, other.latte.step_seconds)
+    and (one.census, one.surveyed_at_ms) == (other.census, other.surveyed_at_ms)
+}

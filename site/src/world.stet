@@ -49,6 +49,7 @@ pub fn World.move_to_new_gpu(edit self) {
 }
 
 pub fn World.advance(edit self, ticks: Int, wishes: Wishes) {
+  if wishes.looking_at != @looking_at { @cut_to(wishes.looking_at) }
   @history.advance(ticks, wishes)
   @strip.catch_up(@history.chart)
   shown = @history.shown(wishes.looking_at)
@@ -57,16 +58,22 @@ pub fn World.advance(edit self, ticks: Int, wishes: Wishes) {
   if not wishes.is_holding_strip { @closeness = smoothstep(0, 1, shown.jug.gone) }
   snapshot = shown.simulation.snapshot()
   @fields.load(snapshot)
-
-  // The flecks can't ride the currents from one moment to another, so they're scattered afresh.
-  if wishes.looking_at != @looking_at {
-    (@flecks, @seconds_in_glass) = (Flecks(level: snapshot.level), snapshot.seconds)
-  }
-
-  @looking_at = wishes.looking_at
   ticks_passed = if @looking_at is none { ticks } else { 0 }
   @flecks.drift(@fields, F32(ticks_passed), F32(snapshot.seconds - @seconds_in_glass))
   @seconds_in_glass = snapshot.seconds
+}
+
+pub fn World.go_on_from(edit self, moment: Size) {
+  @history.go_on_from(moment)
+  @strip.cut_back(@history.chart)
+  @cut_to(none)
+}
+
+// The flecks can't ride the currents from one moment to another, so they're scattered afresh.
+fn World.cut_to(edit self, looking_at: Size?) {
+  @looking_at = looking_at
+  snapshot = @history.shown(looking_at).simulation.snapshot()
+  (@flecks, @seconds_in_glass) = (Flecks(level: snapshot.level), snapshot.seconds)
 }
 
 pub fn World.status(self, aspect: F32) -> Status {

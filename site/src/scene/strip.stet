@@ -42,6 +42,11 @@ pub fn Strip.catch_up(edit self, chart: Chart) {
   @surveys_drawn = chart.surveys_taken()
 }
 
+// The slivers after those of this chart are no longer wanted, and will be drawn over.
+pub fn Strip.cut_back(edit self, chart: Chart) {
+  @surveys_drawn = min(@surveys_drawn, chart.surveys_taken())
+}
+
 fn Strip.add_sliver(self, number: Size, survey: Survey) {
   sliver = gpu.Buffer.of(List.filled_by(paper_height, y => texel_at(survey, (F32(y) + 0.5) / 2)))
   @paper.fill_part(number % full_capacity, 0, 1, paper_height, (_, y) => sliver.items()[y])
