@@ -37,6 +37,7 @@ canvas:not(:focus-visible) ~ .for-keys { display: none; }
 .heading dl { display: flex; flex-wrap: wrap; gap: 0 1.3rem; margin: 0.8rem 0; }
 .heading dt { color: #bfb39f; font-size: 0.7rem; letter-spacing: 0.08em; text-transform: uppercase; }
 .heading dd { margin: 0; font-size: 1.3rem; font-variant-numeric: tabular-nums; }
+.heading .last-try::after { content: ""; display: inline-block; width: 1.6rem; margin-left: 0.5rem; border-top: 3px dashed #ff5c9e; vertical-align: middle; }
 .heading p { margin: 0; color: #dccfba; }
 .heading .hint { margin-top: 0.6rem; color: #a9a290; font-size: 0.8rem; }
 

@@ -13,6 +13,9 @@ pub view Heading(shown: Stop, is_looking_back: Bool, is_touching: Bool) {
     <h1>"Layers in a Latte"</h1>
     <dl>
       <div><dt>"Layers"</dt><dd class="layers">{story.layer_count}</dd></div>
+      if shown.last_try_layers is some(count) {
+        <div><dt>"Last try"</dt><dd class="last-try">{count}</dd></div>
+      }
       <div><dt>"Warmth"</dt><dd class="degrees">"{story.degrees.to_fixed(1)} °C"</dd></div>
       <div><dt>"Time"</dt><dd class="clock">{story.clock()}</dd></div>
     </dl>

@@ -1,5 +1,6 @@
 // One glass's present, and the earlier moments that it has kept.
 import ./chart { Capacity, Chart, full_capacity }
+import ./last_try { LastTry }
 import ./physics/cooling { Touches }
 import ./physics/pour { Pour }
 import ./serving { Serving, Wishes }
@@ -12,6 +13,7 @@ pub type History {
   pub readonly now: Serving,
   pub readonly moments: List<Serving>,
   pub readonly chart: Chart,
+  pub readonly last_try: LastTry? = none,
 }
   // The strip ends at the present, and every moment is on it.
   claim @chart.surveys_taken() == @now.surveys_taken()
@@ -25,6 +27,7 @@ pub type History {
   claim every method except [go_on_from] {
     @now.ticks > old @now.ticks or identical(@now, old @now)
   }
+  claim every method except [go_on_from] { identical(@last_try, old @last_try) }
 
 pub fn History.new(wishes: Wishes, capacity: Capacity = full_capacity) -> History {
   claim result.moments.size == 1 and identical(result.moments[0], result.now)
@@ -83,9 +86,17 @@ pub fn History.go_on_from(edit self, moment: Size) {
   claim identical(@now, (old @moments)[moment])
   claim identical(@moments[..], (old @moments)[..moment + 1])
 
+  // Just what's cut from the strip becomes the last try.
+  claim any LastTry.new(parting, dropped) returned made {
+    identical(parting, @now)
+      and identical(@chart.surveys + dropped, old @chart.surveys)
+      and identical(@last_try, some(made))
+  }
+
   @now = @moments[moment].duplicate()
   @moments.truncate(moment + 1)
-  _ = @chart.cut_back(@now.surveys_taken())
+  dropped = @chart.cut_back(@now.surveys_taken())
+  @last_try = LastTry(@now, dropped)
 }
 
 pub fn History.shown(self, looking_at: Size?) -> read Serving {
@@ -98,6 +109,7 @@ pub fn History.shown(self, looking_at: Size?) -> read Serving {
 pub data Stop {
   place: F32 = 0,
   story: Story = Story {},
+  last_try_layers: Int? = none,
   has_coffee: Bool = true,
   touches: Touches = Touches {},
   lands_at: F32 = Pour {}.lands_at,
@@ -112,6 +124,7 @@ fn History.stop_at(self, serving: Serving) -> Stop {
   Stop {
     place: @chart.place_of(serving.surveys_taken()),
     story: serving.story,
+    last_try_layers: @last_try?.at(serving.story.seconds)?.layer_count,
     has_coffee: serving.jug.share > 0,
     touches: serving.touches,
     lands_at: serving.lands_at,

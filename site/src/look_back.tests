@@ -185,13 +185,24 @@ fn go_on_from(tab: BrowserTab, minutes: Int, seconds: Int) {
   tab.click("Go on from here")
 }
 
+fn last_try(tab: BrowserTab) -> F64? {
+  if tab.is_visible("Last try") { figure(tab, ".last-try") } else { none }
+}
+
+// The heights of the dashed lines within half a dash or so of a place on the strip.
+fn dashes_near(tab: BrowserTab, x: F32) -> List<F32> {
+  newest = along_strip(tab, 1) - 1.3
+  runs_down(tab, newest - 5 * ((newest - x) / 5).round(), seen => seen.is_pink())
+}
+
 test "case 3: left alone again, a glass has the same births and mergers at the same times" {
   set_time_limit(15m)
   tab = open_cafe()
   run_to(tab, 12, 10)
+  ended = seconds_on_clock(tab)
   go_on_from(tab, 2, 0)
   wait(100ms)
-  expect figures(tab) == ["0", "41.5 °C", "2:01", "0 births", "0 mergers"]
+  expect figures(tab) == ["0", "0", "41.5 °C", "2:01", "0 births", "0 mergers"]
     and moment_count(tab) == 5
 
   var births = List<Int>(), mergers = List<Int>()
@@ -199,9 +210,82 @@ test "case 3: left alone again, a glass has the same births and mergers at the s
     wait(200ms)
     births.grow_to(figure(tab, ".births").to_int_clamped(), seconds_on_clock(tab))
     mergers.grow_to(figure(tab, ".mergers").to_int_clamped(), seconds_on_clock(tab))
+    expect last_try(tab)
+      == if seconds_on_clock(tab) <= ended { figure(tab, ".layers") } else { none }
   }
 
   expect births == first_births and mergers == first_mergers and moment_count(tab) == 26
+}
+
+test "case 4: the iced glass is compared with the plain one, and then becomes the last try" {
+  set_time_limit(20m)
+  tab = open_cafe()
+  run_to(tab, 15, 0)
+  go_on_from(tab, 5, 0)
+  tab.click("Ice")
+  run_to(tab, 8, 50)
+  iced_layers = figure(tab, ".layers")
+  expect last_try(tab) == 6.0 and iced_layers != 6.0
+  run_to(tab, 14, 0)
+  expect figure(tab, ".layers") == 4.0 and last_try(tab) == 6.0
+  expect (figure(tab, ".degrees") - 31.8).abs() < 0.15
+
+  watch(tab, 200ms)
+  gap_x = along_strip(tab, 1) - 3.8
+  expect runs_down(tab, gap_x, seen => seen.is_white()).size == 3
+  expect dashes_near(tab, along_strip(tab, 1)).size == 5
+  expect runs_down(tab, gap_x, seen => seen.is_pink()).is_empty()
+  expect dashes_near(tab, x_of(tab, 270, 842)).is_empty()
+  expect dashes_near(tab, x_of(tab, 450, 842)).size == 7
+
+  go_on_from(tab, 8, 0)
+  watch(tab, 200ms)
+  expect tab.attribute("Ice", "aria-pressed") == "true" and color(tab, 57, -72).is_blue()
+  expect dashes_near(tab, x_of(tab, 450, 482)).is_empty()
+  run_to(tab, 8, 50)
+  expect figure(tab, ".layers") == iced_layers and last_try(tab) == iced_layers
+
+  go_on_from(tab, 4, 0)
+  watch(tab, 200ms)
+  expect tab.attribute("Ice", "aria-pressed") == "false" and color(tab, 64, 5).is_blue()
+}
+
+test "case 5: the last try goes by the clock, however slowly a spoon makes that run" {
+  set_time_limit(20m)
+  tab = open_cafe()
+  run_to(tab, 10, 0)
+  go_on_from(tab, 5, 0)
+  point(tab, -15, -20)
+  tab.pointer_down()
+
+  // This has the clock at each survey since 5:00.
+  var clock = List<Int>()
+  while seconds_on_clock(tab) < 9 * 60 + 30 {
+    if clock.size < 50 { point(tab, F32(clock.size % 2 * 30 - 15), -20) }
+    if clock.size == 50 { tab.pointer_up() }
+    wait(200ms)
+    now = seconds_on_clock(tab)
+    clock.push(now)
+
+    // The clock doesn't show which part of a second it's in.
+    if first_mergers.has(now) { continue }
+    expect last_try(tab) == F64(8 - first_mergers.count(merger => merger < now))
+  }
+
+  expect clock[49] < 5 * 60 + 15
+  watch(tab, 200ms)
+  (left, right) = (along_strip(tab, 0), along_strip(tab, 1))
+  surveys = surveys_by(300) + F32(clock.size + 1)
+  var counts = Set<Int>()
+  for dash in 1..5 {
+    x = right - 1.3 - 5 * F32(dash)
+    then = clock[((x - left) / (right - left) * surveys - surveys_by(300)).to_int_clamped()]
+    lines = dashes_near(tab, x).size
+    expect lines == 7 - first_mergers.count(merger => merger < then)
+    counts.add(lines)
+  }
+
+  expect counts.size == 3
 }
 
 test "case 6: the same milk can be poured another way" {
@@ -214,6 +298,7 @@ test "case 6: the same milk can be poured another way" {
   tab.click("Pour")
   run_to(tab, 5, 0)
   expect figure(tab, ".layers") == 2.0 and tab.texts(css(".key span")) == ["1 birth", "0 mergers"]
+  expect last_try(tab) == 8.0
 
   go_on_from(tab, 0, 0)
   watch(tab, 2s)

@@ -12,6 +12,7 @@ pub fn Color.is_wall(self) -> Bool { @r < 100 and @g > @r }
 pub fn Color.is_white(self) -> Bool { @b > 190 and (@r - @b).abs() < 20 }
 pub fn Color.is_gold(self) -> Bool { @r > 210 and @g > 170 and @b < 90 }
 pub fn Color.is_blue(self) -> Bool { @b > 130 and @b > @r + 30 }
+pub fn Color.is_pink(self) -> Bool { @r > 200 and @b > @g + 30 }
 pub fn Color.is_skin(self) -> Bool { @r > 160 and @r > @g + 35 }
 
 pub fn open_cafe() -> BrowserTab {

@@ -51,7 +51,7 @@ pub fn World.move_to_new_gpu(edit self) {
 pub fn World.advance(edit self, ticks: Int, wishes: Wishes) {
   if wishes.looking_at != @looking_at { @cut_to(wishes.looking_at) }
   @history.advance(ticks, wishes)
-  @strip.catch_up(@history.chart)
+  @strip.catch_up(@history)
   shown = @history.shown(wishes.looking_at)
 
   // The camera keeps still while the strip is held, or the strip would move under the finger.
@@ -88,7 +88,7 @@ pub fn World.draw(self, canvas: HTMLCanvasElement, lens: Lens) {
   frame.render_to_screen(black, (edit pass) => {
     pass.camera = camera
     cafe.draw(edit pass, time)
-    @strip.draw(edit pass, @history.chart, shown, @looking_at is not none)
+    @strip.draw(edit pass, @history, @looking_at)
     steam.draw(edit pass, @fields.level, degrees, time)
     liquid.draw(edit pass, @fields, lens, degrees)
     @flecks.draw(edit pass, @fields, lens)

@@ -1,13 +1,14 @@
 // The strip beside the glass. Each survey adds a sliver of the drink on the right, with a line
-// through each counted boundary, a star where a layer was born and a ring where two merged.
+// through each counted boundary, a star where a layer was born and a ring where two merged. The
+// last try's boundaries are dashed.
 import gpu
 import graphics { RenderPass, Sampler, Texture }
 import shading {
-  Quad, Rgba, Vec2, abs, black, rgba, smoothstep, sqrt, srgb, transparent, vec2, white,
+  Quad, Rgba, Vec2, abs, black, fract, rgba, smoothstep, sqrt, srgb, transparent, vec2, white,
 }
 import ../chart { Chart, full_capacity }
+import ../history { History }
 import ../physics/grid { rows }
-import ../serving { Serving }
 import ../simulation { Survey }
 import ./layout { box, full_level, outer_half_width, strip_left, strip_right, strip_x }
 import ./liquid { latte_color }
@@ -19,13 +20,17 @@ const paper_height = 2 * rows
 // These match the key in style.css.
 const birth_color = srgb(0xffd23f)
 const merger_color = srgb(0x5fd4f0)
+const last_try_color = srgb(0xff5c9e)
 
 const frame_color = srgb(0xa98a5c)
 const backing_color = srgb(0x1c110a)
 const cursor_color = srgb(0xf4e8d5)
 
+// This is from the start of one dash to the start of the next.
+const dash_period: F32 = 5
+
 // `paper` is a loop, with a column for each survey. A texel has the drink's strength, how much line
-// there is, and whether there was any liquid.
+// there is, whether there was any liquid, and how much of the last try's line there is.
 pub type Strip { paper: Texture, surveys_drawn: Int = 0 }
 
 pub fn Strip.new() -> Strip {
@@ -34,9 +39,11 @@ pub fn Strip.new() -> Strip {
 }
 
 // Adds a sliver for each of the chart's surveys that isn't on the paper yet.
-pub fn Strip.catch_up(edit self, chart: Chart) {
+pub fn Strip.catch_up(edit self, history: History) {
+  chart = history.chart
   for number in max(@surveys_drawn, chart.slid_off)..chart.surveys_taken() {
-    @add_sliver(number, chart.surveys[number - chart.slid_off])
+    survey = chart.surveys[number - chart.slid_off]
+    @add_sliver(number, survey, history.last_try?.at(survey.seconds)?.boundaries else [])
   }
 
   @surveys_drawn = chart.surveys_taken()
@@ -47,32 +54,45 @@ pub fn Strip.cut_back(edit self, chart: Chart) {
   @surveys_drawn = min(@surveys_drawn, chart.surveys_taken())
 }
 
-fn Strip.add_sliver(self, number: Size, survey: Survey) {
-  sliver = gpu.Buffer.of(List.filled_by(paper_height, y => texel_at(survey, (F32(y) + 0.5) / 2)))
+fn Strip.add_sliver(self, number: Size, survey: Survey, last_try: [F32]) {
+  sliver =
+    gpu.Buffer.of(List.filled_by(paper_height, y => texel_at(survey, last_try, (F32(y) + 0.5) / 2)))
   @paper.fill_part(number % full_capacity, 0, 1, paper_height, (_, y) => sliver.items()[y])
 }
 
-fn texel_at(survey: Survey, height: F32) -> Rgba {
+fn texel_at(survey: Survey, last_try: [F32], height: F32) -> Rgba {
   row = ((1 - height / survey.level) * F32(rows)).to_int_clamped(0, rows - 1)
   line = survey.boundaries.sum(boundary => glow(height - boundary, 0.7))
-  rgba(survey.profile[row], line, if height < survey.level { 1 } else { 0 }, 1)
+  dashed = last_try.sum(boundary => glow(height - boundary, 0.75))
+  rgba(survey.profile[row], line, if height < survey.level { 1 } else { 0 }, dashed)
 }
 
-pub fn Strip.draw(self, edit pass: RenderPass, chart: Chart, shown: Serving, has_cursor: Bool) {
+pub fn Strip.draw(self, edit pass: RenderPass, history: History, looking_at: Size?) {
+  (chart, shown) = (history.chart, history.shown(looking_at))
   right = strip_right(pass.camera)
   pitch = (right - strip_left) * chart.pitch()
   now_x = strip_x(pass.camera, chart.place_of(chart.surveys_taken()))
   (oldest, count) = (F32(chart.slid_off % full_capacity), F32(chart.surveys.size))
 
+  // To the left of this, the paper may still have the lines of a try that has been replaced.
+  parting_x = strip_x(pass.camera, chart.place_of(history.last_try?.surveys_shared else 0))
+
   draw_within(edit pass, box(vec2(strip_left - 3, -full_level - 3), vec2(right + 3, 3)), at => {
     along = max(min((at.x - strip_left) / pitch, count - 0.5), 0.5)
     up = (-at.y).clamp(0.25, full_level - 0.25) / full_level
     texel = @paper.sample(vec2((oldest + along) / F32(full_capacity), up))
-    paper_color(at, texel, right, coverage(at.x - now_x))
+    written = coverage(at.x - now_x)
+    with_dashes(
+      paper_color(at, texel, right, written),
+      at,
+      texel.a,
+      max(parting_x, strip_left),
+      now_x,
+    )
   })
 
   shown_x = strip_x(pass.camera, chart.place_of(shown.surveys_taken()))
-  if has_cursor { draw_cursor(edit pass, shown_x) }
+  if looking_at is not none { draw_cursor(edit pass, shown_x) }
   draw_pointers(edit pass, shown.boundaries, shown_x)
   draw_marks(edit pass, chart)
 }
@@ -88,6 +108,16 @@ fn paper_color(at: Vec2, texel: Rgba, right: F32, written: F32) -> Rgba {
     glow(outside - 2, 0.25) * 0.6,
   )
   paint(backing, ink, coverage(outside) * texel.b * written)
+}
+
+// They're laid out from the newest edge, so that there's always one there. Each has a dark rim, so
+// that it shows against the milk too.
+fn with_dashes(under: Rgba, at: Vec2, line: F32, from_x: F32, to_x: F32) -> Rgba {
+  along = abs(fract((to_x - at.x + 1.2) / dash_period) - 0.5) * dash_period
+  is_written = coverage(max(from_x - at.x, at.x - to_x))
+  rim = smoothstep(0.05, 0.3, line) * coverage(along - 1.7) * is_written
+  dash = smoothstep(0.4, 0.7, line) * coverage(along - 1.4) * is_written
+  paint(paint(under, backing_color, rim * 0.75), last_try_color, dash)
 }
 
 // It has a dark edge, so that it shows against the milk too.
