@@ -6,42 +6,68 @@ import ./simulation { Survey }
 const first_room = 100
 pub const full_capacity = 1200
 
+// What she can do to the glass. Each has a row of bars along the strip's foot.
+pub type Deed = pour | stir | ice | hand
+
+// `deeds` has whatever was done to the glass since the survey before.
+pub data Entry { survey: Survey, deeds: List<Deed> }
+
 pub type Capacity = Int where 1 <= it <= full_capacity
 
-// `surveys` runs from the oldest on. Another `slid_off` were taken before those.
+// `entries` runs from the oldest on. Another `slid_off` surveys were taken before those.
 pub type Chart {
   capacity: Capacity,
-  pub readonly surveys: List<Survey> = [],
+  pub readonly entries: List<Entry> = [],
   pub readonly slid_off: Size = 0,
 }
-  claim @surveys.size <= @capacity
+  claim @entries.size <= @capacity
 
 pub fn Chart.new(capacity: Capacity) -> Chart { Chart { capacity } }
 
-pub fn Chart.surveys_taken(self) -> Int { @slid_off + @surveys.size }
+pub fn Chart.surveys_taken(self) -> Int { @slid_off + @entries.size }
 
-pub fn Chart.record(edit self, take survey: Survey) {
+pub fn Chart.record(edit self, take entry: Entry) {
   claim @surveys_taken() == (old self).surveys_taken() + 1
 
-  if @surveys.size == @capacity {
-    @surveys.remove(0)
+  if @entries.size == @capacity {
+    @entries.remove(0)
     @slid_off += 1
   }
 
-  @surveys.push(survey)
+  @entries.push(entry)
 }
 
 // Drops the surveys after so many had been taken, and returns them.
-pub fn Chart.cut_back(edit self, surveys_taken: Int) -> List<Survey> {
+pub fn Chart.cut_back(edit self, surveys_taken: Int) -> List<Entry> {
   proved require @slid_off <= surveys_taken <= @surveys_taken()
   claim @slid_off == old @slid_off and @surveys_taken() == surveys_taken
-  claim identical(@surveys + result, old @surveys)
+  claim identical(@entries + result, old @entries)
 
-  @surveys.split_off(surveys_taken - @slid_off)
+  @entries.split_off(surveys_taken - @slid_off)
 }
 
 // How much of the strip's width each survey has.
-pub fn Chart.pitch(self) -> F32 { 1 / F32(max(@surveys.size, first_room)) }
+pub fn Chart.pitch(self) -> F32 { 1 / F32(max(@entries.size, first_room)) }
 
 // Where the strip stood once so many surveys had been taken, from 0 at its left to 1 at its right.
 pub fn Chart.place_of(self, surveys_taken: Int) -> F32 { F32(surveys_taken - @slid_off) * @pitch() }
+
+// `from` and `to` are places on the strip.
+pub data Bar { deed: Deed, from: F32, to: F32 }
+
+// There's a bar for each unbroken run of surveys that have a deed.
+pub fn Chart.bars(self) -> List<Bar> {
+  var bars = List<Bar>()
+  for deed in Deed.all {
+    var from = 0
+    for i, entry in @entries {
+      if not entry.deeds.has(deed) {
+        from = i + 1
+      } else if i + 1 == @entries.size or not @entries[i + 1].deeds.has(deed) {
+        bars.push(Bar { deed, from: F32(from) * @pitch(), to: F32(i + 1) * @pitch() })
+      }
+    }
+  }
+
+  bars
+}

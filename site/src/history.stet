@@ -68,8 +68,8 @@ fn History.tick(edit self, wishes: Wishes) {
   }
 
   half_minute = half_minute_of(@now)
-  survey = @now.tick(wishes) else return
-  @chart.record(survey)
+  entry = @now.tick(wishes) else return
+  @chart.record(entry)
   @moments.retain(moment => moment.surveys_taken() >= @chart.slid_off)
   if half_minute_of(@now) > half_minute { @moments.push(@now.duplicate()) }
 }
@@ -89,7 +89,7 @@ pub fn History.go_on_from(edit self, moment: Size) {
   // Just what's cut from the strip becomes the last try.
   claim any LastTry.new(parting, dropped) returned made {
     identical(parting, @now)
-      and identical(@chart.surveys + dropped, old @chart.surveys)
+      and identical(@chart.entries + dropped, old @chart.entries)
       and identical(@last_try, some(made))
   }
 

@@ -1,6 +1,7 @@
 import random
 import shading { vec2 }
-import ./simulation { Survey, are_the_same, ticks_per_survey }
+import ./chart { Deed, Entry }
+import ./simulation { are_the_same, ticks_per_survey }
 
 const untouched = Wishes { is_pouring: false }
 
@@ -65,13 +66,13 @@ test "however often she goes back, she has the glass that the kept handling alon
   history.advance(100, last_wishes)
   kept.grow_by(100, last_wishes)
 
-  var model = Serving(untouched.pour), surveys = List<Survey>()
+  var model = Serving(untouched.pour), entries = List<Entry>()
   for wishes in kept {
-    if model.tick(wishes) is some(survey) { surveys.push(survey) }
+    if model.tick(wishes) is some(entry) { entries.push(entry) }
   }
 
   now = history.now
-  expect are_the_same(now.simulation, model.simulation) and history.chart.surveys == surveys
+  expect are_the_same(now.simulation, model.simulation) and history.chart.entries == entries
   expect (now.jug, now.hand, now.ice, now.spoon) == (model.jug, model.hand, model.ice, model.spoon)
   expect now.story == model.story and now.story.seconds > 60.0
 }
@@ -85,7 +86,24 @@ test "she can go on from a moment at the very edge of the strip" {
   }
 
   history.go_on_from(0)
-  expect history.chart.surveys.is_empty() and history.stops().map(stop => stop.place) == [0, 0]
+  expect history.chart.entries.is_empty() and history.stops().map(stop => stop.place) == [0, 0]
   history.advance(16 * ticks_per_survey, untouched)
   expect history.moments.map(moment => moment.story.clock()) == ["0:30", "1:01"]
+}
+
+fn deeds_of(history: History) -> List<List<Deed>> {
+  history.chart.entries.map(entry => entry.deeds)
+}
+
+test "a stir that falls between two surveys is charted, unless it's gone back on" {
+  var history = History(untouched)
+  stirring = Wishes { ..untouched, spoon_at: vec2(0, -50) }
+  history.advance(5, stirring)
+  history.advance(2 * ticks_per_survey - 5, untouched)
+  expect deeds_of(history) == [[:stir], []]
+
+  history.advance(5, stirring)
+  history.go_on_from(0)
+  history.advance(ticks_per_survey, untouched)
+  expect deeds_of(history) == [[]]
 }

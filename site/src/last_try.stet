@@ -1,6 +1,6 @@
 // What Go on from here dropped, which is kept so that the new try can be compared with it.
+import ./chart { Entry }
 import ./serving { Serving }
-import ./simulation { Survey }
 
 // What one survey found. `boundaries` has their heights.
 pub data Finding { seconds: F64, layer_count: Int, boundaries: List<F32> }
@@ -10,12 +10,12 @@ pub data Finding { seconds: F64, layer_count: Int, boundaries: List<F32> }
 pub type LastTry { pub readonly surveys_shared: Int, pub readonly findings: List<Finding> }
   claim @findings.size >= 1
 
-pub fn LastTry.new(parting: Serving, dropped: [Survey]) -> LastTry {
+pub fn LastTry.new(parting: Serving, dropped: [Entry]) -> LastTry {
   claim result.findings.size == dropped.size + 1 and every i in 0..dropped.size {
     found = result.findings[i + 1]
-    identical(found.seconds, dropped[i].seconds)
-      and found.layer_count == dropped[i].layer_count
-      and identical(found.boundaries, dropped[i].boundaries)
+    identical(found.seconds, dropped[i].survey.seconds)
+      and found.layer_count == dropped[i].survey.layer_count
+      and identical(found.boundaries, dropped[i].survey.boundaries)
   }
 
   first = Finding {
@@ -24,10 +24,10 @@ pub fn LastTry.new(parting: Serving, dropped: [Survey]) -> LastTry {
     boundaries: parting.boundaries,
   }
 
-  later = dropped.map(survey => Finding {
-    seconds: survey.seconds,
-    layer_count: survey.layer_count,
-    boundaries: survey.boundaries,
+  later = dropped.map(entry => Finding {
+    seconds: entry.survey.seconds,
+    layer_count: entry.survey.layer_count,
+    boundaries: entry.survey.boundaries,
   })
 
   LastTry { surveys_shared: parting.surveys_taken(), findings: [first] + later }

@@ -1,8 +1,8 @@
-import ./chart { survey_at }
+import ./chart { entry_at }
 import ./physics/pour { Pour }
 
 fn layers_at(seconds: F64) -> Int? {
-  dropped = [survey_at(2.0, layer_count: 3), survey_at(4.0, layer_count: 2)]
+  dropped = [entry_at(2.0, layer_count: 3), entry_at(4.0, layer_count: 2)]
   LastTry(Serving(Pour {}), dropped).at(seconds)?.layer_count
 }
 

@@ -1,5 +1,6 @@
-// The controls for going back to an earlier moment.
+// The row under the strip, with the controls for going back and the key to the strip's bars.
 import icons { Icon }
+import ./chart { Deed }
 import ./controls
 import ./history { Stop }
 
@@ -44,5 +45,8 @@ pub view LookBack(stops: [Stop], on.go_on: Size) {
         <p>"Or press the strip, to see an earlier moment."</p>
       }
     </div>
+    <ul class="bars-key" aria-label="The bars along the strip's foot">
+      for deed in Deed.all { <li class="bar-{deed.name}">{deed.name}</li> }
+    </ul>
   </div>
 }

@@ -1,6 +1,7 @@
 // The numbered cases are those of the ticket "Let me go back, and try the same glass another way".
 import shading { vec2 }
 import test_tabs { BrowserTab, css, role, wait }
+import ./chart { Deed }
 import ./visitor {
   Color, along_strip, color, figure, figures, seconds_on_clock, is_looking_back, is_one_glass_for,
   open_cafe, point, point_in_close_up, times_of_next, run_to, runs_down, slide, touch, watch,
@@ -195,6 +196,44 @@ fn dashes_near(tab: BrowserTab, x: F32) -> List<F32> {
   runs_down(tab, newest - 5 * ((newest - x) / 5).round(), seen => seen.is_pink())
 }
 
+// Which bars there are at a place across the scene. Each has its own row and its own color.
+fn bars_at(tab: BrowserTab, x: F32) -> List<Deed> {
+  Deed.all.filter(deed => {
+    seen = color(tab, x, 2 + 2 * F32(Int(deed)))
+    match deed {
+      :pour => seen.r > 150 and seen.r > seen.g > seen.b + 40
+      :stir => seen.b > 150 and seen.b > seen.r > seen.g
+      :ice => seen.b > 150 and seen.b > seen.g > seen.r
+      :hand => seen.r > 150 and seen.r > seen.g + 90
+    }
+  })
+}
+
+test "things that are done at once each have a bar, and so has a stir between two surveys" {
+  set_time_limit(15m)
+  tab = open_cafe()
+  tab.set_gpu_drawing(false)
+  expect tab.texts(css(".bars-key li")) == ["pour", "stir", "ice", "hand"]
+  tab.click("Ice")
+  tab.click("Warm hand")
+  point(tab, 0, -50)
+  tab.pointer_down()
+  wait(2s)
+  tab.pointer_up()
+  for label in ["Ice", "Warm hand", "Stop"] { tab.click(label) }
+  wait(2s)
+  point(tab, 0, -50)
+  tab.pointer_down()
+  wait(100ms)
+  tab.pointer_up()
+  watch(tab, 2s)
+
+  // There's room for a hundred surveys, and five are taken each second. The stir is in the 22nd.
+  expect bars_at(tab, along_strip(tab, 0.08)) == [:pour, :stir, :ice, :hand]
+  expect [0.16, 0.26].all(share => bars_at(tab, along_strip(tab, F32(share))).is_empty())
+  expect bars_at(tab, along_strip(tab, 0.215)) == [:stir]
+}
+
 test "case 3: left alone again, a glass has the same births and mergers at the same times" {
   set_time_limit(15m)
   tab = open_cafe()
@@ -237,6 +276,11 @@ test "case 4: the iced glass is compared with the plain one, and then becomes th
   expect runs_down(tab, gap_x, seen => seen.is_pink()).is_empty()
   expect dashes_near(tab, x_of(tab, 270, 842)).is_empty()
   expect dashes_near(tab, x_of(tab, 450, 842)).size == 7
+  for (seconds, bars) in [(296, 0), (310, 1), (830, 1)] {
+    expect bars_at(tab, x_of(tab, seconds, 842)) == List.filled(bars, Deed.ice)
+  }
+
+  expect bars_at(tab, along_strip(tab, 0.04)) == [:pour]
 
   go_on_from(tab, 8, 0)
   watch(tab, 200ms)
@@ -248,6 +292,7 @@ test "case 4: the iced glass is compared with the plain one, and then becomes th
   go_on_from(tab, 4, 0)
   watch(tab, 200ms)
   expect tab.attribute("Ice", "aria-pressed") == "false" and color(tab, 64, 5).is_blue()
+  expect bars_at(tab, along_strip(tab, 1)).is_empty()
 }
 
 test "case 5: the last try goes by the clock, however slowly a spoon makes that run" {

@@ -1,5 +1,6 @@
 // A glass of latte and the things around it, as they are at one instant.
 import shading { Vec2 }
+import ./chart { Deed, Entry }
 import ./physics/cooling { Touches }
 import ./physics/drink { Drink }
 import ./physics/latte { Handling }
@@ -8,7 +9,7 @@ import ./scene/hold { Hold }
 import ./scene/jug { Jug }
 import ./scene/lens { Lens }
 import ./scene/spoon { Spoon }
-import ./simulation { Simulation, Survey, ticks_per_survey }
+import ./simulation { Simulation, ticks_per_survey }
 import ./story { Story }
 
 pub const ticks_per_second = 60
@@ -27,7 +28,7 @@ pub data Wishes {
 
 // `boundaries` has the heights of those that were counted at the latest survey. `touches` is where
 // the ice and the hand were last asked to be, which they may not have reached yet. `lands_at` is
-// where the jug was last aimed.
+// where the jug was last aimed. `deeds` has what she has done since the latest survey.
 pub type Serving {
   pub readonly simulation: Simulation,
   pub readonly jug: Jug,
@@ -38,6 +39,7 @@ pub type Serving {
   pub readonly lands_at: F32,
   pub readonly story: Story = Story {},
   pub readonly boundaries: List<F32> = [],
+  deeds: List<Deed> = [],
   pub readonly ticks: Size = 0,
 }
 
@@ -58,14 +60,15 @@ pub fn Serving.duplicate(self) -> Serving {
     lands_at: @lands_at,
     story: @story,
     boundaries: @boundaries,
+    deeds: @deeds,
     ticks: @ticks,
   }
 }
 
 pub fn Serving.surveys_taken(self) -> Int { @ticks / ticks_per_survey }
 
-// Returns a survey, if it was time for one.
-pub fn Serving.tick(edit self, wishes: Wishes) -> Survey? {
+// Returns an entry for the strip, if it was time for a survey.
+pub fn Serving.tick(edit self, wishes: Wishes) -> Entry? {
   claim never uses Drink.new
   claim never uses Drink.duplicate
   claim @ticks == old @ticks + 1 and (result is none) == (@ticks % ticks_per_survey != 0)
@@ -82,6 +85,10 @@ pub fn Serving.tick(edit self, wishes: Wishes) -> Survey? {
     touches: Touches { hand: @hand.touching_at(), ice: @ice.touching_at() },
   }
 
+  for deed in Deed.all {
+    if is_done(deed, handling) { @deeds.push_unique(deed) }
+  }
+
   @simulation.tick(handling)
   @jug.share = @simulation.jug_share()
   @ticks += 1
@@ -90,5 +97,14 @@ pub fn Serving.tick(edit self, wishes: Wishes) -> Survey? {
   survey = @simulation.survey()
   @story.follow(survey, handling)
   @boundaries = survey.boundaries
-  survey
+  Entry { survey, deeds: @deeds.take() }
+}
+
+fn is_done(deed: Deed, handling: Handling) -> Bool {
+  match deed {
+    :pour => handling.pour is not none
+    :stir => handling.stir is not none
+    :ice => handling.touches.ice is not none
+    :hand => handling.touches.hand is not none
+  }
 }

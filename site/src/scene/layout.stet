@@ -29,12 +29,13 @@ pub fn strip_right(shown: Camera2d) -> F32 { min(shown.top_left.x + shown.size.x
 // `place` runs from 0 at the strip's left to 1 at its right.
 pub fn strip_x(shown: Camera2d, place: F32) -> F32 { mix(strip_left, strip_right(shown), place) }
 
-// The strip's frame is within this of its paper.
+// The bars have this much room under the strip's paper, and its frame is within the margin of both.
+pub const strip_foot: F32 = 8
 pub const strip_margin: F32 = 3
 
 pub fn is_on_strip(shown: Camera2d, at: Vec2) -> Bool {
   strip_left - strip_margin <= at.x <= strip_right(shown) + strip_margin
-    and -full_level - strip_margin <= at.y <= strip_margin
+    and -full_level - strip_margin <= at.y <= strip_foot + strip_margin
 }
 
 pub inline fn box(top_left: Vec2, bottom_right: Vec2) -> Quad {

@@ -1,16 +1,18 @@
 // The strip beside the glass. Each survey adds a sliver of the drink on the right, with a line
 // through each counted boundary, a star where a layer was born and a ring where two merged. The
-// last try's boundaries are dashed.
+// last try's boundaries are dashed, and bars along the foot show what she did.
 import gpu
 import graphics { RenderPass, Sampler, Texture }
 import shading {
-  Quad, Rgba, Vec2, abs, black, fract, rgba, smoothstep, sqrt, srgb, transparent, vec2, white,
+  Quad, Rgb, Rgba, Vec2, abs, black, fract, rgba, smoothstep, sqrt, srgb, transparent, vec2, white,
 }
-import ../chart { Chart, full_capacity }
+import ../chart { Chart, Deed, full_capacity }
 import ../history { History }
 import ../physics/grid { rows }
 import ../simulation { Survey }
-import ./layout { box, full_level, outer_half_width, strip_left, strip_right, strip_x }
+import ./layout {
+  box, full_level, outer_half_width, strip_foot, strip_left, strip_margin, strip_right, strip_x,
+}
 import ./liquid { latte_color }
 import ./shapes { coverage, draw_within, glow, paint, rounded_box, segment }
 
@@ -21,6 +23,13 @@ const paper_height = 2 * rows
 const birth_color = srgb(0xffd23f)
 const merger_color = srgb(0x5fd4f0)
 const last_try_color = srgb(0xff5c9e)
+
+table color_of(deed: Deed) -> Rgb {
+  :pour => srgb(0xd9964a)
+  :stir => srgb(0xb79cff)
+  :ice  => srgb(0x9fdcff)
+  :hand => srgb(0xff6b52)
+}
 
 const frame_color = srgb(0xa98a5c)
 const backing_color = srgb(0x1c110a)
@@ -42,7 +51,7 @@ pub fn Strip.new() -> Strip {
 pub fn Strip.catch_up(edit self, history: History) {
   chart = history.chart
   for number in max(@surveys_drawn, chart.slid_off)..chart.surveys_taken() {
-    survey = chart.surveys[number - chart.slid_off]
+    survey = chart.entries[number - chart.slid_off].survey
     @add_sliver(number, survey, history.last_try?.at(survey.seconds)?.boundaries else [])
   }
 
@@ -72,12 +81,13 @@ pub fn Strip.draw(self, edit pass: RenderPass, history: History, looking_at: Siz
   right = strip_right(pass.camera)
   pitch = (right - strip_left) * chart.pitch()
   now_x = strip_x(pass.camera, chart.place_of(chart.surveys_taken()))
-  (oldest, count) = (F32(chart.slid_off % full_capacity), F32(chart.surveys.size))
+  (oldest, count) = (F32(chart.slid_off % full_capacity), F32(chart.entries.size))
 
   // To the left of this, the paper may still have the lines of a try that has been replaced.
   parting_x = strip_x(pass.camera, chart.place_of(history.last_try?.surveys_shared else 0))
 
-  draw_within(edit pass, box(vec2(strip_left - 3, -full_level - 3), vec2(right + 3, 3)), at => {
+  bounds = box(vec2(strip_left, -full_level) - strip_margin, vec2(right, strip_foot) + strip_margin)
+  draw_within(edit pass, bounds, at => {
     along = max(min((at.x - strip_left) / pitch, count - 0.5), 0.5)
     up = (-at.y).clamp(0.25, full_level - 0.25) / full_level
     texel = @paper.sample(vec2((oldest + along) / F32(full_capacity), up))
@@ -91,6 +101,7 @@ pub fn Strip.draw(self, edit pass: RenderPass, history: History, looking_at: Siz
     )
   })
 
+  draw_bars(edit pass, chart)
   shown_x = strip_x(pass.camera, chart.place_of(shown.surveys_taken()))
   if looking_at is not none { draw_cursor(edit pass, shown_x) }
   draw_pointers(edit pass, shown.boundaries, shown_x)
@@ -100,12 +111,15 @@ pub fn Strip.draw(self, edit pass: RenderPass, history: History, looking_at: Siz
 fn paper_color(at: Vec2, texel: Rgba, right: F32, written: F32) -> Rgba {
   size = vec2(right - strip_left, full_level)
   outside = rounded_box(at - vec2(strip_left, -full_level) - size / 2, size / 2, 1)
+  foot = vec2(0, strip_foot / 2)
+  outside_frame =
+    rounded_box(at - vec2(strip_left, -full_level) - size / 2 - foot, size / 2 + foot, 1) - 2
   drink = latte_color(texel.r) * (0.8 - 0.4 * smoothstep(0, 0.4, texel.g))
   ink = drink.mix(white, smoothstep(0.55, 1, texel.g) * 0.9)
   backing = paint(
-    paint(transparent, black, coverage(outside - 2) * 0.85),
+    paint(transparent, black, coverage(outside_frame) * 0.85),
     frame_color,
-    glow(outside - 2, 0.25) * 0.6,
+    glow(outside_frame, 0.25) * 0.6,
   )
   paint(backing, ink, coverage(outside) * texel.b * written)
 }
@@ -120,9 +134,33 @@ fn with_dashes(under: Rgba, at: Vec2, line: F32, from_x: F32, to_x: F32) -> Rgba
   paint(paint(under, backing_color, rim * 0.75), last_try_color, dash)
 }
 
+data Stroke { from: Vec2, to: Vec2, color: Rgb }
+
+// A bar has round ends, so even the briefest is a dot.
+fn draw_bars(edit pass: RenderPass, chart: Chart) {
+  row_height = strip_foot / F32(Deed.all.size)
+  strokes = chart.bars().map(bar => {
+    y = (F32(Int(bar.deed)) + 1) * row_height
+    Stroke {
+      from: vec2(strip_x(pass.camera, bar.from), y),
+      to: vec2(strip_x(pass.camera, bar.to), y),
+      color: color_of(bar.deed),
+    }
+  })
+
+  pass.draw_quads(
+    gpu.Buffer.of(strokes),
+    :alpha,
+    stroke => box(stroke.from - 1, stroke.to + 1),
+    (pixel, stroke) => {
+      stroke.color.with_alpha(coverage(segment(pixel.position_2d(), stroke.from, stroke.to) - 0.8))
+    },
+  )
+}
+
 // It has a dark edge, so that it shows against the milk too.
 fn draw_cursor(edit pass: RenderPass, x: F32) {
-  (top, bottom) = (vec2(x, -full_level - 2), vec2(x, 0))
+  (top, bottom) = (vec2(x, -full_level - 2), vec2(x, strip_foot))
   draw_within(edit pass, Quad.stroke(top, bottom, 4), at => {
     outline = min(segment(at, top, bottom) - 0.45, (at - top).length() - 2)
     paint(
@@ -156,12 +194,12 @@ data Badge { is_birth: Bool, at: Vec2, age: F32 }
 
 fn draw_marks(edit pass: RenderPass, chart: Chart) {
   var badges = List<Badge>()
-  for i, survey in chart.surveys {
-    for happening in survey.happenings {
+  for i, entry in chart.entries {
+    for happening in entry.survey.happenings {
       badges.push(Badge {
         is_birth: happening.change is :birth,
         at: vec2(strip_x(pass.camera, chart.place_of(chart.slid_off + i + 1)), -happening.height),
-        age: F32(chart.surveys.size - i - 1),
+        age: F32(chart.entries.size - i - 1),
       })
     }
   }
