@@ -51,7 +51,10 @@ canvas:not(:focus-visible) ~ .for-keys { display: none; }
 
 .beside p { position: absolute; margin: 0; font-size: 0.85rem; white-space: nowrap; text-shadow: 0 1px 4px #000; }
 .key { bottom: 103%; display: flex; flex-wrap: wrap; gap: 0 1.2rem; }
-.axis { top: 108.5%; color: #dccfba; }
+/* The size is in pixels, since axis.stet leaves each time room by those. */
+.beside .axis { top: 108%; width: 100%; height: 16px; color: #f4e8d5; font-size: 12px; line-height: 18px; font-variant-numeric: tabular-nums; }
+.axis span { position: absolute; translate: -50%; }
+.axis span::before { content: ""; position: absolute; top: -2px; left: calc(50% - 0.5px); width: 1px; height: 5px; background: #dccfba; }
 .births::before { content: "✦ " / ""; color: #ffd23f; }
 .mergers::before { content: ""; display: inline-block; width: 0.75em; height: 0.75em; margin-right: 0.4em; border: 2px solid #5fd4f0; border-radius: 50%; }
 

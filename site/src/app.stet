@@ -64,7 +64,7 @@ task play {
     ticks_due -= ticks_due.floor()
     graphics.resize_to_display(canvas, most_pixels: 2_500_000)
     world.draw(canvas, controls.wishes.lens)
-    @status = world.status(F32(canvas.width) / F32(canvas.height))
+    @status = world.status(F32(canvas.width) / F32(canvas.height), F32(canvas.client_width))
   }
 }
 
@@ -99,7 +99,7 @@ view Page() {
       ></canvas>
       <KeyboardPointer camera={@status.camera}/>
       if @has_gpu == true {
-        <StripCaptions story={@shown.story} camera={@status.camera}/>
+        <StripCaptions story={@shown.story} times={@status.times} camera={@status.camera}/>
       }
       <Scale lens={controls.wishes.lens} camera={@status.camera}/>
       if @has_gpu == false { <p class="alert">"This page needs WebGPU."</p> }

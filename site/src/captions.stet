@@ -1,9 +1,10 @@
 // The words that lie over the scene.
 import shading { Camera2d, vec2 }
+import ./axis { Label }
 import ./history { Stop }
 import ./scene/layout { full_level, half_width, strip_left, strip_right }
 import ./scene/lens { Lens }
-import ./story { Chapter, Story }
+import ./story { Chapter, Story, clock_text }
 
 pub view Heading(shown: Stop, is_looking_back: Bool, is_touching: Bool) {
   story = shown.story
@@ -28,13 +29,17 @@ pub view Heading(shown: Stop, is_looking_back: Bool, is_touching: Bool) {
   </header>
 }
 
-pub view StripCaptions(story: Story, camera: Camera2d) {
+pub view StripCaptions(story: Story, times: [Label], camera: Camera2d) {
   <Beside left={strip_left} right={strip_right(camera)} camera={camera}>
     <p class="key">
       <span class="births">{story.births.with_noun("birth", "births")}</span>
       <span class="mergers">{story.mergers.with_noun("merger", "mergers")}</span>
     </p>
-    <p class="axis">"Over time →"</p>
+    <p class="axis">
+      for time in times.sorted_by(one => one.x) {
+        <span style.left="{time.x}px">{clock_text(time.seconds)}</span>
+      }
+    </p>
   </Beside>
 }
 

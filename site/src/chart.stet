@@ -14,11 +14,13 @@ pub data Entry { survey: Survey, deeds: List<Deed> }
 
 pub type Capacity = Int where 1 <= it <= full_capacity
 
-// `entries` runs from the oldest on. Another `slid_off` surveys were taken before those.
+// `entries` runs from the oldest on. Another `slid_off` surveys were taken before those, the last
+// of them at `start_seconds` on the clock.
 pub type Chart {
   capacity: Capacity,
   pub readonly entries: List<Entry> = [],
   pub readonly slid_off: Size = 0,
+  pub readonly start_seconds: F64 = 0.0,
 }
   claim @entries.size <= @capacity
 
@@ -30,7 +32,7 @@ pub fn Chart.record(edit self, take entry: Entry) {
   claim @surveys_taken() == (old self).surveys_taken() + 1
 
   if @entries.size == @capacity {
-    @entries.remove(0)
+    @start_seconds = @entries.remove(0).survey.seconds
     @slid_off += 1
   }
 
@@ -51,6 +53,17 @@ pub fn Chart.pitch(self) -> F32 { 1 / F32(max(@entries.size, first_room)) }
 
 // Where the strip stood once so many surveys had been taken, from 0 at its left to 1 at its right.
 pub fn Chart.place_of(self, surveys_taken: Int) -> F32 { F32(surveys_taken - @slid_off) * @pitch() }
+
+pub fn Chart.end_seconds(self) -> F64 { @entries.last()?.survey.seconds else @start_seconds }
+
+// Where the strip stood at a time on the clock, or the nearer end for a time that isn't on it.
+pub fn Chart.place_at(self, seconds: F64) -> F32 {
+  if seconds <= @start_seconds { return 0 }
+  next = @entries.partition_point(entry => entry.survey.seconds < seconds)
+  if next == @entries.size { return @place_of(@surveys_taken()) }
+  before = if next == 0 { @start_seconds } else { @entries[next - 1].survey.seconds }
+  (F32(next) + F32((seconds - before) / (@entries[next].survey.seconds - before))) * @pitch()
+}
 
 // `from` and `to` are places on the strip.
 pub data Bar { deed: Deed, from: F32, to: F32 }

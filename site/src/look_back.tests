@@ -4,7 +4,7 @@ import test_tabs { BrowserTab, css, role, wait }
 import ./chart { Deed }
 import ./visitor {
   Color, along_strip, color, figure, figures, seconds_on_clock, is_looking_back, is_one_glass_for,
-  open_cafe, point, point_in_close_up, times_of_next, run_to, runs_down, slide, touch, watch,
+  open_cafe, pixel, point, point_in_close_up, times_of_next, run_to, runs_down, slide, touch, watch,
 }
 
 with test_tabs
@@ -63,6 +63,12 @@ test "case 1: a moment is shown just as it was, and nothing moves while she look
   expect is_looking_back(tab) and ["Pour", "Ice", "Warm hand"].all(label => tab.is_disabled(label))
   expect count_marks(tab, first_births, 730, seen => seen.is_gold()) == 7
   expect count_marks(tab, first_mergers, 730, seen => seen.is_blue()) == 2
+  expect tab.texts(css(".axis span")) == ["0:00", "0:30", "2:00", "4:00", "6:00", "8:00", "10:00"]
+  for minutes in [2, 6, 10] {
+    label = tab.bounding_box(css(".axis span", text: "{minutes}:00"))
+    (across, _) = pixel(tab, vec2(x_of(tab, 60 * minutes, 730), 0))
+    expect (label.x + label.width / 2.0 - across).abs() < 2.5
+  }
 
   before = picture(tab)
   tab.set_gpu_drawing(false)

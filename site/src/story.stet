@@ -75,9 +75,8 @@ fn chapter_of(survey: Survey, seconds_since_last: F64) -> Chapter {
   if survey.layer_count == 0 { :blended } else { :layered }
 }
 
-pub fn Story.clock(self) -> Text {
-  whole = @seconds.to_int_clamped()
-  "{whole / 60}:{(whole % 60).zero_pad(2)}"
-}
+pub fn Story.clock(self) -> Text { clock_text(@seconds.to_int_clamped()) }
+
+pub fn clock_text(seconds: Int) -> Text { "{seconds / 60}:{(seconds % 60).zero_pad(2)}" }
 
 expect Story { seconds: 605.9 }.clock() == "10:05"

@@ -51,7 +51,7 @@ pub fn camera_of(tab: BrowserTab) -> Camera2d {
 }
 
 // Where a place in the scene is on the canvas.
-fn pixel(tab: BrowserTab, place: Vec2) -> (F64, F64) {
+pub fn pixel(tab: BrowserTab, place: Vec2) -> (F64, F64) {
   (canvas, camera) = (tab.bounding_box(css("canvas")), camera_of(tab))
   uv = ((place - camera.top_left) / camera.size).to_f64()
   (uv.x * canvas.width, uv.y * canvas.height)

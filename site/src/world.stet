@@ -2,6 +2,7 @@
 import browser
 import graphics
 import shading { Camera2d, black, smoothstep }
+import ./axis { Label }
 import ./history { History, Stop }
 import ./scene/cafe
 import ./scene/fields { Fields }
@@ -17,7 +18,11 @@ import ./scene/strip { Strip }
 import ./serving { Wishes, ticks_per_second }
 
 // What the page needs to know about the world. A glass starts with one moment, and the present.
-pub data Status { camera: Camera2d = layout.camera(1, 0), stops: List<Stop> = [Stop {}, Stop {}] }
+pub data Status {
+  camera: Camera2d = layout.camera(1, 0),
+  stops: List<Stop> = [Stop {}, Stop {}],
+  times: List<Label> = [],
+}
 
 pub fn Status.shown(self, looking_at: Size?) -> Stop { @stops[looking_at else (@stops.size - 1)] }
 
@@ -76,8 +81,15 @@ fn World.cut_to(edit self, looking_at: Size?) {
   (@flecks, @seconds_in_glass) = (Flecks(level: snapshot.level), snapshot.seconds)
 }
 
-pub fn World.status(self, aspect: F32) -> Status {
-  Status { camera: layout.camera(aspect, @closeness), stops: @history.stops() }
+// `page_width` is the canvas's width on the page, which isn't the number of pixels that it draws.
+pub fn World.status(self, aspect: F32, page_width: F32) -> Status {
+  camera = layout.camera(aspect, @closeness)
+  strip_width = (layout.strip_right(camera) - layout.strip_left) / camera.size.x * page_width
+  Status {
+    camera,
+    stops: @history.stops(),
+    times: axis.labels(@history.chart, strip_width.to_int_clamped()),
+  }
 }
 
 pub fn World.draw(self, canvas: HTMLCanvasElement, lens: Lens) {
