@@ -20,14 +20,15 @@ canvas:not(:focus-visible) ~ .for-keys { display: none; }
 
 .controls { display: flex; flex-wrap: wrap; align-items: end; justify-content: center; gap: 0.6rem 2rem; padding: 0.7rem; background: #140d09; }
 .controls .row { --gap: 0.5rem; justify-content: center; }
-.controls label { width: clamp(4rem, 8vw, 8rem); gap: 0; font-size: 0.8rem; }
+.controls label { width: clamp(4rem, 8vw, 8rem); gap: 0; font-size: 0.8rem; white-space: nowrap; }
+.controls label b { margin-left: 0.15rem; font-weight: 600; font-variant-numeric: tabular-nums; color: #e0a35c; }
 .controls input { width: 100%; min-width: 0; }
 .controls [aria-pressed="true"] { color: #1c110a; background: #f4e8d5; }
 .pour { min-width: 4rem; }
 
 /* The buttons' room is kept for them, so that the slider and the strip don't move as they appear. */
 .look-back { display: flex; flex: 100%; flex-wrap: wrap; align-items: center; justify-content: center; gap: 0.3rem 1.5rem; }
-.look-back label { display: flex; flex: 1 1 14rem; align-items: center; gap: 0.7rem; max-width: 35rem; white-space: nowrap; }
+.look-back label { display: flex; flex: 1 1 14rem; align-items: center; gap: 0.7rem; max-width: 35rem; }
 .look-back .row { width: 19rem; min-height: 2.25rem; }
 .look-back p { margin: 0; color: #a9a290; font-size: 0.8rem; }
 
@@ -50,7 +51,7 @@ canvas:not(:focus-visible) ~ .for-keys { display: none; }
 .heading .hint { margin-top: 0.6rem; color: #a9a290; font-size: 0.8rem; }
 
 .beside p { position: absolute; margin: 0; font-size: 0.85rem; white-space: nowrap; text-shadow: 0 1px 4px #000; }
-.key { bottom: 103%; display: flex; flex-wrap: wrap; gap: 0 1.2rem; }
+.key { bottom: 103%; display: flex; flex-wrap: wrap; gap: 0 1.2rem; line-height: 1.3; }
 /* The size is in pixels, since axis.stet leaves each time room by those. */
 .beside .axis { top: 108%; width: 100%; height: 16px; color: #f4e8d5; font-size: 12px; line-height: 18px; font-variant-numeric: tabular-nums; }
 .axis span { position: absolute; translate: -50%; }

@@ -151,8 +151,9 @@ pub view Controls(shown: Stop, children: view()) {
 view PourControls(can_pour: Bool) {
   <div class="row">
     <label>
-      "Height"
+      <span>"Height" <b class="height" aria-hidden="true">{@wishes.pour.height}</b></span>
       <input
+        aria-label="Height"
         type="range"
         min={lowest}
         max={highest}
@@ -161,8 +162,9 @@ view PourControls(can_pour: Bool) {
       />
     </label>
     <label>
-      "Speed"
+      <span>"Speed" <b class="speed" aria-hidden="true">{@wishes.pour.speed}</b></span>
       <input
+        aria-label="Speed"
         type="range"
         min={slowest}
         max={fastest}

@@ -343,8 +343,10 @@ test "case 6: the same milk can be poured another way" {
   set_time_limit(15m)
   tab = open_cafe()
   run_to(tab, 6, 0)
+  expect tab.texts(css(".height, .speed")) == ["36", "20"]
   tab.type("Height", "1")
   tab.type("Speed", "5")
+  expect tab.texts(css(".height, .speed")) == ["1", "5"]
   go_on_from(tab, 0, 0)
   tab.click("Pour")
   run_to(tab, 5, 0)
