@@ -3,7 +3,7 @@
 
 :root { --font-heading: "Iowan Old Style", Palatino, Georgia, serif; }
 body { margin: 0; background: #140d09; }
-main { display: grid; grid-template: minmax(16rem, 1fr) auto / minmax(0, 1fr); height: 100dvh; color: #f4e8d5; }
+main { display: grid; grid-template: minmax(14rem, 1fr) auto / minmax(0, 1fr); height: 100dvh; color: #f4e8d5; }
 
 .stage { position: relative; overflow: hidden; }
 .stage > * { position: absolute; margin: 0; }
@@ -49,6 +49,7 @@ canvas:not(:focus-visible) ~ .for-keys { display: none; }
 .heading .last-try::after { content: ""; display: inline-block; width: 1.6rem; margin-left: 0.5rem; border-top: 3px dashed #ff5c9e; vertical-align: middle; }
 .heading p { margin: 0; color: #dccfba; }
 .heading .hint { margin-top: 0.6rem; color: #a9a290; font-size: 0.8rem; }
+.heading .hint.unseen { visibility: hidden; }
 
 .beside p { position: absolute; margin: 0; font-size: 0.85rem; white-space: nowrap; text-shadow: 0 1px 4px #000; }
 .key { bottom: 103%; display: flex; flex-wrap: wrap; gap: 0 1.2rem; line-height: 1.3; }

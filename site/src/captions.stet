@@ -21,8 +21,11 @@ pub view Heading(shown: Stop, is_looking_back: Bool, is_touching: Bool) {
       <div><dt>"Time"</dt><dd class="clock">{story.clock()}</dd></div>
     </dl>
     <p role="status">{chapter.words}</p>
-    if not is_touching and not is_looking_back {
-      <p class="hint wide-only">
+
+    // The hint keeps its room while she looks back, so that the scene doesn't move under her
+    // finger.
+    if not is_touching {
+      <p class="hint wide-only" class.unseen={is_looking_back}>
         "Drag the hand or the ice to the glass, or drag through the drink to stir it."
       </p>
     }

@@ -1,7 +1,8 @@
 // The numbered cases are those of the ticket "Let me go back, and try the same glass another way".
 import shading { vec2 }
-import test_tabs { BrowserTab, css, role, wait }
+import test_tabs { BoundingBox, BrowserTab, css, role, wait }
 import ./chart { Deed }
+import ./scene/layout { counter_y, outer_half_width, rim_y }
 import ./visitor {
   Color, along_strip, color, figure, figures, seconds_on_clock, is_looking_back, is_one_glass_for,
   open_cafe, pixel, point, point_in_close_up, times_of_next, run_to, runs_down, slide, touch, watch,
@@ -40,6 +41,11 @@ fn moment_count(tab: BrowserTab) -> Int {
 // Samples of the whole scene, with most of them in the glass.
 fn picture(tab: BrowserTab) -> List<Color> {
   List.filled_by(120, k => color(tab, F32(k % 12 * 9 - 45), F32(k) * -1.3))
+}
+
+fn strip_picture(tab: BrowserTab) -> List<Color> {
+  (left, right) = (along_strip(tab, 0), along_strip(tab, 1))
+  List.filled_by(270, k => color(tab, left + (right - left) * F32(k % 7 + 1) / 20, F32(k) / -2))
 }
 
 fn drag_through_the_drink(tab: BrowserTab) {
@@ -262,7 +268,27 @@ test "case 3: left alone again, a glass has the same births and mergers at the s
   expect births == first_births and mergers == first_mergers and moment_count(tab) == 26
 }
 
-test "case 4: the iced glass is compared with the plain one, and then becomes the last try" {
+// Expects the glass and everything new to be in the window, and none of them to overlap.
+fn expect_to_fit(tab: BrowserTab, width: Int, height: Int) {
+  tab.resize(width, height)
+  watch(tab, 200ms)
+  top = tab.bounding_box(css("canvas")).y
+  (left, rim) = pixel(tab, vec2(-outer_half_width, rim_y))
+  (right, base) = pixel(tab, vec2(outer_half_width, counter_y))
+  glass = BoundingBox { x: left, y: top + rim, width: right - left, height: base - rim }
+  times = tab.bounding_boxes(css(".axis span"))
+  parts = ["Back to now", "Go on from here", "Look back", css(".last-try"), css(".bars-key")]
+  boxes = [glass] + times + parts.map(part => tab.bounding_box(part))
+  expect times.size >= 2 and parts.all(part => tab.is_visible(part))
+  expect color(tab, -20, -130).is_coffee() and not tab.overflows_horizontally(css("html"))
+  for i, box in boxes {
+    expect box.x >= 0.0 and box.x + box.width <= F64(width)
+    expect box.y >= 0.0 and box.y + box.height <= F64(height)
+    expect boxes[..i].all(other => not box.overlaps(other))
+  }
+}
+
+test "case 4 and case 8: the iced glass is compared with the plain one, on a phone too" {
   set_time_limit(20m)
   tab = open_cafe()
   run_to(tab, 15, 0)
@@ -282,11 +308,16 @@ test "case 4: the iced glass is compared with the plain one, and then becomes th
   expect runs_down(tab, gap_x, seen => seen.is_pink()).is_empty()
   expect dashes_near(tab, x_of(tab, 270, 842)).is_empty()
   expect dashes_near(tab, x_of(tab, 450, 842)).size == 7
-  for (seconds, bars) in [(296, 0), (310, 1), (830, 1)] {
+  for (seconds, bars) in [(296, 0), (312, 1), (830, 1)] {
     expect bars_at(tab, x_of(tab, seconds, 842)) == List.filled(bars, Deed.ice)
   }
 
   expect bars_at(tab, along_strip(tab, 0.04)) == [:pour]
+
+  tab.type("Look back", "20")
+  for (width, height) in [(390, 800), (360, 640), (844, 390), (1000, 560)] {
+    expect_to_fit(tab, width, height)
+  }
 
   go_on_from(tab, 8, 0)
   watch(tab, 200ms)
@@ -298,7 +329,7 @@ test "case 4: the iced glass is compared with the plain one, and then becomes th
   go_on_from(tab, 4, 0)
   watch(tab, 200ms)
   expect tab.attribute("Ice", "aria-pressed") == "false" and color(tab, 64, 5).is_blue()
-  expect bars_at(tab, along_strip(tab, 1)).is_empty()
+  expect bars_at(tab, along_strip(tab, 0.99)).is_empty()
 }
 
 test "case 5: the last try goes by the clock, however slowly a spoon makes that run" {
@@ -357,6 +388,52 @@ test "case 6: the same milk can be poured another way" {
   watch(tab, 2s)
   expect color(tab, -20, -130).is_wall() and color(tab, 31, -153).is_coffee()
   expect tab.has_text(role(:status), "Warm milk") and tab.is_enabled("Pour")
+}
+
+test "case 7: moments slide off with the strip, outlast interruptions, and go with the glass" {
+  set_time_limit(30m)
+  tab = open_cafe()
+  tab.click("Hurry")
+  run_to(tab, 50, 0)
+  tab.type("Look back", "0")
+  watch(tab, 200ms)
+
+  // The strip holds 1,200 surveys, which are 2.16 seconds apart.
+  tab.press_in("Look back", "end")
+  left_edge = seconds_on_clock(tab) - 2592
+  tab.press("home")
+  earliest = seconds_on_clock(tab)
+  expect 0 <= earliest - left_edge <= 30 and earliest % 30 < 3
+  (shown, seen, count) = (figures(tab), picture(tab) + strip_picture(tab), moment_count(tab))
+  expect count == 101 - earliest / 30
+
+  tab.set_gpu_drawing(false)
+  tab.hide()
+  wait(6m)
+  tab.lose_gpu(missing_for: 1s)
+  tab.show()
+  watch(tab, 3s)
+  expect figures(tab) == shown and moment_count(tab) == count
+  expect picture(tab) + strip_picture(tab) == seen
+
+  tab.click("Go on from here")
+  run_to(tab, 0, earliest + 120)
+  expect moment_count(tab) == 5 and last_try(tab) == figure(tab, ".layers")
+  tab.click("Ice")
+  wait(1s)
+  tab.type("Look back", "2")
+  watch(tab, 200ms)
+  seen_again = strip_picture(tab)
+  tab.lose_gpu(missing_for: 1s)
+  watch(tab, 3s)
+  expect strip_picture(tab) == seen_again and last_try(tab) is not none
+  expect seen_again.any(one => one.is_pink())
+
+  tab.click("Fresh glass")
+  watch(tab, 1500ms)
+  expect 0 < seconds_on_clock(tab) < 30 and moment_count(tab) == 1 and last_try(tab) is none
+  expect bars_at(tab, along_strip(tab, 0.1)).is_empty()
+  expect strip_picture(tab).all(one => not one.is_pink())
 }
 
 test "going on puts the ice, the hand and the jug's aim back, and leaves her other settings" {

@@ -37,6 +37,7 @@ const cursor_color = srgb(0xf4e8d5)
 
 // This is from the start of one dash to the start of the next.
 const dash_period: F32 = 5
+const bar_radius: F32 = 0.8
 
 // `paper` is a loop, with a column for each survey. A texel has the drink's strength, how much line
 // there is, whether there was any liquid, and how much of the last try's line there is.
@@ -101,9 +102,9 @@ pub fn Strip.draw(self, edit pass: RenderPass, history: History, looking_at: Siz
     )
   })
 
-  draw_bars(edit pass, chart)
   shown_x = strip_x(pass.camera, chart.place_of(shown.surveys_taken()))
   if looking_at is not none { draw_cursor(edit pass, shown_x) }
+  draw_bars(edit pass, chart)
   draw_pointers(edit pass, shown.boundaries, shown_x)
   draw_marks(edit pass, chart)
 }
@@ -136,16 +137,14 @@ fn with_dashes(under: Rgba, at: Vec2, line: F32, from_x: F32, to_x: F32) -> Rgba
 
 data Stroke { from: Vec2, to: Vec2, color: Rgb }
 
-// A bar has round ends, so even the briefest is a dot.
+// A bar's round ends are within its time, unless that's so brief that it's only a dot.
 fn draw_bars(edit pass: RenderPass, chart: Chart) {
   row_height = strip_foot / F32(Deed.all.size)
   strokes = chart.bars().map(bar => {
     y = (F32(Int(bar.deed)) + 1) * row_height
-    Stroke {
-      from: vec2(strip_x(pass.camera, bar.from), y),
-      to: vec2(strip_x(pass.camera, bar.to), y),
-      color: color_of(bar.deed),
-    }
+    (from, to) = (strip_x(pass.camera, bar.from), strip_x(pass.camera, bar.to))
+    inset = min(bar_radius, (to - from) / 2)
+    Stroke { from: vec2(from + inset, y), to: vec2(to - inset, y), color: color_of(bar.deed) }
   })
 
   pass.draw_quads(
@@ -153,7 +152,9 @@ fn draw_bars(edit pass: RenderPass, chart: Chart) {
     :alpha,
     stroke => box(stroke.from - 1, stroke.to + 1),
     (pixel, stroke) => {
-      stroke.color.with_alpha(coverage(segment(pixel.position_2d(), stroke.from, stroke.to) - 0.8))
+      stroke.color.with_alpha(
+        coverage(segment(pixel.position_2d(), stroke.from, stroke.to) - bar_radius)
+      )
     },
   )
 }
