@@ -11,6 +11,7 @@ main { display: grid; grid-template: minmax(14rem, 1fr) auto / minmax(0, 1fr); h
 .stage > .alert { inset: auto 1rem 1rem; }
 canvas { inset: 0; width: 100%; height: 100%; touch-action: none; cursor: grab; }
 canvas:active { cursor: grabbing; }
+canvas.still { cursor: default; }
 canvas:focus-visible { outline-offset: -2px; }
 
 canvas:not(:focus-visible) ~ .for-keys { display: none; }

@@ -85,6 +85,7 @@ view Page() {
     />
     <div class="stage">
       <canvas
+        class.still={controls.is_looking_back}
         role="application"
         tabindex="0"
         aria-describedby="keys"

@@ -49,7 +49,10 @@ pub fn History.advance(edit self, ticks: Int, wishes: Wishes) {
 fn History.tick(edit self, wishes: Wishes) {
   // The present only moves on by a tick, so no earlier drink gets into it.
   claim Serving.tick.calls.size == 1
-  claim before Serving.tick(serving, _) { identical(serving, old @now) }
+  claim before Serving.tick(serving, given) {
+    identical(serving, old @now) and identical(given, wishes)
+  }
+
   claim every Serving.tick(serving, _) returned _ { identical(serving, @now) }
 
   // A moment is the present, exactly, and then never changes until it slides off the strip.

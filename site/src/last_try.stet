@@ -11,6 +11,9 @@ pub type LastTry { pub readonly surveys_shared: Int, pub readonly findings: List
   claim @findings.size >= 1
 
 pub fn LastTry.new(parting: Serving, dropped: [Entry]) -> LastTry {
+  claim identical(result.findings[0].seconds, parting.story.seconds)
+    and result.findings[0].layer_count == parting.story.layer_count
+    and identical(result.findings[0].boundaries, parting.boundaries)
   claim result.findings.size == dropped.size + 1 and every i in 0..dropped.size {
     found = result.findings[i + 1]
     identical(found.seconds, dropped[i].survey.seconds)

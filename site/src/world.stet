@@ -48,12 +48,15 @@ pub fn World.new(wishes: Wishes) -> World {
 
 // What a lost GPU held is only pictures, which can be made again.
 pub fn World.move_to_new_gpu(edit self) {
-  @flecks = Flecks(level: @fields.level)
   @fields = Fields()
   @strip = Strip()
+  @cut_to(@looking_at)
 }
 
 pub fn World.advance(edit self, ticks: Int, wishes: Wishes) {
+  claim never uses History.go_on_from
+  claim if wishes.looking_at is not none { identical(@history, old @history) }
+
   if wishes.looking_at != @looking_at { @cut_to(wishes.looking_at) }
   @history.advance(ticks, wishes)
   @strip.catch_up(@history)
