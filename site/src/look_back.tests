@@ -485,3 +485,19 @@ test "she can go on, look back and go on again while there's no GPU" {
   wait(6s)
   expect moment_count(tab) == 1 and 0 < seconds_on_clock(tab) < 30
 }
+
+// A moment takes about half a megabyte, and each round drops three of them.
+test "the memory of dropped moments is used again" {
+  set_time_limit(15m)
+  tab = open_cafe()
+  tab.click("Fresh glass")
+  tab.click("Hurry")
+  var used = List<Int>()
+  for round in 0..7 {
+    run_to(tab, 1, 35)
+    used.push(tab.memory())
+    if round % 2 == 0 { go_on_from(tab, 0, 0) } else { tab.click("Fresh glass") }
+  }
+
+  expect used[6] - used[2] < 1_500_000
+}
