@@ -28,6 +28,13 @@ pub type History {
     @now.ticks > old @now.ticks or identical(@now, old @now)
   }
   claim every method except [go_on_from] { identical(@last_try, old @last_try) }
+  // A moment never changes, and is kept until it slides off the strip.
+  claim every method except [go_on_from] { @chart.slid_off >= old @chart.slid_off }
+  claim every method except [go_on_from] {
+    every kept in old @moments {
+      kept.surveys_taken() < @chart.slid_off or any moment in @moments { identical(moment, kept) }
+    }
+  }
 
 pub fn History.new(wishes: Wishes, capacity: Capacity = full_capacity) -> History {
   claim result.moments.size == 1 and identical(result.moments[0], result.now)
@@ -55,7 +62,7 @@ fn History.tick(edit self, wishes: Wishes) {
 
   claim every Serving.tick(serving, _) returned _ { identical(serving, @now) }
 
-  // A moment is the present, exactly, and then never changes until it slides off the strip.
+  // A moment is the present, exactly, and one is kept for each new half minute.
   spec began_in = half_minute_of(old @now)
   claim every moment in @moments {
     (half_minute_of(@now) > began_in and identical(moment, @now))
@@ -64,10 +71,6 @@ fn History.tick(edit self, wishes: Wishes) {
 
   claim if half_minute_of(@now) > began_in {
     any moment in @moments { identical(moment, @now) }
-  }
-
-  claim every kept in old @moments {
-    kept.surveys_taken() < @chart.slid_off or any moment in @moments { identical(moment, kept) }
   }
 
   half_minute = half_minute_of(@now)
