@@ -22,7 +22,7 @@ canvas:not(:focus-visible) ~ .for-keys { display: none; }
 .controls { display: flex; flex-wrap: wrap; align-items: end; justify-content: center; gap: 0.6rem 2rem; padding: 0.7rem; background: #140d09; }
 .controls .row { --gap: 0.5rem; justify-content: center; }
 .controls label { width: clamp(4rem, 8vw, 8rem); gap: 0; font-size: 0.8rem; white-space: nowrap; }
-.controls label b { margin-left: 0.15rem; font-weight: 600; font-variant-numeric: tabular-nums; color: #e0a35c; }
+.controls label b { margin-left: 0.35rem; font-weight: 600; font-variant-numeric: tabular-nums; color: #e0a35c; }
 .controls input { width: 100%; min-width: 0; }
 .controls [aria-pressed="true"] { color: #1c110a; background: #f4e8d5; }
 .pour { min-width: 4rem; }
