@@ -1,7 +1,7 @@
 import random
 import shading { vec2 }
 import ./chart { Deed, Entry }
-import ./simulation { are_the_same, ticks_per_survey }
+import ./simulation { are_the_same, fingerprint, ticks_per_survey }
 
 const untouched = Wishes { is_pouring: false }
 
@@ -106,4 +106,21 @@ test "a stir that falls between two surveys is charted, unless it's gone back on
   history.go_on_from(0)
   history.advance(ticks_per_survey, untouched)
   expect deeds_of(history) == [[]]
+}
+
+// The figure comes from the program as it was before it had Keep warm.
+test "a glass that's poured, iced, held and stirred, but never kept warm, is as it always was" {
+  set_time_limit(10m)
+  var serving = Serving(Pour {})
+  for tick in 0..2400 {
+    _ = serving.tick(Wishes {
+      touches: Touches {
+        ice: if 900 <= tick < 1500 { 60 } else { none },
+        hand: if 1200 <= tick < 1800 { 40 } else { none },
+      },
+      spoon_at: if 1900 <= tick < 1930 { vec2(F32(tick - 1915), -60) } else { none },
+    })
+  }
+
+  expect fingerprint(serving.simulation) == 1431303944751572498
 }

@@ -224,3 +224,13 @@ pub fn are_the_same(one: Simulation, other: Simulation) -> Bool {
       == (other.latte.seconds, other.latte.step_seconds)
     and (one.census, one.surveyed_at_ms) == (other.census, other.surveyed_at_ms)
 }
+
+// Stands for all that's in every cell.
+pub fn fingerprint(simulation: Simulation) -> u64 {
+  var hash: u64 = 0
+  for cell in simulation.latte.drink.cells {
+    for amount in [cell.coffee, cell.milk, cell.heat] { hash = hash *% 1_000_003 +% u64(amount) }
+  }
+
+  hash
+}

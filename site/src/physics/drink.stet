@@ -76,6 +76,20 @@ pub fn Drink.duplicate(self) -> Drink {
   }
 }
 
+pub fn Drink.volume(self) -> Int {
+  claim result == @cells.sum(cell => cell.milk) + @cells.sum(cell => cell.coffee)
+
+  milk_served + shot - @in_jug
+}
+
+// The books are much quicker to read than the cells.
+pub fn Drink.heat(self) -> Int {
+  claim result == @cells.sum(cell => cell.heat)
+
+  brought = milk_served * milk_degrees + (shot - @in_jug) * coffee_degrees
+  brought - @lost_through_glass - @lost_through_surface
+}
+
 // Pours coffee onto the surface, for as long as the jug has any.
 pub fn Drink.pour(edit self, column: Column, wanted: Size) {
   spec poured = min(wanted, old @in_jug)

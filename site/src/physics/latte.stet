@@ -1,6 +1,6 @@
 // The whole glass, moved on one step at a time.
 import ./blend { Blend }
-import ./cooling { Touches }
+import ./cooling { Touches, Warmth, has_kept_warm }
 import ./currents { Currents }
 import ./drink { Drink, full_cell }
 import ./grid { cell_count, rows }
@@ -16,7 +16,12 @@ const longest_disturbed_step: F32 = 0.005
 const step_growth: F32 = 1.004
 
 // What's being done to the glass.
-pub data Handling { pour: Pour? = none, stir: Stir? = none, touches: Touches = Touches {} }
+pub data Handling {
+  pour: Pour? = none,
+  stir: Stir? = none,
+  touches: Touches = Touches {},
+  kept_at: Warmth? = none,
+}
 
 pub type Latte {
   pub readonly drink: Drink,
@@ -54,10 +59,20 @@ pub fn Latte.step(edit self, handling: Handling) {
   claim never uses Drink.new
   claim never uses Drink.duplicate
   claim never uses Drink.pour except [Pour.land]
-  claim never uses Drink.lose_heat except [cooling.cool]
+  claim never uses Drink.lose_heat except [cooling.cool, cooling.temper]
 
-  // The drink is moved and cooled once, for just as long as the clock goes on.
-  claim Flow.carry.calls.size == 1 and cooling.cool.calls.size == 1
+  // A drink that's kept warm stays so, and no heat comes or goes unless coffee is being poured.
+  claim if handling.kept_at is some(warmth) { has_kept_warm(old @drink, @drink, warmth) }
+  claim if handling.kept_at is not none and handling.pour is none {
+    @drink.cells.sum(cell => cell.heat) == (old @drink.cells).sum(cell => cell.heat)
+  }
+
+  claim if handling.kept_at is none { cooling.temper never called }
+
+  // The drink is moved once, and cooled once unless it's kept warm, for just as long as the clock
+  // goes on.
+  claim Flow.carry.calls.size == 1
+  claim cooling.cool.calls.size == (if handling.kept_at is none { 1 } else { 0 })
   claim every Flow.carry(flow, _, _) returned _ {
     identical(@seconds, old @seconds + F64(flow.seconds))
   }
@@ -80,9 +95,12 @@ pub fn Latte.step(edit self, handling: Handling) {
   // The currents count on the stream for the whole step, so the step ends if the jug runs dry.
   seconds = min(@step_seconds, stream?.seconds_left(@drink) else longest_step)
   var flow = Flow.of(@currents, @cell_height(), seconds)
-  if stream is some(pour) { pour.land(edit @drink, edit flow) }
+  if stream is some(pour) { pour.land(edit @drink, edit flow, handling.kept_at) }
   flow.carry(edit @drink, @currents.spin)
-  cooling.cool(edit @drink, handling.touches, @cell_height(), seconds)
+  if handling.kept_at is none {
+    cooling.cool(edit @drink, handling.touches, @cell_height(), seconds)
+  }
+
   @seconds += F64(seconds)
 }
 

@@ -76,3 +76,42 @@ test "rough handling keeps the cells level, and between the temperatures of ice 
     expect Blend.of(latte.drink.cells).degrees.all(degrees => 0 < degrees < 50.1)
   }
 }
+
+fn degrees_of(latte: Latte) -> F64 {
+  F64(latte.drink.cells.sum(cell => cell.heat)) / F64(latte.drink.cells.sum(cell => cell.volume()))
+}
+
+test "no heat crosses the glass or the surface while it's kept warm, and then it cools again" {
+  var latte = Latte()
+  for _ in 0..200 { latte.step(Handling { kept_at: 40_000 }) }
+  expect latte.drink.cells == Drink().cells and latte.seconds > 1.0
+  latte.step(Handling {})
+  expect latte.drink.lost_through_glass > 0 and latte.drink.lost_through_surface > 0
+}
+
+test "coffee that's poured into milk that's kept warm comes in at the milk's warmth" {
+  set_time_limit(2m)
+  pour = each(Pour { height: 50, speed: 35, lands_at: -9 }, Pour { height: 1, speed: 35 })
+  var latte = Latte()
+  while latte.drink.in_jug > 0 { latte.step(Handling { pour, kept_at: 40_000 }) }
+  expect latte.drink.cells.all(cell => cell.volume() == full_cell)
+  expect Blend.of(latte.drink.cells).degrees.all(degrees => (degrees - 40).abs() < 0.01)
+
+  // A quarter of the drink has come in ten degrees cooler.
+  expect latte.drink.lost_through_surface == 10 * full_cell * cell_count / 4
+  expect latte.drink.lost_through_glass == 0
+}
+
+// Warmth is only read at a survey, so the drink may be a little past the reading when she presses.
+test "a pour that has run ahead of the reading is brought back to it within a few steps" {
+  set_time_limit(2m)
+  pour = Pour { height: each(1, 50), speed: 35 }
+  var latte = Latte()
+  while degrees_of(latte) < 40.65 { latte.step(Handling { pour }) }
+  for _ in 0..24 {
+    latte.step(Handling { pour, kept_at: 40_500 })
+    expect Blend.of(latte.drink.cells).degrees.all(degrees => 0 < degrees < 50.1)
+  }
+
+  expect (degrees_of(latte) - 40.5).abs() < 0.001
+}
