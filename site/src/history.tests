@@ -38,6 +38,7 @@ fn some_wishes(edit dice: random.Rng) -> (Wishes, Int) {
       hand: if dice.below(2) == 0 { F32(dice.below(100)) } else { none },
       ice: if dice.below(2) == 0 { F32(dice.below(100)) } else { none },
     },
+    is_kept_warm: dice.below(3) == 0,
   }
 
   (wishes, dice.below(if is_rough { 45 } else { 200 }))
@@ -74,6 +75,7 @@ test "however often she goes back, she has the glass that the kept handling alon
   now = history.now
   expect are_the_same(now.simulation, model.simulation) and history.chart.entries == entries
   expect (now.jug, now.hand, now.ice, now.spoon) == (model.jug, model.hand, model.ice, model.spoon)
+  expect now.kept_at == model.kept_at
   expect now.story == model.story and now.story.seconds > 60.0
 }
 
@@ -106,6 +108,22 @@ test "a stir that falls between two surveys is charted, unless it's gone back on
   history.go_on_from(0)
   history.advance(ticks_per_survey, untouched)
   expect deeds_of(history) == [[]]
+}
+
+// She presses just before a survey, when the reading is furthest behind the drink.
+test "Warmth stays at what it read, through the fastest pour and a stir" {
+  set_time_limit(5m)
+  pouring = Wishes { pour: Pour { height: 1, speed: 35 } }
+  var history = History(pouring)
+  history.advance(each(0, 5 * ticks_per_survey - 1, 12 * ticks_per_survey - 1), pouring)
+  reading = history.now.story.degrees
+  for survey in 0..30 {
+    spoon_at = if survey > 24 { vec2(F32(survey % 2 * 30 - 15), -60) } else { none }
+    history.advance(ticks_per_survey, Wishes { ..pouring, spoon_at, is_kept_warm: true })
+    expect (history.now.story.degrees - reading).abs() < 0.1
+  }
+
+  expect history.now.jug.share == 0 and (history.now.story.degrees - reading).abs() < 0.001
 }
 
 // The figure comes from the program as it was before it had Keep warm.

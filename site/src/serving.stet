@@ -1,7 +1,7 @@
 // A glass of latte and the things around it, as they are at one instant.
 import shading { Vec2 }
 import ./chart { Deed, Entry }
-import ./physics/cooling { Touches }
+import ./physics/cooling { Touches, Warmth }
 import ./physics/drink { Drink }
 import ./physics/latte { Handling }
 import ./physics/pour { Pour }
@@ -19,6 +19,7 @@ pub data Wishes {
   pour: Pour = Pour {},
   is_pouring: Bool = true,
   touches: Touches = Touches {},
+  is_kept_warm: Bool = false,
   spoon_at: Vec2? = none,
   lens: Lens = :latte,
   is_hurried: Bool = false,
@@ -28,7 +29,8 @@ pub data Wishes {
 
 // `boundaries` has the heights of those that were counted at the latest survey. `touches` is where
 // the ice and the hand were last asked to be, which they may not have reached yet. `lands_at` is
-// where the jug was last aimed. `deeds` has what she has done since the latest survey.
+// where the jug was last aimed. `kept_at` is what Warmth read when Keep warm came on, if it's on.
+// `deeds` has what she has done since the latest survey.
 pub type Serving {
   pub readonly simulation: Simulation,
   pub readonly jug: Jug,
@@ -37,6 +39,7 @@ pub type Serving {
   pub readonly spoon: Spoon = Spoon {},
   pub readonly touches: Touches = Touches {},
   pub readonly lands_at: F32,
+  pub readonly kept_at: Warmth? = none,
   pub readonly story: Story = Story {},
   pub readonly boundaries: List<F32> = [],
   deeds: List<Deed> = [],
@@ -58,6 +61,7 @@ pub fn Serving.duplicate(self) -> Serving {
     spoon: @spoon,
     touches: @touches,
     lands_at: @lands_at,
+    kept_at: @kept_at,
     story: @story,
     boundaries: @boundaries,
     deeds: @deeds,
@@ -74,7 +78,15 @@ pub fn Serving.tick(edit self, wishes: Wishes) -> Entry? {
   claim @ticks == old @ticks + 1 and (result is none) == (@ticks % ticks_per_survey != 0)
   claim if result is none { identical(@story, old @story) }
 
+  // The drink is kept warm just while she asks, and all that time at the reading when she began.
+  spec reading = (old @story.degrees * 1000.0).round().to_int_clamped()
+  claim (@kept_at is not none) == wishes.is_kept_warm
+  claim if @kept_at is some(warmth) { warmth == ((old @kept_at) else reading) }
+  claim Simulation.tick.calls.size == 1
+  claim every Simulation.tick(_, handling) returned _ { handling.kept_at == @kept_at }
+
   (@touches, @lands_at) = (wishes.touches, wishes.pour.lands_at)
+  @kept_at = if wishes.is_kept_warm { @kept_at else @story.warmth() } else { none }
   @jug.tick(wishes.pour, wishes.is_pouring)
   @hand.tick(wishes.touches.hand)
   @ice.tick(wishes.touches.ice)
@@ -83,6 +95,7 @@ pub fn Serving.tick(edit self, wishes: Wishes) -> Entry? {
     pour: if @jug.is_pouring() { wishes.pour } else { none },
     stir: @spoon.stir(F32(ticks_per_second)),
     touches: Touches { hand: @hand.touching_at(), ice: @ice.touching_at() },
+    kept_at: @kept_at,
   }
 
   for deed in Deed.all {

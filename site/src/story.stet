@@ -1,5 +1,5 @@
 // What there is to tell about the glass, as of its latest survey.
-import ./physics/cooling { hand_degrees, hand_reach, ice_reach, room_degrees }
+import ./physics/cooling { Warmth, hand_degrees, hand_reach, ice_reach, room_degrees }
 import ./physics/drink { milk_degrees }
 import ./physics/latte { Handling }
 import ./simulation { Survey }
@@ -18,6 +18,7 @@ pub table Chapter | words: Str {
   ice_above       | "The ice is above the drink. Lower it to chill the liquid at the wall."
   hand_above      | "Your hand is above the drink. Lower it until it's beside the liquid."
   both_above      | "The ice and your hand are above the drink. Lower them until they're beside the liquid."
+  kept_warm       | "The drink is being kept warm. Press Keep warm again to let it cool."
   looking_back    | "You're looking back. Go on from here to try it another way, or go back to now."
 }
 
@@ -39,6 +40,7 @@ pub fn Story.follow(edit self, survey: Survey, handling: Handling) {
 
 fn chapter_for(handling: Handling, survey: Survey) -> Chapter? {
   if handling.pour is not none { return :pouring }
+  if handling.kept_at is not none { return :kept_warm }
   chapter_of_touches(
     place_of(handling.touches.ice, ice_reach, survey.level),
     place_of(handling.touches.hand, hand_reach, survey.level),
@@ -74,6 +76,8 @@ fn chapter_of(survey: Survey, seconds_since_last: F64) -> Chapter {
   if (survey.degrees - F64(room_degrees)).abs() < 4.0 { return :cold }
   if survey.layer_count == 0 { :blended } else { :layered }
 }
+
+pub fn Story.warmth(self) -> Warmth { (@degrees * 1000.0).round().to_int_clamped() }
 
 pub fn Story.clock(self) -> Text { clock_text(@seconds.to_int_clamped()) }
 

@@ -1,6 +1,7 @@
 import ./physics/cooling { Touches, cool }
 import ./physics/drink { Drink }
 import ./physics/grid { rows }
+import ./physics/pour { Pour }
 import ./simulation { Happening }
 
 const calm = Survey {
@@ -26,6 +27,23 @@ test "each state of the glass has its chapter" {
   expect told(Survey { ..calm, layer_count: 2 }).chapter == :layered
   expect told(Survey { ..calm, profile: [0.26, 0.25, 0.24] }).chapter == :mixed
   expect told(Survey { ..calm, layer_count: 2, degrees: 20.0 }).chapter == :cold
+}
+
+test "a drink that's kept warm is said to be, whatever state it's in, unless there's a pour" {
+  survey = each(
+    Survey { ..calm, profile: [0, 0, 0] },
+    Survey { ..calm, seconds: 0.2 },
+    calm,
+    Survey { ..calm, layer_count: 2 },
+    Survey { ..calm, profile: [0.26, 0.25, 0.24] },
+    Survey { ..calm, degrees: 20.0 },
+  )
+
+  var story = Story {}
+  story.follow(survey, Handling { kept_at: 40_000 })
+  expect story.chapter == :kept_warm
+  story.follow(survey, Handling { kept_at: 40_000, pour: Pour {} })
+  expect story.chapter == :pouring
 }
 
 test "births and mergers are added up apart" {
