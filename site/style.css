@@ -19,7 +19,7 @@ canvas:not(:focus-visible) ~ .for-keys { display: none; }
 .ring.holding { border-color: #e0a35c; border-width: 4px; }
 #keys { top: 0.5rem; right: 0.5rem; max-width: 14rem; padding: 0.2rem 0.5rem; font-size: 0.8rem; background: #140d09cc; }
 
-.controls { display: flex; flex-wrap: wrap; align-items: end; justify-content: center; gap: 0.6rem 2rem; padding: 0.7rem; background: #140d09; }
+.controls { display: flex; flex-wrap: wrap; align-items: end; justify-content: center; gap: 0.6rem clamp(0.8rem, 5vw - 2.4rem, 2rem); padding: 0.7rem; background: #140d09; }
 .controls .row { --gap: 0.5rem; justify-content: center; }
 .controls label { width: clamp(4rem, 8vw, 8rem); gap: 0; font-size: 0.8rem; white-space: nowrap; }
 .controls label b { margin-left: 0.35rem; font-weight: 600; font-variant-numeric: tabular-nums; color: #e0a35c; }

@@ -30,8 +30,20 @@ pub live is_looking_back = @wishes.looking_at is not none
 fn serve_fresh_glass() {
   @wishes.is_pouring = false
   @wishes.touches = Touches {}
+  @wishes.is_kept_warm = false
   back_to_now()
   @glasses_served += 1
+}
+
+// A finger lets go of the ice or the hand too, or its next move would bring that back.
+fn keep_warm() {
+  let_go_of(held => held is :hand | :ice)
+  @wishes.touches = Touches {}
+  @wishes.is_kept_warm = true
+}
+
+fn stop_keeping_warm_if_touched() {
+  if @is_touching { @wishes.is_kept_warm = false }
 }
 
 pub fn look_at(moment: Size) {
@@ -51,6 +63,7 @@ pub fn go_on_from(moment: Stop) {
   @wishes.is_pouring = false
   @wishes.pour.lands_at = moment.lands_at
   @wishes.touches = moment.touches
+  @wishes.is_kept_warm = moment.is_kept_warm
 }
 
 task notice_hiding {
@@ -113,6 +126,8 @@ pub fn drag(pointer: Int, place: Vec2, status: Status) {
       @wishes.is_holding_strip = true
     }
   }
+
+  stop_keeping_warm_if_touched()
 }
 
 pub fn is_holding(pointer: Int) -> Bool { @grips.has(pointer) }
@@ -132,6 +147,7 @@ fn let_go_of(is_dropped: fn(Grip) -> Bool) {
 
 pub view Controls(shown: Stop, children: view()) {
   touches = if @is_looking_back { shown.touches } else { @wishes.touches }
+  is_kept_warm = if @is_looking_back { shown.is_kept_warm } else { @wishes.is_kept_warm }
 
   <footer class="controls">
     children()
@@ -143,6 +159,7 @@ pub view Controls(shown: Stop, children: view()) {
       <HoldButton height={edit @wishes.touches.ice} is_on={touches.ice is not none}>
         <Icon name={icons.snowflake}/>"Ice"
       </HoldButton>
+      <KeepWarmButton is_on={is_kept_warm}/>
     </div>
     <ViewControls/>
   </footer>
@@ -200,9 +217,23 @@ view HoldButton(edit height: F32?, is_on: Bool, children: view()) {
     on.click={
       @has_had_a_hand = true
       @height = if @height is none { middle_height } else { none }
+      stop_keeping_warm_if_touched()
     }
   >
     children()
+  </button>
+}
+
+view KeepWarmButton(is_on: Bool) {
+  <button
+    aria-pressed={is_on}
+    disabled={@is_looking_back}
+    on.click={
+      @has_had_a_hand = true
+      if @wishes.is_kept_warm { @wishes.is_kept_warm = false } else { keep_warm() }
+    }
+  >
+    <Icon name={icons.thermometer}/>"Keep warm"
   </button>
 }
 

@@ -72,6 +72,7 @@ test "the barista serves a watcher, and never again after one touch, even one th
     :press_twice("Fresh glass"),
     :press_twice("Ice"),
     :press_twice("Warm hand"),
+    :press_twice("Keep warm"),
     :stop_and_pour,
     :hold("down", 1),
     :hold("left", 14),

@@ -118,6 +118,7 @@ pub data Stop {
   last_try_layers: Int? = none,
   has_coffee: Bool = true,
   touches: Touches = Touches {},
+  is_kept_warm: Bool = false,
   lands_at: F32 = Pour {}.lands_at,
 }
 
@@ -133,6 +134,7 @@ fn History.stop_at(self, serving: Serving) -> Stop {
     last_try_layers: @last_try?.at(serving.story.seconds)?.layer_count,
     has_coffee: serving.jug.share > 0,
     touches: serving.touches,
+    is_kept_warm: serving.kept_at is not none,
     lands_at: serving.lands_at,
   }
 }

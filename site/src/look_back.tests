@@ -4,7 +4,7 @@ import test_tabs { BoundingBox, BrowserTab, css, role, wait }
 import ./chart { Deed }
 import ./scene/layout { counter_y, outer_half_width, rim_y }
 import ./visitor {
-  Color, along_strip, color, figure, figures, seconds_on_clock, is_looking_back, is_one_glass_for,
+  Color, along_strip, color, figure, figures, go_on_from, last_try, seconds_on_clock, is_looking_back, is_one_glass_for,
   open_cafe, pixel, point, point_in_close_up, times_of_next, run_to, runs_down, slide, touch, watch,
 }
 
@@ -190,16 +190,6 @@ test "case 2: looking back leaves the glass alone, and sends the barista away" {
   run_to(tab, 10, 1)
   expect figures(tab) == ["6", "37.9 °C", "10:01", "7 births", "2 mergers"]
   expect is_one_glass_for(tab, 6)
-}
-
-// A moment is named by the half minute that it begins.
-fn go_on_from(tab: BrowserTab, minutes: Int, seconds: Int) {
-  tab.type("Look back", "{2 * minutes + seconds / 30}")
-  tab.click("Go on from here")
-}
-
-fn last_try(tab: BrowserTab) -> F64? {
-  if tab.is_visible("Last try") { figure(tab, ".last-try") } else { none }
 }
 
 // The heights of the dashed lines within half a dash or so of a place on the strip.

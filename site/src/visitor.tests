@@ -164,3 +164,17 @@ pub fn times_of_next(tab: BrowserTab, selector: Str, count: Int) -> List<Text> {
 
   times
 }
+
+// A moment is named by the half minute that it begins.
+pub fn look_back_at(tab: BrowserTab, minutes: Int, seconds: Int) {
+  tab.type("Look back", "{2 * minutes + seconds / 30}")
+}
+
+pub fn go_on_from(tab: BrowserTab, minutes: Int, seconds: Int) {
+  look_back_at(tab, minutes, seconds)
+  tab.click("Go on from here")
+}
+
+pub fn last_try(tab: BrowserTab) -> F64? {
+  if tab.is_visible("Last try") { figure(tab, ".last-try") } else { none }
+}

@@ -1,0 +1,193 @@
+// The numbered cases are those of the ticket "Keep my drink at the warmth it has".
+import shading { vec2 }
+import test_tabs { BrowserTab, css, role, wait }
+import ./visitor {
+  color, figure, figures, go_on_from, last_try, look_back_at, open_cafe, point, run_to,
+  seconds_on_clock, slide, times_of_next, touch, watch,
+}
+
+with test_tabs
+
+fn is_on(tab: BrowserTab, label: Str) -> Bool { tab.attribute(label, "aria-pressed") == "true" }
+
+fn says_kept_warm(tab: BrowserTab) -> Bool {
+  tab.has_text(role(:status), "The drink is being kept warm")
+}
+
+// The ticket lets each Warmth be a tenth of a degree out.
+fn reads(tab: BrowserTab, degrees: F64) -> Bool { (figure(tab, ".degrees") - degrees).abs() < 0.11 }
+
+// Lets the world run until a minute on its clock, and reads Warmth at each survey.
+fn stays_at(tab: BrowserTab, degrees: F64, minutes: Int) -> Bool {
+  tab.set_gpu_drawing(false)
+  while reads(tab, degrees) and seconds_on_clock(tab) < 60 * minutes { wait(200ms) }
+  reads(tab, degrees)
+}
+
+test "case 1: a blend that's kept warm stays smooth, and makes layers once it may cool" {
+  set_time_limit(20m)
+  tab = open_cafe()
+  run_to(tab, 12, 10)
+  go_on_from(tab, 0, 30)
+  tab.click("Keep warm")
+  wait(100ms)
+  expect stays_at(tab, 42.2, 10)
+  expect figure(tab, ".layers") <= 2.0 and last_try(tab) == 6.0 and says_kept_warm(tab)
+
+  tab.click("Keep warm")
+  run_to(tab, 16, 0)
+  expect reads(tab, 39.4) and figure(tab, ".layers") >= 6.0
+  expect not is_on(tab, "Keep warm") and tab.has_text(role(:status), "each band circles")
+}
+
+// How much of the drink Currents shows to be turning, in either direction's color.
+fn turning_places(tab: BrowserTab) -> Int {
+  tab.click("Currents")
+  watch(tab, 200ms)
+  seen = List.filled_by(120, k => color(tab, F32(k % 2 * 52 - 26), F32(k) * -1 - 5))
+  tab.click("Latte")
+  seen.count(one => one.r > one.b + 40 or one.g > one.r + 40)
+}
+
+test "case 2 and case 3: bands that are kept warm stop turning, and it goes back as Ice does" {
+  set_time_limit(30m)
+  tab = open_cafe()
+  run_to(tab, 15, 0)
+  expect turning_places(tab) > 40
+  go_on_from(tab, 5, 0)
+  tab.click("Keep warm")
+  run_to(tab, 14, 0)
+  expect figures(tab)[..2] == ["8", "6"] and figures(tab)[4..] == ["7 births", "0 mergers"]
+  expect reads(tab, 40.1) and says_kept_warm(tab) and turning_places(tab) == 0
+
+  tab.set_gpu_drawing(false)
+  look_back_at(tab, 4, 0)
+  expect tab.is_disabled("Keep warm") and not is_on(tab, "Keep warm")
+  look_back_at(tab, 8, 0)
+  expect tab.is_disabled("Keep warm") and is_on(tab, "Keep warm")
+  tab.click("Go on from here")
+  expect stays_at(tab, 40.1, 12) and is_on(tab, "Keep warm") and tab.is_enabled("Keep warm")
+
+  go_on_from(tab, 4, 0)
+  wait(100ms)
+  expect not is_on(tab, "Keep warm")
+  expect times_of_next(tab, ".mergers", 2) == ["8:19", "8:43"]
+}
+
+test "case 4: Keep warm sends the ice and the hand away, and the hand turns it off" {
+  set_time_limit(15m)
+  tab = open_cafe()
+  run_to(tab, 5, 0)
+  tab.click("Ice")
+  run_to(tab, 8, 0)
+  reading = figure(tab, ".degrees")
+  expect reads(tab, 37.0)
+  tab.click("Keep warm")
+  expect not is_on(tab, "Ice") and stays_at(tab, reading, 12)
+  watch(tab, 200ms)
+  expect color(tab, 64, 5).is_blue() and not color(tab, 57, -72).is_blue()
+
+  point(tab, -70, 5)
+  tab.pointer_down()
+  expect is_on(tab, "Keep warm")
+  point(tab, -50, -78)
+  tab.pointer_up()
+  watch(tab, 3s)
+  expect not is_on(tab, "Keep warm") and color(tab, -50, -83).is_skin()
+
+  tab.click("Keep warm")
+  watch(tab, 3s)
+  expect not is_on(tab, "Warm hand") and color(tab, -50, -83).is_wall()
+}
+
+test "case 5: a stir merges the layers, and leaves the drink kept warm" {
+  set_time_limit(15m)
+  tab = open_cafe()
+  run_to(tab, 5, 0)
+  tab.click("Keep warm")
+  point(tab, -15, -20)
+  tab.pointer_down()
+  for k in 0..50 {
+    point(tab, F32(k % 2 * 30 - 15), F32(k % 5 * -25 - 20))
+    wait(200ms)
+    expect reads(tab, 40.1) and says_kept_warm(tab)
+  }
+
+  tab.pointer_up()
+  expect figure(tab, ".mergers") > 0.0 and figure(tab, ".layers") < 8.0 and is_on(tab, "Keep warm")
+}
+
+test "case 6: plain milk stays warm, until a fresh glass turns Keep warm off" {
+  set_time_limit(15m)
+  tab = open_cafe()
+  expect not is_on(tab, "Keep warm")
+  tab.click("Fresh glass")
+  tab.click("Keep warm")
+  wait(100ms)
+  expect stays_at(tab, 40.0, 5) and says_kept_warm(tab)
+
+  tab.click("Fresh glass")
+  expect not is_on(tab, "Keep warm")
+  run_to(tab, 5, 0)
+  expect reads(tab, 37.7)
+}
+
+test "a pour is told of while the drink is kept warm, and doesn't change its Warmth" {
+  set_time_limit(15m)
+  tab = open_cafe()
+  tab.set_gpu_drawing(false)
+  wait(3s)
+  reading = figure(tab, ".degrees")
+  tab.click("Keep warm")
+  wait(1s)
+  expect 40.5 < reading < 42.0 and tab.has_text(role(:status), "The coffee plunges")
+  expect stays_at(tab, reading, 1) and tab.is_disabled(css(".pour")) and says_kept_warm(tab)
+}
+
+test "Keep warm and the present's Warmth are as she left them, after she has looked back" {
+  set_time_limit(15m)
+  tab = open_cafe()
+  tab.click("Fresh glass")
+  run_to(tab, 1, 0)
+  reading = figure(tab, ".degrees")
+  tab.click("Keep warm")
+  look_back_at(tab, 0, 0)
+  wait(1s)
+  expect not is_on(tab, "Keep warm")
+  tab.click("Back to now")
+  expect is_on(tab, "Keep warm") and reading < 39.8 and stays_at(tab, reading, 2)
+}
+
+test "the ice or the hand turns Keep warm off, by its button, a finger or the keys" {
+  set_time_limit(15m)
+  (label, x, key) = each(("Ice", 55, "right"), ("Warm hand", -55, "left"))
+  tab = open_cafe()
+  tab.set_gpu_drawing(false)
+  for way in ["button", "finger", "keys"] {
+    tab.click("Keep warm")
+    expect tab.texts(css("[aria-pressed=true]")) == ["Keep warm", "Latte"]
+    match way {
+      "button" => tab.click(label)
+      "finger" => touch(tab, 1, vec2(F32(x), -40))
+      else => {
+        for _ in 0..14 { tab.press_in(css("canvas"), key) }
+        tab.press("space")
+      }
+    }
+
+    expect tab.texts(css("[aria-pressed=true]")) == [label, "Latte"]
+  }
+}
+
+test "Keep warm takes the ice and the hand from fingers that hold them, but not the jug" {
+  set_time_limit(15m)
+  tab = open_cafe()
+  tab.set_gpu_drawing(false)
+  tab.click("Fresh glass")
+  places = [vec2(55, -40), vec2(-55, -40), vec2(0, -167)]
+  for i, place in places { touch(tab, i + 1, place) }
+  tab.press_in("Keep warm", "enter")
+  for i, place in places { slide(tab, i + 1, place + vec2(0, -10)) }
+  expect tab.texts(css("[aria-pressed=true]")) == ["Keep warm", "Latte"]
+  expect tab.is_visible("Stop") and tab.value("Height") == "20"
+}
