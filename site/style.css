@@ -29,17 +29,18 @@ canvas:not(:focus-visible) ~ .for-keys { display: none; }
 
 /* The buttons' room is kept for them, so that the slider and the strip don't move as they appear. */
 .look-back { display: flex; flex: 100%; flex-wrap: wrap; align-items: center; justify-content: center; gap: 0.3rem 1.5rem; }
-.look-back label { display: flex; flex: 1 1 14rem; align-items: center; gap: 0.7rem; max-width: 35rem; }
+.look-back label { display: flex; flex: 1 1 10rem; align-items: center; gap: 0.7rem; max-width: 35rem; }
 .look-back .row { width: 19rem; min-height: 2.25rem; }
 .look-back p { margin: 0; color: #a9a290; font-size: 0.8rem; }
 
-.bars-key { display: flex; gap: 0.8rem; margin: 0; padding: 0; color: #dccfba; font-size: 0.8rem; list-style: none; }
+.bars-key { display: flex; flex-wrap: wrap; gap: 0 0.8rem; margin: 0; padding: 0; color: #dccfba; font-size: 0.8rem; list-style: none; }
 .bars-key li { margin: 0; }
 .bars-key li::before { content: ""; display: inline-block; width: 0.9rem; height: 0.3rem; margin-right: 0.3rem; border-radius: 1rem; background: var(--bar); vertical-align: middle; }
 .bar-pour { --bar: #d9964a; }
 .bar-stir { --bar: #b79cff; }
 .bar-ice { --bar: #9fdcff; }
 .bar-hand { --bar: #ff6b52; }
+.bar-warm { --bar: #7ed987; }
 
 /* Its width keeps the heading clear of the glass, which grows with the height of the window. */
 .heading { position: absolute; z-index: 1; top: 1.6rem; left: 2vw; width: min(19rem, 47vw - 41vh); text-shadow: 0 1px 6px #000c; }
@@ -72,5 +73,6 @@ canvas:not(:focus-visible) ~ .for-keys { display: none; }
   .heading h1 { font-size: 1.5rem; }
   .heading dl { margin: 0.3rem 0; }
   .heading p { min-height: 2lh; }
+  .look-back label { flex-basis: 14rem; }
   .bars-key { flex: 100%; order: -1; justify-content: end; margin-top: -0.4rem; }
 }

@@ -7,7 +7,13 @@ const first_room = 100
 pub const full_capacity = 1200
 
 // What she can do to the glass. Each has a row of bars along the strip's foot.
-pub type Deed = pour | stir | ice | hand
+pub table Deed | label: Str {
+  pour         | "pour"
+  stir         | "stir"
+  ice          | "ice"
+  hand         | "hand"
+  warm         | "keep warm"
+}
 
 // `deeds` has whatever was done to the glass since the survey before.
 pub data Entry { survey: Survey, deeds: List<Deed> }

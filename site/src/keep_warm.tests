@@ -1,9 +1,10 @@
 // The numbered cases are those of the ticket "Keep my drink at the warmth it has".
 import shading { vec2 }
 import test_tabs { BrowserTab, css, role, wait }
+import ./chart { Deed }
 import ./visitor {
-  color, figure, figures, go_on_from, last_try, look_back_at, open_cafe, point, run_to,
-  seconds_on_clock, slide, times_of_next, touch, watch,
+  along_strip, bars_at, color, figure, figures, go_on_from, last_try, look_back_at, open_cafe,
+  point, run_to, seconds_on_clock, slide, times_of_next, touch, watch, x_of,
 }
 
 with test_tabs
@@ -59,6 +60,9 @@ test "case 2 and case 3: bands that are kept warm stop turning, and it goes back
   run_to(tab, 14, 0)
   expect figures(tab)[..2] == ["8", "6"] and figures(tab)[4..] == ["7 births", "0 mergers"]
   expect reads(tab, 40.1) and says_kept_warm(tab) and turning_places(tab) == 0
+  for (seconds, bars) in [(296, 0), (308, 1), (570, 1), (841, 1)] {
+    expect bars_at(tab, x_of(tab, seconds, 844)) == List.filled(bars, Deed.warm)
+  }
 
   tab.set_gpu_drawing(false)
   look_back_at(tab, 4, 0)
@@ -72,6 +76,8 @@ test "case 2 and case 3: bands that are kept warm stop turning, and it goes back
   wait(100ms)
   expect not is_on(tab, "Keep warm")
   expect times_of_next(tab, ".mergers", 2) == ["8:19", "8:43"]
+  watch(tab, 200ms)
+  expect [308, 400, 520].all(seconds => bars_at(tab, x_of(tab, seconds, 525)).is_empty())
 }
 
 test "case 4: Keep warm sends the ice and the hand away, and the hand turns it off" {
@@ -94,6 +100,9 @@ test "case 4: Keep warm sends the ice and the hand away, and the hand turns it o
   tab.pointer_up()
   watch(tab, 3s)
   expect not is_on(tab, "Keep warm") and color(tab, -50, -83).is_skin()
+  now = seconds_on_clock(tab)
+  expect [470, 490, 712, now - 8].map(seconds => bars_at(tab, x_of(tab, seconds, now)))
+    == [[:ice], [:warm], [:warm], [:hand]]
 
   tab.click("Keep warm")
   watch(tab, 3s)
@@ -115,6 +124,8 @@ test "case 5: a stir merges the layers, and leaves the drink kept warm" {
 
   tab.pointer_up()
   expect figure(tab, ".mergers") > 0.0 and figure(tab, ".layers") < 8.0 and is_on(tab, "Keep warm")
+  watch(tab, 200ms)
+  expect bars_at(tab, along_strip(tab, 0.9)) == [:stir, :warm]
 }
 
 test "case 6: plain milk stays warm, until a fresh glass turns Keep warm off" {

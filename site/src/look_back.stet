@@ -46,7 +46,7 @@ pub view LookBack(stops: [Stop], on.go_on: Size) {
       }
     </div>
     <ul class="bars-key" aria-label="The bars along the strip's foot">
-      for deed in Deed.all { <li class="bar-{deed.name}">{deed.name}</li> }
+      for deed in Deed.all { <li class="bar-{deed.name}">{deed.label}</li> }
     </ul>
   </div>
 }

@@ -4,8 +4,9 @@ import test_tabs { BoundingBox, BrowserTab, css, role, wait }
 import ./chart { Deed }
 import ./scene/layout { counter_y, outer_half_width, rim_y }
 import ./visitor {
-  Color, along_strip, color, figure, figures, go_on_from, last_try, seconds_on_clock, is_looking_back, is_one_glass_for,
-  open_cafe, pixel, point, point_in_close_up, times_of_next, run_to, runs_down, slide, touch, watch,
+  Color, along_strip, bars_at, color, figure, figures, go_on_from, last_try, seconds_on_clock,
+  is_looking_back, is_one_glass_for, open_cafe, pixel, point, point_in_close_up, times_of_next,
+  run_to, runs_down, slide, surveys_by, touch, x_of, watch,
 }
 
 with test_tabs
@@ -13,14 +14,6 @@ with test_tabs
 // When the first glass has its births and its mergers, in seconds.
 const first_births: List<Int> = [132, 164, 173, 186, 192, 197, 214]
 const first_mergers: List<Int> = [499, 523]
-
-// The first glass has had 78 surveys by 1:01, and from then on they're evenly spaced.
-fn surveys_by(seconds: Int) -> F32 { 78 + ((F32(seconds) - 61.19) / 2.16).ceil() }
-
-// Where a time is on the strip, once the first glass's clock has reached `now`.
-fn x_of(tab: BrowserTab, seconds: Int, now: Int) -> F32 {
-  along_strip(tab, surveys_by(seconds) / surveys_by(now))
-}
 
 // How many things of a color are on the strip at those times, each at a height of its own.
 fn count_marks(tab: BrowserTab, times: [Int], now: Int, matches: fn(Color) -> Bool) -> Int {
@@ -198,24 +191,11 @@ fn dashes_near(tab: BrowserTab, x: F32) -> List<F32> {
   runs_down(tab, newest - 5 * ((newest - x) / 5).round(), seen => seen.is_pink())
 }
 
-// Which bars there are at a place across the scene. Each has its own row and its own color.
-fn bars_at(tab: BrowserTab, x: F32) -> List<Deed> {
-  Deed.all.filter(deed => {
-    seen = color(tab, x, 2 + 2 * F32(Int(deed)))
-    match deed {
-      :pour => seen.r > 150 and seen.r > seen.g > seen.b + 40
-      :stir => seen.b > 150 and seen.b > seen.r > seen.g
-      :ice => seen.b > 150 and seen.b > seen.g > seen.r
-      :hand => seen.r > 150 and seen.r > seen.g + 90
-    }
-  })
-}
-
 test "things that are done at once each have a bar, and so has a stir between two surveys" {
   set_time_limit(15m)
   tab = open_cafe()
   tab.set_gpu_drawing(false)
-  expect tab.texts(css(".bars-key li")) == ["pour", "stir", "ice", "hand"]
+  expect tab.texts(css(".bars-key li")) == ["pour", "stir", "ice", "hand", "keep warm"]
   tab.click("Ice")
   tab.click("Warm hand")
   point(tab, 0, -50)

@@ -119,5 +119,6 @@ fn is_done(deed: Deed, handling: Handling) -> Bool {
     :stir => handling.stir is not none
     :ice => handling.touches.ice is not none
     :hand => handling.touches.hand is not none
+    :warm => handling.kept_at is not none
   }
 }

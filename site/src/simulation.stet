@@ -54,7 +54,9 @@ export fn Simulation.tick(edit self, handling: Handling) {
   claim never uses Drink.duplicate
   claim before Latte.step(_, given) { identical(given, handling) }
   claim if handling.pour is none { @latte.drink.in_jug == old @latte.drink.in_jug }
-  claim if handling.kept_at is some(warmth) { has_kept_warm(old @latte.drink, @latte.drink, warmth) }
+  claim if handling.kept_at is some(warmth) {
+    has_kept_warm(old @latte.drink, @latte.drink, warmth)
+  }
 
   for _ in 0..steps_per_tick { @latte.step(handling) }
 }

@@ -1,6 +1,7 @@
 // How the page's tests open the café, and point and look at places in its scene.
 import shading { Camera2d, Vec2, vec2 }
 import test_tabs { BrowserTab, becomes_true, css, open_blank_tab, role, wait }
+import ./chart { Deed }
 import ./scene/layout
 
 pub data Color { r: Int, g: Int, b: Int }
@@ -177,4 +178,26 @@ pub fn go_on_from(tab: BrowserTab, minutes: Int, seconds: Int) {
 
 pub fn last_try(tab: BrowserTab) -> F64? {
   if tab.is_visible("Last try") { figure(tab, ".last-try") } else { none }
+}
+
+// Which bars there are at a place across the scene. Each has its own row and its own color.
+pub fn bars_at(tab: BrowserTab, x: F32) -> List<Deed> {
+  Deed.all.filter(deed => {
+    seen = color(tab, x, F32(Int(deed) + 1) * 10 / 6)
+    match deed {
+      :pour => seen.r > 150 and seen.r > seen.g > seen.b + 40
+      :stir => seen.b > 150 and seen.b > seen.r > seen.g
+      :ice => seen.b > 150 and seen.b > seen.g > seen.r
+      :hand => seen.r > 150 and seen.r > seen.g + 90
+      :warm => seen.g > 150 and seen.g > seen.r + 50 and seen.g > seen.b + 50
+    }
+  })
+}
+
+// The first glass has had 78 surveys by 1:01, and from then on they're evenly spaced.
+pub fn surveys_by(seconds: Int) -> F32 { 78 + ((F32(seconds) - 61.19) / 2.16).ceil() }
+
+// Where a time is on the strip, once the first glass's clock has reached `now`.
+pub fn x_of(tab: BrowserTab, seconds: Int, now: Int) -> F32 {
+  along_strip(tab, surveys_by(seconds) / surveys_by(now))
 }

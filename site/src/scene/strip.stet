@@ -29,15 +29,18 @@ table color_of(deed: Deed) -> Rgb {
   :stir => srgb(0xb79cff)
   :ice  => srgb(0x9fdcff)
   :hand => srgb(0xff6b52)
+  :warm => srgb(0x7ed987)
 }
 
 const frame_color = srgb(0xa98a5c)
 const backing_color = srgb(0x1c110a)
 const cursor_color = srgb(0xf4e8d5)
 
+const frame_gap: F32 = 2
+
 // This is from the start of one dash to the start of the next.
 const dash_period: F32 = 5
-const bar_radius: F32 = 0.8
+const bar_radius: F32 = 0.7
 
 // `paper` is a loop, with a column for each survey. A texel has the drink's strength, how much line
 // there is, whether there was any liquid, and how much of the last try's line there is.
@@ -113,8 +116,11 @@ fn paper_color(at: Vec2, texel: Rgba, right: F32, written: F32) -> Rgba {
   size = vec2(right - strip_left, full_level)
   outside = rounded_box(at - vec2(strip_left, -full_level) - size / 2, size / 2, 1)
   foot = vec2(0, strip_foot / 2)
-  outside_frame =
-    rounded_box(at - vec2(strip_left, -full_level) - size / 2 - foot, size / 2 + foot, 1) - 2
+  outside_frame = rounded_box(
+    at - vec2(strip_left, -full_level) - size / 2 - foot,
+    size / 2 + foot,
+    1,
+  ) - frame_gap
   drink = latte_color(texel.r) * (0.8 - 0.4 * smoothstep(0, 0.4, texel.g))
   ink = drink.mix(white, smoothstep(0.55, 1, texel.g) * 0.9)
   backing = paint(
@@ -139,7 +145,8 @@ data Stroke { from: Vec2, to: Vec2, color: Rgb }
 
 // A bar's round ends are within its time, unless that's so brief that it's only a dot.
 fn draw_bars(edit pass: RenderPass, chart: Chart) {
-  row_height = strip_foot / F32(Deed.all.size)
+  // The rows are evenly spaced between the paper and the frame.
+  row_height = (strip_foot + frame_gap) / F32(Deed.all.size + 1)
   strokes = chart.bars().map(bar => {
     y = (F32(Int(bar.deed)) + 1) * row_height
     (from, to) = (strip_x(pass.camera, bar.from), strip_x(pass.camera, bar.to))
