@@ -45,10 +45,11 @@ canvas:not(:focus-visible) ~ .for-keys { display: none; }
 /* Its width keeps the heading clear of the glass, which grows with the height of the window. */
 .heading { position: absolute; z-index: 1; top: 1.6rem; left: 2vw; width: min(19rem, 47vw - 41vh); text-shadow: 0 1px 6px #000c; }
 .heading h1 { margin: 0; font-size: clamp(1.1rem, 2.5vw, 2.1rem); font-style: italic; font-weight: 400; }
-.heading dl { display: flex; flex-wrap: wrap; gap: 0 1.3rem; margin: 0.8rem 0; }
-.heading dt { color: #bfb39f; font-size: 0.7rem; letter-spacing: 0.08em; text-transform: uppercase; }
-.heading dd { margin: 0; font-size: 1.3rem; font-variant-numeric: tabular-nums; }
-.heading .last-try::after { content: ""; display: inline-block; width: 1.6rem; margin-left: 0.5rem; border-top: 3px dashed #ff5c9e; vertical-align: middle; }
+/* The four figures take 15em without their gaps, and shrink to keep to one line. They may come a little nearer to the glass. */
+.heading dl { --room: calc(47vw - 41vh + 2rem); display: flex; gap: min(1.3rem, (var(--room) - 15em) / 3); margin: 0.8rem 0; font-size: min(1rem, var(--room) / 18); white-space: nowrap; }
+.heading dt { color: #bfb39f; font-size: max(0.7em, 0.55rem); letter-spacing: clamp(0em, 1em - 0.55rem, 0.08em); text-transform: uppercase; }
+.heading dd { margin: 0; font-size: 1.3em; font-variant-numeric: tabular-nums; }
+.heading .last-try::after { content: ""; display: inline-block; width: 1.25em; margin-left: 0.4em; border-top: 3px dashed #ff5c9e; vertical-align: middle; }
 .heading p { margin: 0; color: #dccfba; }
 .heading .hint { margin-top: 0.6rem; color: #a9a290; font-size: 0.8rem; }
 .heading .hint.unseen { visibility: hidden; }
@@ -66,12 +67,12 @@ canvas:not(:focus-visible) ~ .for-keys { display: none; }
 .scale.heat { --colors: #7fdcff, #1f3f9c, #54215e, #dd4a2c, #ffd985; }
 .scale.currents { --colors: #1fb5b8, #100e1c, #f08a2c; }
 
-/* In a narrow window there's no room beside the glass, so the heading goes above it. */
-@media (max-aspect-ratio: 5 / 4) {
+/* In a narrow window there's no room beside the glass, so the heading goes above it. So it does in a small one that's a little wider, where the figures would be too small to read. */
+@media (max-aspect-ratio: 5 / 4), (max-aspect-ratio: 3 / 2) and (max-width: calc(87vh + 21.5rem)) {
   main { grid-template-rows: auto minmax(16rem, 1fr) auto; }
   .heading { position: static; width: auto; padding: 0.7rem 1rem 0; background: #0c1517; }
   .heading h1 { font-size: 1.5rem; }
-  .heading dl { margin: 0.3rem 0; }
+  .heading dl { --room: calc(100vw - 2rem); margin: 0.3rem 0; }
   .heading p { min-height: 2lh; }
   .look-back label { flex-basis: 14rem; }
   .bars-key { flex: 100%; order: -1; justify-content: end; margin-top: -0.4rem; }

@@ -3,8 +3,9 @@ import shading { vec2 }
 import test_tabs { BrowserTab, css, role, wait }
 import ./chart { Deed }
 import ./visitor {
-  along_strip, bars_at, color, figure, figures, go_on_from, last_try, look_back_at, open_cafe,
-  point, run_to, seconds_on_clock, slide, times_of_next, touch, watch, x_of,
+  along_strip, bars_at, color, expect_apart_within, figure, glass_box, figures, go_on_from,
+  last_try, look_back_at, open_cafe, point, run_to, seconds_on_clock, slide, times_of_next, touch,
+  watch, x_of,
 }
 
 with test_tabs
@@ -50,7 +51,18 @@ fn turning_places(tab: BrowserTab) -> Int {
   seen.count(one => one.r > one.b + 40 or one.g > one.r + 40)
 }
 
-test "case 2 and case 3: bands that are kept warm stop turning, and it goes back as Ice does" {
+// Expects the four figures on one line, and the glass, Keep warm and the key to be clear to see.
+fn expect_to_fit(tab: BrowserTab, width: Int, height: Int) {
+  tab.resize(width, height)
+  watch(tab, 200ms)
+  (shown, key) = (tab.bounding_boxes(css("dl > div")), tab.bounding_boxes(css(".bars-key li")))
+  expect shown.size == 4 and shown.all(box => box.y == shown[0].y) and key.size == 5
+  expect color(tab, -20, -130).is_coffee() and not tab.overflows_horizontally(css("html"))
+  others = [glass_box(tab), tab.bounding_box("Keep warm"), tab.bounding_box(role(:status))]
+  expect_apart_within(shown + key + others, width, height)
+}
+
+test "cases 2, 7 and 3: bands that are kept warm stop turning, and it goes back as Ice does" {
   set_time_limit(30m)
   tab = open_cafe()
   run_to(tab, 15, 0)
@@ -64,6 +76,14 @@ test "case 2 and case 3: bands that are kept warm stop turning, and it goes back
     expect bars_at(tab, x_of(tab, seconds, 844)) == List.filled(bars, Deed.warm)
   }
 
+  // The first three are the ticket's, and the next two have the least room beside the glass.
+  for (width, height) in [
+    (1280, 760), (390, 800), (1000, 560), (1024, 768), (1000, 790), (844, 390), (320, 700),
+  ] {
+    expect_to_fit(tab, width, height)
+  }
+
+  tab.resize(1000, 560)
   tab.set_gpu_drawing(false)
   look_back_at(tab, 4, 0)
   expect tab.is_disabled("Keep warm") and not is_on(tab, "Keep warm")

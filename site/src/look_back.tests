@@ -1,12 +1,11 @@
 // The numbered cases are those of the ticket "Let me go back, and try the same glass another way".
 import shading { vec2 }
-import test_tabs { BoundingBox, BrowserTab, css, role, wait }
+import test_tabs { BrowserTab, css, role, wait }
 import ./chart { Deed }
-import ./scene/layout { counter_y, outer_half_width, rim_y }
 import ./visitor {
-  Color, along_strip, bars_at, color, figure, figures, go_on_from, last_try, seconds_on_clock,
-  is_looking_back, is_one_glass_for, open_cafe, pixel, point, point_in_close_up, times_of_next,
-  run_to, runs_down, slide, surveys_by, touch, x_of, watch,
+  Color, along_strip, bars_at, color, expect_apart_within, figure, glass_box, figures, go_on_from,
+  last_try, seconds_on_clock, is_looking_back, is_one_glass_for, open_cafe, pixel, point,
+  point_in_close_up, times_of_next, run_to, runs_down, slide, surveys_by, touch, x_of, watch,
 }
 
 with test_tabs
@@ -242,20 +241,12 @@ test "case 3: left alone again, a glass has the same births and mergers at the s
 fn expect_to_fit(tab: BrowserTab, width: Int, height: Int) {
   tab.resize(width, height)
   watch(tab, 200ms)
-  top = tab.bounding_box(css("canvas")).y
-  (left, rim) = pixel(tab, vec2(-outer_half_width, rim_y))
-  (right, base) = pixel(tab, vec2(outer_half_width, counter_y))
-  glass = BoundingBox { x: left, y: top + rim, width: right - left, height: base - rim }
   times = tab.bounding_boxes(css(".axis span"))
   parts = ["Back to now", "Go on from here", "Look back", css(".last-try"), css(".bars-key")]
-  boxes = [glass] + times + parts.map(part => tab.bounding_box(part))
+  boxes = [glass_box(tab)] + times + parts.map(part => tab.bounding_box(part))
   expect times.size >= 2 and parts.all(part => tab.is_visible(part))
   expect color(tab, -20, -130).is_coffee() and not tab.overflows_horizontally(css("html"))
-  for i, box in boxes {
-    expect box.x >= 0.0 and box.x + box.width <= F64(width)
-    expect box.y >= 0.0 and box.y + box.height <= F64(height)
-    expect boxes[..i].all(other => not box.overlaps(other))
-  }
+  expect_apart_within(boxes, width, height)
 }
 
 test "case 4 and case 8: the iced glass is compared with the plain one, on a phone too" {

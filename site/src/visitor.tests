@@ -1,8 +1,8 @@
 // How the page's tests open the café, and point and look at places in its scene.
 import shading { Camera2d, Vec2, vec2 }
-import test_tabs { BrowserTab, becomes_true, css, open_blank_tab, role, wait }
+import test_tabs { BoundingBox, BrowserTab, becomes_true, css, open_blank_tab, role, wait }
 import ./chart { Deed }
-import ./scene/layout
+import ./scene/layout { counter_y, outer_half_width, rim_y }
 
 pub data Color { r: Int, g: Int, b: Int }
 
@@ -200,4 +200,20 @@ pub fn surveys_by(seconds: Int) -> F32 { 78 + ((F32(seconds) - 61.19) / 2.16).ce
 // Where a time is on the strip, once the first glass's clock has reached `now`.
 pub fn x_of(tab: BrowserTab, seconds: Int, now: Int) -> F32 {
   along_strip(tab, surveys_by(seconds) / surveys_by(now))
+}
+
+// Where the whole glass is in the window.
+pub fn glass_box(tab: BrowserTab) -> BoundingBox {
+  top = tab.bounding_box(css("canvas")).y
+  (left, rim) = pixel(tab, vec2(-outer_half_width, rim_y))
+  (right, base) = pixel(tab, vec2(outer_half_width, counter_y))
+  BoundingBox { x: left, y: top + rim, width: right - left, height: base - rim }
+}
+
+pub fn expect_apart_within(boxes: [BoundingBox], width: Int, height: Int) {
+  for i, box in boxes {
+    expect box.x >= 0.0 and box.x + box.width <= F64(width)
+    expect box.y >= 0.0 and box.y + box.height <= F64(height)
+    expect boxes[..i].all(other => not box.overlaps(other))
+  }
 }
