@@ -3,9 +3,9 @@ import shading { vec2 }
 import test_tabs { BrowserTab, css, role, wait }
 import ./chart { Deed }
 import ./visitor {
-  along_strip, bars_at, color, expect_apart_within, figure, glass_box, figures, go_on_from,
-  last_try, look_back_at, open_cafe, point, run_to, seconds_on_clock, slide, times_of_next, touch,
-  watch, x_of,
+  along_strip, bars_at, Color, color, expect_apart_within, figure, first_births, pixel, runs_down,
+  glass_box, figures, go_on_from, last_try, look_back_at, open_cafe, point, run_to,
+  seconds_on_clock, slide, times_of_next, touch, watch, x_of,
 }
 
 with test_tabs
@@ -221,4 +221,59 @@ test "Keep warm takes the ice and the hand from fingers that hold them, but not 
   for i, place in places { slide(tab, i + 1, place + vec2(0, -10)) }
   expect tab.texts(css("[aria-pressed=true]")) == ["Keep warm", "Latte"]
   expect tab.is_visible("Stop") and tab.value("Height") == "20"
+}
+
+type Pixel = (Int, Int)
+
+fn pixel_at(tab: BrowserTab, x: F32, y: F32) -> Pixel {
+  (across, down) = pixel(tab, vec2(x, y))
+  (across.to_int_clamped(), down.to_int_clamped())
+}
+
+// The pixels of a color that are within so many of this one, across and down.
+fn pixels_near(tab: BrowserTab, at: Pixel, reach: Int, matches: fn(Color) -> Bool) -> List<Pixel> {
+  var found = List<Pixel>()
+  for x in at.0 - reach..=at.0 + reach {
+    for y in at.1 - reach..=at.1 + reach {
+      seen = tab.color_at(css("canvas"), F64(x), F64(y))
+      if matches(Color { r: seen.r, g: seen.g, b: seen.b }) { found.push((x, y)) }
+    }
+  }
+
+  found
+}
+
+// Follows a line from its star, by white pixels that touch, and says where it ends.
+fn end_of_line(tab: BrowserTab, star: Pixel) -> Text {
+  (edge, _) = pixel_at(tab, along_strip(tab, 1), 0)
+  var line = pixels_near(tab, star, 6, seen => seen.is_white()), done = 0
+  while done < line.size {
+    if line[done].0 >= edge - 1 { return "edge" }
+    for next in pixels_near(tab, line[done], 1, seen => seen.is_white()) { line.push_unique(next) }
+    done += 1
+  }
+
+  last = line.last() else return "nowhere"
+  if pixels_near(tab, last, 4, seen => seen.is_blue()).is_empty() { "a gap" } else { "ring" }
+}
+
+test "case 8: on a phone, each line is unbroken, however fast the ice makes it climb" {
+  set_time_limit(20m)
+  tab = open_cafe()
+  tab.resize(390, 800)
+  run_to(tab, 5, 0)
+  tab.click("Ice")
+  run_to(tab, 14, 0)
+  watch(tab, 200ms)
+  var stars = List<Pixel>()
+  for seconds in first_births {
+    x = x_of(tab, seconds, seconds_on_clock(tab))
+    for y in runs_down(tab, x, seen => seen.is_gold()) {
+      star = pixel_at(tab, x, y)
+      if stars.all(other => (other.1 - star.1).abs() > 6) { stars.push(star) }
+    }
+  }
+
+  expect stars.sorted_by(star => star.1).map(star => end_of_line(tab, star))
+    == ["edge", "edge", "ring", "edge", "ring", "ring", "ring"]
 }

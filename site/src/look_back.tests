@@ -3,16 +3,13 @@ import shading { vec2 }
 import test_tabs { BrowserTab, css, role, wait }
 import ./chart { Deed }
 import ./visitor {
-  Color, along_strip, bars_at, color, expect_apart_within, figure, glass_box, figures, go_on_from,
-  last_try, seconds_on_clock, is_looking_back, is_one_glass_for, open_cafe, pixel, point,
-  point_in_close_up, times_of_next, run_to, runs_down, slide, surveys_by, touch, x_of, watch,
+  Color, along_strip, bars_at, color, expect_apart_within, figure, first_births, first_mergers,
+  glass_box, figures, go_on_from, last_try, seconds_on_clock, is_looking_back, is_one_glass_for,
+  open_cafe, pixel, point, point_in_close_up, times_of_next, run_to, runs_down, slide, surveys_by,
+  touch, x_of, watch,
 }
 
 with test_tabs
-
-// When the first glass has its births and its mergers, in seconds.
-const first_births: List<Int> = [132, 164, 173, 186, 192, 197, 214]
-const first_mergers: List<Int> = [499, 523]
 
 // How many things of a color are on the strip at those times, each at a height of its own.
 fn count_marks(tab: BrowserTab, times: [Int], now: Int, matches: fn(Color) -> Bool) -> Int {

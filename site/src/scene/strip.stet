@@ -8,6 +8,7 @@ import shading {
 }
 import ../chart { Chart, Deed, full_capacity }
 import ../history { History }
+import ../layers/tracing { most_rows_moved }
 import ../physics/grid { rows }
 import ../simulation { Survey }
 import ./layout {
@@ -40,6 +41,7 @@ const frame_gap: F32 = 2
 
 // This is from the start of one dash to the start of the next.
 const dash_period: F32 = 5
+const line_width: F32 = 0.7
 const bar_radius: F32 = 0.7
 
 // `paper` is a loop, with a column for each survey. A texel has the drink's strength, how much line
@@ -56,7 +58,9 @@ pub fn Strip.catch_up(edit self, history: History) {
   chart = history.chart
   for number in max(@surveys_drawn, chart.slid_off)..chart.surveys_taken() {
     survey = chart.entries[number - chart.slid_off].survey
-    @add_sliver(number, survey, history.last_try?.at(survey.seconds)?.boundaries else [])
+    before = chart.entries[max(number - chart.slid_off - 1, 0)].survey
+    last_try = history.last_try?.at(survey.seconds)?.boundaries else []
+    @add_sliver(number, survey, climbs_between(before, survey), last_try)
   }
 
   @surveys_drawn = chart.surveys_taken()
@@ -67,15 +71,32 @@ pub fn Strip.cut_back(edit self, chart: Chart) {
   @surveys_drawn = min(@surveys_drawn, chart.surveys_taken())
 }
 
-fn Strip.add_sliver(self, number: Size, survey: Survey, last_try: [F32]) {
-  sliver =
-    gpu.Buffer.of(List.filled_by(paper_height, y => texel_at(survey, last_try, (F32(y) + 0.5) / 2)))
+// The heights that a boundary has passed through since the survey before.
+data Climb { low: F32, high: F32 }
+
+// Boundaries are over twice as far apart as one can move, so only its own earlier self is so near.
+// That's by rows, since a pour lifts them all.
+fn climbs_between(before: Survey, survey: Survey) -> List<Climb> {
+  survey.boundaries.map(height => {
+    from = before.boundaries.first_where(earlier => {
+      (earlier / before.level - height / survey.level).abs() * F32(rows)
+        < F32(most_rows_moved) + 0.01
+    }) else height
+
+    Climb { low: min(from, height), high: max(from, height) }
+  })
+}
+
+fn Strip.add_sliver(self, number: Size, survey: Survey, climbs: [Climb], last_try: [F32]) {
+  sliver = gpu.Buffer.of(
+    List.filled_by(paper_height, y => texel_at(survey, climbs, last_try, (F32(y) + 0.5) / 2))
+  )
   @paper.fill_part(number % full_capacity, 0, 1, paper_height, (_, y) => sliver.items()[y])
 }
 
-fn texel_at(survey: Survey, last_try: [F32], height: F32) -> Rgba {
+fn texel_at(survey: Survey, climbs: [Climb], last_try: [F32], height: F32) -> Rgba {
   row = ((1 - height / survey.level) * F32(rows)).to_int_clamped(0, rows - 1)
-  line = survey.boundaries.sum(boundary => glow(height - boundary, 0.7))
+  line = climbs.sum(climb => glow(height - height.clamp(climb.low, climb.high), line_width))
   dashed = last_try.sum(boundary => glow(height - boundary, 0.75))
   rgba(survey.profile[row], line, if height < survey.level { 1 } else { 0 }, dashed)
 }
@@ -92,12 +113,13 @@ pub fn Strip.draw(self, edit pass: RenderPass, history: History, looking_at: Siz
 
   bounds = box(vec2(strip_left, -full_level) - strip_margin, vec2(right, strip_foot) + strip_margin)
   draw_within(edit pass, bounds, at => {
-    along = max(min((at.x - strip_left) / pitch, count - 0.5), 0.5)
+    along = (at.x - strip_left) / pitch
     up = (-at.y).clamp(0.25, full_level - 0.25) / full_level
-    texel = @paper.sample(vec2((oldest + along) / F32(full_capacity), up))
+    texel = read_paper(@paper, oldest, count, along, up)
+    line = widened(along, pitch, place => read_paper(@paper, oldest, count, place, up).g)
     written = coverage(at.x - now_x)
     with_dashes(
-      paper_color(at, texel, right, written),
+      paper_color(at, texel, max(texel.g, line), right, written),
       at,
       texel.a,
       max(parting_x, strip_left),
@@ -112,7 +134,26 @@ pub fn Strip.draw(self, edit pass: RenderPass, history: History, looking_at: Siz
   draw_marks(edit pass, chart)
 }
 
-fn paper_color(at: Vec2, texel: Rgba, right: F32, written: F32) -> Rgba {
+// `along` is in surveys from the oldest, which is in that column of the paper.
+inline fn read_paper(paper: Texture, oldest: F32, count: F32, along: F32, up: F32) -> Rgba {
+  paper.sample(vec2((oldest + max(min(along, count - 0.5), 0.5)) / F32(full_capacity), up))
+}
+
+// The paper gives a line its thickness up and down. A survey may be far thinner than a pixel, so a
+// steep one needs the same to its left and right, from the middle of every survey that's near.
+inline fn widened(along: F32, pitch: F32, line_at: pure fn(F32) -> F32) -> F32 {
+  stride = 1 / (pitch / 0.25).ceil()
+  reach = 1.5 * line_width / pitch
+  var most: F32 = 0, place = ((along - reach - 0.5) / stride).ceil() * stride + 0.5
+  while place < along + reach {
+    most = max(most, line_at(place) * glow((place - along) * pitch, line_width))
+    place += stride
+  }
+
+  most
+}
+
+fn paper_color(at: Vec2, texel: Rgba, line: F32, right: F32, written: F32) -> Rgba {
   size = vec2(right - strip_left, full_level)
   outside = rounded_box(at - vec2(strip_left, -full_level) - size / 2, size / 2, 1)
   foot = vec2(0, strip_foot / 2)
@@ -121,8 +162,10 @@ fn paper_color(at: Vec2, texel: Rgba, right: F32, written: F32) -> Rgba {
     size / 2 + foot,
     1,
   ) - frame_gap
-  drink = latte_color(texel.r) * (0.8 - 0.4 * smoothstep(0, 0.4, texel.g))
-  ink = drink.mix(white, smoothstep(0.55, 1, texel.g) * 0.9)
+  drink = latte_color(texel.r) * (0.8 - 0.4 * smoothstep(0, 0.4, line))
+
+  // A line is still white where it falls between two rows of a phone's pixels.
+  ink = drink.mix(white, smoothstep(0.55, 0.88, line) * 0.9)
   backing = paint(
     paint(transparent, black, coverage(outside_frame) * 0.85),
     frame_color,
