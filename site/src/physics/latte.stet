@@ -15,6 +15,9 @@ const longest_step: F32 = 0.06
 const longest_disturbed_step: F32 = 0.005
 const step_growth: F32 = 1.004
 
+// This is in cells a second, and is far too slow to move one unit of anything in a step.
+const faintest_speed: F32 = 1e-10
+
 // What's being done to the glass.
 pub data Handling {
   pour: Pour? = none,
@@ -87,10 +90,12 @@ pub fn Latte.step(edit self, handling: Handling) {
   }
 
   @move_currents(stream, handling.stir)
-  @step_seconds = min(
-    min(@step_seconds * step_growth, longest_step),
-    cells_per_step / max(@currents.top_speed(@cell_height()), 1),
-  )
+  speed = @currents.top_speed(@cell_height())
+  @step_seconds =
+    min(min(@step_seconds * step_growth, longest_step), cells_per_step / max(speed, 1))
+
+  // With no cooling to drive them, currents can fade into subnormal floats, which are very slow.
+  if handling.kept_at is not none and 0 < speed < faintest_speed { @currents = Currents() }
 
   // The currents count on the stream for the whole step, so the step ends if the jug runs dry.
   seconds = min(@step_seconds, stream?.seconds_left(@drink) else longest_step)

@@ -115,3 +115,12 @@ test "a pour that has run ahead of the reading is brought back to it within a fe
 
   expect (degrees_of(latte) - 40.5).abs() < 0.001
 }
+
+// Plain milk that has been stirred gets this calm after about an hour of being kept warm.
+test "currents that have all but died in a drink that's kept warm stop, and faint ones don't" {
+  (push, is_stopped) = each((1e-10, true), (1e-6, false))
+  var latte = Latte()
+  latte.currents.push_down(30, 60, F32(push))
+  for _ in 0..10 { latte.step(Handling { kept_at: 40_000 }) }
+  expect (latte.currents == Currents()) == is_stopped
+}
