@@ -50,3 +50,58 @@ their clock. No real GPU or phone was tried.
   that rule, so the answer bears on how they're mended.
 - **On a phone held sideways, should the words cover the hand?** At 844 by 390, the hint "Drag the hand…" lies
   over the palm and the thumb, and dragging from there does nothing. The fingers and the button still work.
+
+## 2027-01-09, a second look, at 363723f
+
+Two bugs and a blemish, none to do with Keep warm. No panic, leak or slowdown was found. The code is as it was
+for the review above, whose bugs weren't tried again.
+
+**Tried in Chromium:** taps and drags on an emulated touch screen, in nine sizes of phone and tablet. A double
+click on Go on from here, holding Look back while moments arrive, a last try with steep lines, and memory over
+1,000 fresh glasses and 3,000 looks back. **In the simulation:** about 140 low pours, splashes, second pours and
+pours at either wall. Ice, the hand and a light spoon on black coffee over milk. 24 runs of thrashing the jug and
+the spoon together, and the first glass for 27 hours of its clock. No real GPU or phone was tried.
+
+### Bugs
+
+**1. Black coffee on white milk reads 0 layers and "A smooth blend" for minutes, and can show a false merger.**
+
+- Input: at 60 frames a second, press Fresh glass, set Height to 1 and Speed to 35, wait a second, and press
+  Pour. Touch nothing. The merger needs Pour to be asked for after exactly 60 of the glass's ticks, which was
+  61 frames after the press of Fresh glass.
+- Right answer: at least 2 layers, from soon after 1:00 on, and no merger of the two. The top is 95% coffee and
+  the bottom is about 1%, with an edge some 15 mm deep from wall to wall. That's a lasting step in density, as
+  SPEC.md has it. The owner filed the same sight at Speed 5 as a fault (the ticket in 2ec4054).
+- What it did: a birth came at 2:08, and **a merger at 3:56**. Layers then read 0, under "A smooth blend", until
+  7:45. The strip shows the same black and white on both sides of the ring. Through the merger, the coffee's
+  share changed by 30 points in four rows, where the first glass's sharpest counted boundary has about 20.
+- That merger came in only one of 21 waits from 0 to 3 seconds. But in 18 of them, the glass read 0 layers and
+  "A smooth blend" until somewhere from 4:10 to 6:21. With one frame less of waiting, the page did so until 5:50.
+  At Speed 28, it lasted past 4:00 in 10 of 21.
+- No claim is broken, since they all share the code's definition of a step.
+
+**2. On a touch screen, looking back moves the slider and the strip, and puts buttons where the slider was.**
+
+- Input: use a window of 390 by 800 with touch, as in Chromium's device mode. Let the first glass run to 10:00.
+  Tap Look back three tenths of the way along, at the lower edge of its thumb, which is 9 pixels under the track.
+  Tap again at the same height, a little to the right, to choose a later moment.
+- Right answer: she's looking at the later moment. README.md says that the strip stays under the finger, and
+  style.css that the slider and the strip don't move as the buttons appear. With a mouse, they don't.
+- What it did: at the first tap, the two buttons appeared one above the other, and the slider jumped up by 60
+  pixels. The second tap pressed **Go on from here**. The present went from 10:01 to 3:02, and the later moments
+  were dropped, which can't be undone. With both taps on the track itself, the second pressed Back to now.
+- Pressing the strip makes it jump 51 pixels under the finger. The scene lost 60 pixels of height at 412 by 780,
+  768 by 1024, 1024 by 768 and 1180 by 750 too. At 844 by 390, the views and Hurry are pushed out of the window.
+
+**3. On a small phone, the count of births is cut off.** At 360 by 640 with touch, let the first glass run to
+1:00. Both counts above the strip should be whole, but the top of "0 births" is hidden under the heading.
+
+### For the owner to decide
+
+- **Is a thin film of coffee a layer?** Press Fresh glass, pour at Height 1 and Speed 5, and press Stop a second
+  and a half after Pour. A dark line some 3 mm thick lies on white milk from wall to wall. At 10:02 it reads 0
+  layers and "A smooth blend". It may be too thin to count, but it isn't a blend.
+- **Should the caption know that the drink is cold?** Hold the ice to a fresh glass until 60:00, and take it
+  away. The caption says "Warm milk", beside a Warmth of 10.8 °C.
+- **Should a press under the drink stir it?** Choose Heat, and press the word "cooler" on its scale. A spoon
+  goes into the drink and the strip gets a bar for stirring, where a press on the page's other words does nothing.
