@@ -196,6 +196,28 @@ test "black coffee that lies on white milk is two layers for as long as it's wat
   expect color(tab, 18, pointer + 8).r > color(tab, 18, pointer - 8).r + 100
 }
 
+test "the deep edge that a low, fast pour leaves is counted by 2:00, and stays so" {
+  set_time_limit(15m)
+  tab = open_cafe()
+  tab.set_gpu_drawing(false)
+  tab.click("Fresh glass")
+  tab.type("Height", "1")
+  tab.type("Speed", "35")
+  wait(1s)
+  tab.click("Pour")
+  while figure(tab, ".layers") == 0.0 { wait(200ms) }
+  expect seconds_on_clock(tab) <= 2 * 60
+
+  while seconds_on_clock(tab) < 10 * 60 {
+    expect figure(tab, ".layers") >= 2.0 and not tab.has_text(role(:status), "A smooth blend")
+    if seconds_on_clock(tab) <= 6 * 60 {
+      expect figure(tab, ".layers") == 2.0 and figure(tab, ".mergers") == 0.0
+    }
+
+    wait(200ms)
+  }
+}
+
 test "the strip shows one merger for a layer whose boundaries hover at four rows apart" {
   set_time_limit(15m)
   tab = open_cafe()

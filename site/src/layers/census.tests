@@ -132,6 +132,28 @@ test "a thick step is followed when it sinks just as its crest moves down it" {
   expect look_after(edit census, 2000, thick_step(41, weights)).is_empty()
 }
 
+// Pure milk is this much denser than pure coffee that's as warm.
+const black_to_white = 16_000
+
+// Surveys a drink that holds still for a minute.
+fn watch_for_a_minute(edit census: Census, densities: Densities) -> List<Change> {
+  var changes = List<Change>()
+  for _ in 0..=3 {
+    changes += census.survey(densities, tracing.find_seams(densities), 20_000)
+      .map(event => event.change)
+  }
+
+  changes
+}
+
+test "coffee that fades evenly into milk is two layers over 20 rows, and none over the glass" {
+  (top, depth, births, layers) = each((24, 20, 1, 2), (0, 135, 0, 0))
+  var census = Census()
+  densities = densities_by((_, y) => black_to_white * (y - top).clamp(0, depth) / depth)
+  expect watch_for_a_minute(edit census, densities) == List.filled(births, Change.birth)
+  expect census.layer_count() == layers
+}
+
 test "a second crest of a thick step is never born as a boundary" {
   var census = settled([(46, 72)])
   for _ in 0..6 {
