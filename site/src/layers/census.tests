@@ -154,6 +154,39 @@ test "coffee that fades evenly into milk is two layers over 20 rows, and none ov
   expect census.layer_count() == layers
 }
 
+type EdgeDepth = Int where 1 <= it <= 20
+type MiddleRow = Int where 25 <= it <= 110
+type Tilt = Int where -8 <= it <= 8
+type BlendSlope = Int where 0 <= it <= 150
+
+// An edge from coffee to milk, in a blend that gains `slope` with each row. It's `tilt` rows lower
+// at the right wall than at the left, and either goes evenly or is steepest in its middle.
+data Edge { middle: MiddleRow, tilt: Tilt, is_even: Bool, slope: BlendSlope }
+
+fn Edge.densities(self, depth: Int) -> Densities {
+  densities_by((x, y) => {
+    down = F64(y - @middle) - F64(@tilt * x) / F64(columns)
+    share = (down / F64(depth) + 0.5).clamp(0.0, 1.0)
+    milk = if @is_even { share } else { share * share * (3.0 - 2.0 * share) }
+    (F64(black_to_white) * milk).to_int_clamped() + @slope * y
+  })
+}
+
+test "black on white is one boundary, however its edge spreads or sharpens within 20 rows" (
+  edge: Edge,
+  from: EdgeDepth,
+  to: EdgeDepth,
+) {
+  set_time_limit(5m)
+  var census = Census()
+  expect watch_for_a_minute(edit census, edge.densities(from)) == [:birth]
+  for change in 0..=(to - from).abs() {
+    densities = edge.densities(if from < to { from + change } else { from - change })
+    expect census.survey(densities, tracing.find_seams(densities), 20_000).is_empty()
+    expect census.layer_count() == 2
+  }
+}
+
 test "a second crest of a thick step is never born as a boundary" {
   var census = settled([(46, 72)])
   for _ in 0..6 {

@@ -127,6 +127,17 @@ pub proof fn an_even_blend_has_no_step(densities: Densities, column: Column, row
   claim not is_step(densities, column, row)
 }
 
+// Black on white is never taken for a blend, whatever the shape of the edge between them. Pure milk
+// is 16,000 denser than pure coffee, and a blend may go on above the edge and below it.
+pub proof fn a_strong_edge_has_a_step(densities: Densities, column: Column, top: Row) {
+  spec bottom = top + 20
+
+  require 2 <= top and bottom < rows - 2
+  require densities[bottom * columns + column] - densities[top * columns + column] >= 15_000
+  require rise(densities, column, top - 1) <= 750 and rise(densities, column, bottom + 1) <= 750
+  claim any row in top..bottom { is_step(densities, column, row) }
+}
+
 // Heavy liquid on top of light is about to fall, and is never taken for a step.
 pub proof fn a_step_is_denser_below(densities: Densities, column: Column, row: Row) {
   require is_step(densities, column, row)
