@@ -154,6 +154,13 @@ test "coffee that fades evenly into milk is two layers over 20 rows, and none ov
   expect census.layer_count() == layers
 }
 
+test "an even edge is counted if it's strong enough, or else shallow enough" {
+  (per_row, depth, layers) = each((750, 20, 2), (749, 20, 0), (749, 14, 2), (749, 15, 0))
+  var census = Census()
+  _ = watch_for_a_minute(edit census, densities_by((_, y) => per_row * (y - 50).clamp(0, depth)))
+  expect census.layer_count() == layers
+}
+
 type EdgeDepth = Int where 1 <= it <= 20
 type MiddleRow = Int where 25 <= it <= 110
 type Tilt = Int where -8 <= it <= 8

@@ -8,7 +8,12 @@ pub type Densities = List<i32> where it.size == cell_count
 const least_rise = 60
 
 // A step has to level out within this many rows.
-const reach = 7
+const usual_reach = 7
+
+// A rise that would go from pure coffee to pure milk in about 21 rows is an edge to any eye, and
+// has this many to level out in.
+const strong_rise = 1500
+const strong_reach = 20
 
 // Every roll is full of scraps of step, which are narrower than this.
 const least_width = 8
@@ -29,6 +34,7 @@ pub fn rise(densities: Densities, column: Column, row: Int) -> Int {
 pub fn is_step(densities: Densities, column: Column, row: Row) -> Bool {
   if row == 0 or row == rows - 1 { return false }
   here = rise(densities, column, row)
+  reach = if here >= strong_rise { strong_reach } else { usual_reach }
   here >= least_rise
     and (any above in max(row - reach, 1)..row { 2 * rise(densities, column, above) <= here })
     and (any below in row + 1..min(row + reach + 1, rows - 1) {
@@ -135,7 +141,15 @@ pub proof fn a_strong_edge_has_a_step(densities: Densities, column: Column, top:
   require 2 <= top and bottom < rows - 2
   require densities[bottom * columns + column] - densities[top * columns + column] >= 15_000
   require rise(densities, column, top - 1) <= 750 and rise(densities, column, bottom + 1) <= 750
+
   claim any row in top..bottom { is_step(densities, column, row) }
+
+  // The rises of every other row add up to the whole edge, so one of those ten is strong.
+  prove range_list(0, 10).sum(k => rise(densities, column, top + 1 + 2 * k)) >= 15_000
+  prove any k in 0..10 { rise(densities, column, top + 1 + 2 * k) >= 1500 }
+  prove every row in top + 1..bottom {
+    rise(densities, column, row) < 1500 or is_step(densities, column, row)
+  }
 }
 
 // Heavy liquid on top of light is about to fall, and is never taken for a step.
