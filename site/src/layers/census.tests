@@ -230,7 +230,11 @@ test "no steps that pass by can end or move two boundaries that stand apart" (
     lines: List<Seam> = [List.filled(columns, 40), List.filled(columns, 40 + gap)]
     if lines.any(line => breadth(densities, line) < columns) { return }
 
-    expect look_after(edit census, 15_000, ledges).is_empty()
+    // They can also fill the gap, and then the two don't stand apart any more.
+    is_filled = share_a_step(densities, lines[0], lines[1])
+    expect look_after(edit census, 15_000, ledges) == List.filled(Int(is_filled), Change.merger)
+    if is_filled { return }
+
     expect census.boundaries.filter(one => one.is_counted()).map(one => one.seam) == lines
   }
 }
@@ -340,6 +344,12 @@ test "two boundaries merge when the gap between them fills, and the steeper stay
   expect look_after(edit census, 2000, filling(40, 45, right: 36) + apart).is_empty()
   expect look_after(edit census, 2000, filling(40, 45, right: 37) + apart) == [:merger]
   expect census.layer_count() == 2 and (census.boundaries[0].depth - row * columns).abs() <= columns
+}
+
+test "two boundaries merge when faint steps fill the gap between them" {
+  var census = settled([(40, 72), (46, 72)])
+  faint = [Ledge { row: 42, weight: 100 }, Ledge { row: 44, weight: 100 }]
+  expect look_after(edit census, 2000, faint + [Ledge { row: 40 }, Ledge { row: 46 }]) == [:merger]
 }
 
 // A gap is summed over the columns, as a depth is, so this is four and a half rows.
