@@ -1,8 +1,9 @@
 import shading { vec2 }
 import ./layers/census { Boundary }
 import ./layers/steps { share_a_step, span, span_apart }
+import ./physics/drink { floated }
 import ./physics/grid { corner_at }
-import ./physics/latte { hurry_the_milk, undo_cooling }
+import ./physics/latte { at_rest, hurry_the_milk, undo_cooling }
 import ./physics/pour { Pour }
 import ./physics/stir { Stir }
 
@@ -102,6 +103,15 @@ fn leave(edit simulation: Simulation, meddle: fn(edit Latte, F32)) -> List<Surve
   }
 
   surveys
+}
+
+// The cooling ripples the edge, so that it's steepest now in one row and now in another.
+test "a drink with an even edge of 20 rows is counted as soon as it has stood for a minute" {
+  set_time_limit(5m)
+  var simulation = Simulation { latte: at_rest(floated(20)), census: Census() }
+  var surveys = List<Survey>()
+  while simulation.latte.seconds < 90.0 { surveys += watch(edit simulation, 1, Handling {}) }
+  expect times_of(:birth, surveys) == [60] and simulation.census.layer_count() == 2
 }
 
 // This glass has six boundaries at 5:04. The one near row 65 is worn away by 8:00.

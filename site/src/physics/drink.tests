@@ -1,3 +1,13 @@
+// The whole shot lies on the milk, at one warmth, and goes evenly into it over so many rows.
+pub fn floated(depth: Int) -> Drink {
+  cells = List.filled_by(cell_count, i => {
+    coffee = (full_cell / 2 + (67 - 2 * (i / columns)) * full_cell / (2 * depth)).clamp(0, full_cell)
+    Cell { coffee, milk: full_cell - coffee, heat: full_cell / 2 * 85 }
+  })
+
+  Drink { cells, in_jug: 0 }
+}
+
 test "the jug gives its shot and no more, which just fills the glass" {
   var drink = Drink()
   drink.pour(3, shot - 5)

@@ -23,6 +23,8 @@ pub fn hurry_the_milk(edit latte: Latte, seconds: F32) {
   }
 }
 
+pub fn at_rest(take drink: Drink) -> Latte { Latte { drink, currents: Currents() } }
+
 fn poured(pour: Pour) -> Latte {
   var latte = Latte()
   while latte.drink.in_jug > 0 { latte.step(Handling { pour }) }
