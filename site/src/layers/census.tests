@@ -194,6 +194,25 @@ test "black on white is one boundary, however its edge spreads or sharpens withi
   }
 }
 
+// Any higher, and a ripple would be a step by itself.
+type RippleHeight = Int where 0 <= it <= 60
+
+test "a deep edge earns its count in a minute, wherever it's steepest from one survey to the next" (
+  ripples: [(RippleHeight, u8); 4],
+) {
+  set_time_limit(2m)
+  var census = Census()
+  for (height, shift) in ripples {
+    densities = densities_by((_, y) => {
+      800 * (y - 40).clamp(0, 20) + (F64(height) * (F64(y + shift) / 2.0).sin()).to_int_clamped()
+    })
+
+    _ = census.survey(densities, tracing.find_seams(densities), 20_000)
+  }
+
+  expect census.layer_count() == 2
+}
+
 test "a second crest of a thick step is never born as a boundary" {
   var census = settled([(46, 72)])
   for _ in 0..6 {
