@@ -13,7 +13,7 @@ const usual_reach = 7
 // A rise that would go from pure coffee to pure milk in about 21 rows is an edge to any eye, and
 // has this many to level out in.
 const strong_rise = 1500
-const strong_reach = 20
+pub const strong_reach = 20
 
 // Every roll is full of scraps of step, which are narrower than this.
 const least_width = 8

@@ -1,17 +1,21 @@
 // Looks for the seams that follow steps best. It only proposes them, and the census decides.
 import ../physics/grid { Column, Row, all_columns, cell_at, cell_count, columns, rows }
-import ./steps { Densities, Seam, is_one_step, is_step, leaves_its_step, rise }
+import ./steps { Densities, Seam, is_one_step, is_step, leaves_its_step, rise, strong_reach }
 
 const most_seams = 24
 
 // A seam scores for each column where it's on a step, and pays for bending or touching another.
 const on_step = 10
 const on_crest = 13
+const halfway_through = 14
 const bend = -2
 const taken = -100
 
 // No seam goes through a cell with this score, since any other way scores more.
 const out_of_reach = -1_000_000
+
+// Pure milk is 16,000 denser than pure coffee.
+const nearly_black_to_white = 15_000
 
 // A step is followed this far between one survey and the next.
 pub const most_rows_moved = 2
@@ -32,8 +36,19 @@ pub fn find_seams(densities: Densities) -> List<Seam> {
 
 fn score(densities: Densities, column: Column, row: Row) -> Int {
   if not is_step(densities, column, row) { return 0 }
+  if is_halfway(densities, column, row) { return halfway_through }
   beside = max(rise(densities, column, row - 1), rise(densities, column, row + 1))
   if rise(densities, column, row) >= beside { on_crest } else { on_step }
+}
+
+// Whether this cell is halfway from black to white. A deep edge has many low crests that come and
+// go, and a seam that hopped between them would never last its minute.
+fn is_halfway(densities: Densities, column: Column, row: Row) -> Bool {
+  far_above: Int = densities[cell_at(column, max(row - strong_reach, 0))]
+  far_below: Int = densities[cell_at(column, min(row + strong_reach, rows - 1))]
+  halfway = (far_above + far_below) / 2
+  far_below - far_above >= nearly_black_to_white
+    and densities[cell_at(column, row - 1)] <= halfway < densities[cell_at(column, row + 1)]
 }
 
 // Traces a seam afresh, close to where it was, so that it goes with the step that it lay on
