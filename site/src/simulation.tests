@@ -74,10 +74,11 @@ test "a gentle pour makes two layers, and stirring merges them" {
   _ = watch(edit simulation, 22, Handling { pour: Pour { height: 1, speed: 10 } })
   expect simulation.survey().layer_count == 2
 
-  surveys = watch(edit simulation, 3, Handling {
-    stir: Stir { at: vec2(15, -100), velocity: vec2(0, 120) },
-  })
-
+  // A spoon just under the edge only dents it, but one that's up in the coffee tears it.
+  var dented = simulation.duplicate()
+  under = Stir { at: vec2(15, -100), velocity: vec2(0, 120) }
+  expect watch(edit dented, 3, Handling { stir: under }).all(seen => seen.layer_count == 2)
+  surveys = watch(edit simulation, 3, Handling { stir: Stir { ..under, at: vec2(15, -110) } })
   expect surveys.flat_map(seen => seen.happenings.map(one => one.change)) == [:merger]
   expect simulation.survey().layer_count == 0
 }
