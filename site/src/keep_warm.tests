@@ -163,16 +163,57 @@ test "case 6: plain milk stays warm, until a fresh glass turns Keep warm off" {
   expect reads(tab, 37.7)
 }
 
-test "a pour is told of while the drink is kept warm, and doesn't change its Warmth" {
+// The colors that Heat shows down the middle of the drink, which is where the coffee goes.
+fn heat_of_stream(tab: BrowserTab) -> List<Color> {
+  List.filled_by(57, k => color(tab, F32(k % 3 * 3 - 4), F32(k / 3 * -5 - 8)))
+}
+
+fn Color.is_hot(self) -> Bool { @r > 220 and @g > 150 and @b < 150 }
+fn Color.is_ice_blue(self) -> Bool { @b > 200 and @b > @r + 60 }
+
+test "coffee warms milk that's kept warm by all that it brings, and goes in hotter" {
+  set_time_limit(15m)
+  tab = open_cafe()
+  for label in ["Fresh glass", "Heat", "Keep warm", "Pour"] { tab.click(label) }
+  watch(tab, 2s)
+  expect heat_of_stream(tab).any(seen => seen.is_hot())
+  run_to(tab, 1, 0)
+  expect stays_at(tab, 42.5, 5) and is_on(tab, "Keep warm")
+}
+
+test "coffee warms iced milk that's kept warm, which then stays at its new warmth" {
+  set_time_limit(15m)
+  tab = open_cafe()
+  for label in ["Fresh glass", "Ice"] { tab.click(label) }
+  run_to(tab, 20, 10)
+  go_on_from(tab, 20, 0)
+  tab.click("Keep warm")
+  wait(400ms)
+  expect reads(tab, 21.6)
+  tab.type("Speed", "35")
+  tab.click("Pour")
+  run_to(tab, 21, 0)
+  expect stays_at(tab, 28.7, 22)
+}
+
+test "a press in the middle of a pour chills nothing, and the pour is still told of" {
   set_time_limit(15m)
   tab = open_cafe()
   tab.set_gpu_drawing(false)
-  wait(3s)
-  reading = figure(tab, ".degrees")
+  tab.set_frame_rate(60)
+  tab.click("Heat")
+  while figure(tab, ".degrees") < 41.0 { wait(16ms) }
+  wait(160ms)
   tab.click("Keep warm")
-  wait(1s)
-  expect 40.5 < reading < 42.0 and tab.has_text(role(:status), "The coffee plunges")
-  expect stays_at(tab, reading, 1) and tab.is_disabled(css(".pour")) and says_kept_warm(tab)
+  tab.set_frame_rate(10)
+  for _ in 0..4 {
+    watch(tab, 300ms)
+    expect not heat_of_stream(tab).any(seen => seen.is_ice_blue())
+    expect tab.has_text(role(:status), "The coffee plunges")
+  }
+
+  run_to(tab, 1, 0)
+  expect stays_at(tab, 42.5, 5) and tab.is_disabled(css(".pour")) and says_kept_warm(tab)
 }
 
 test "Keep warm and the present's Warmth are as she left them, after she has looked back" {
