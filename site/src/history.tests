@@ -126,6 +126,25 @@ test "Warmth stays at what it read, through the fastest pour and a stir" {
   expect history.now.jug.share == 0 and (history.now.story.degrees - reading).abs() < 0.001
 }
 
+fn coldest(serving: Serving) -> F32 {
+  serving.simulation.snapshot().blend.degrees.min() else panic("there's no drink")
+}
+
+test "whenever she keeps a pour warm, no liquid is chilled, and the coffee brings all its heat" {
+  set_time_limit(10m)
+  var dice = random.new(each(1, 2, 3))
+  pour = each(Pour {}, Pour { height: 1 + dice.below(50), speed: 35, lands_at: F32(dice.below(72)) })
+  var serving = Serving(pour)
+  for _ in 0..dice.below(6000 / pour.speed) { _ = serving.tick(Wishes { pour }) }
+  least = coldest(serving) - 0.1
+  while serving.jug.gone < 0.5 {
+    _ = serving.tick(Wishes { pour, is_kept_warm: true })
+    expect coldest(serving) >= least
+  }
+
+  expect (serving.story.degrees - 42.5).abs() < 0.1
+}
+
 // The figure comes from the program as it was before it had Keep warm.
 test "a glass that's poured, iced, held and stirred, but never kept warm, is as it always was" {
   set_time_limit(10m)

@@ -90,6 +90,14 @@ pub fn Drink.heat(self) -> Int {
   brought - @lost_through_glass - @lost_through_surface
 }
 
+// No heat has crossed the glass or the surface, and the drink has gained all that any coffee brought.
+pub spec fn has_kept_its_heat(before: Drink, after: Drink) -> Bool {
+  after.lost_through_glass == before.lost_through_glass
+    and after.lost_through_surface == before.lost_through_surface
+    and after.cells.sum(cell => cell.heat)
+      == before.cells.sum(cell => cell.heat) + 50 * (before.in_jug - after.in_jug)
+}
+
 // Pours coffee onto the surface, for as long as the jug has any.
 pub fn Drink.pour(edit self, column: Column, wanted: Size) {
   spec poured = min(wanted, old @in_jug)

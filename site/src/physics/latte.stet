@@ -2,7 +2,7 @@
 import ./blend { Blend }
 import ./cooling { Touches, Warmth, has_kept_warm }
 import ./currents { Currents }
-import ./drink { Drink, full_cell }
+import ./drink { Drink, full_cell, has_kept_its_heat }
 import ./grid { cell_count, rows }
 import ./pour { Pour }
 import ./stir { Stir }
@@ -62,7 +62,7 @@ pub fn Latte.step(edit self, handling: Handling) {
   claim never uses Drink.new
   claim never uses Drink.duplicate
   claim never uses Drink.pour except [Pour.land]
-  claim never uses Drink.lose_heat except [cooling.cool, cooling.temper]
+  claim never uses Drink.lose_heat except [cooling.cool]
 
   // A drink that's kept warm stays so, and no heat comes or goes unless coffee is being poured.
   claim if handling.kept_at is some(warmth) { has_kept_warm(old @drink, @drink, warmth) }
@@ -70,7 +70,7 @@ pub fn Latte.step(edit self, handling: Handling) {
     @drink.cells.sum(cell => cell.heat) == (old @drink.cells).sum(cell => cell.heat)
   }
 
-  claim if handling.kept_at is none { cooling.temper never called }
+  claim if handling.kept_at is not none { has_kept_its_heat(old @drink, @drink) }
 
   // The drink is moved once, and cooled once unless it's kept warm, for just as long as the clock
   // goes on.
