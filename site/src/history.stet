@@ -134,7 +134,7 @@ fn History.stop_at(self, serving: Serving) -> Stop {
     last_try_layers: @last_try?.at(serving.story.seconds)?.layer_count,
     has_coffee: serving.jug.share > 0,
     touches: serving.touches,
-    is_kept_warm: serving.kept_at is not none,
+    is_kept_warm: serving.is_kept_warm,
     lands_at: serving.lands_at,
   }
 }

@@ -75,7 +75,7 @@ test "however often she goes back, she has the glass that the kept handling alon
   now = history.now
   expect are_the_same(now.simulation, model.simulation) and history.chart.entries == entries
   expect (now.jug, now.hand, now.ice, now.spoon) == (model.jug, model.hand, model.ice, model.spoon)
-  expect now.kept_at == model.kept_at
+  expect now.is_kept_warm == model.is_kept_warm
   expect now.story == model.story and now.story.seconds > 60.0
 }
 
@@ -111,19 +111,20 @@ test "a stir that falls between two surveys is charted, unless it's gone back on
 }
 
 // She presses just before a survey, when the reading is furthest behind the drink.
-test "Warmth stays at what it read, through the fastest pour and a stir" {
+test "Warmth rises with the fastest pour, and then stays through a stir" {
   set_time_limit(5m)
   pouring = Wishes { pour: Pour { height: 1, speed: 35 } }
   var history = History(pouring)
   history.advance(each(0, 5 * ticks_per_survey - 1, 12 * ticks_per_survey - 1), pouring)
-  reading = history.now.story.degrees
   for survey in 0..30 {
+    (reading, was_empty) = (history.now.story.degrees, history.now.jug.gone > 0.1)
     spoon_at = if survey > 24 { vec2(F32(survey % 2 * 30 - 15), -60) } else { none }
     history.advance(ticks_per_survey, Wishes { ..pouring, spoon_at, is_kept_warm: true })
-    expect (history.now.story.degrees - reading).abs() < 0.1
+    expect history.now.story.degrees >= reading
+    expect not was_empty or history.now.story.degrees == reading
   }
 
-  expect history.now.jug.share == 0 and (history.now.story.degrees - reading).abs() < 0.001
+  expect history.now.jug.share == 0 and (history.now.story.degrees - 42.5).abs() < 0.02
 }
 
 fn coldest(serving: Serving) -> F32 {
@@ -133,7 +134,8 @@ fn coldest(serving: Serving) -> F32 {
 test "whenever she keeps a pour warm, no liquid is chilled, and the coffee brings all its heat" {
   set_time_limit(10m)
   var dice = random.new(each(1, 2, 3))
-  pour = each(Pour {}, Pour { height: 1 + dice.below(50), speed: 35, lands_at: F32(dice.below(72)) })
+  pour =
+    each(Pour {}, Pour { height: 1 + dice.below(50), speed: 35, lands_at: F32(dice.below(72)) })
   var serving = Serving(pour)
   for _ in 0..dice.below(6000 / pour.speed) { _ = serving.tick(Wishes { pour }) }
   least = coldest(serving) - 0.1

@@ -1,7 +1,7 @@
 // A glass of latte and the things around it, as they are at one instant.
 import shading { Vec2 }
 import ./chart { Deed, Entry }
-import ./physics/cooling { Touches, Warmth }
+import ./physics/cooling { Touches }
 import ./physics/drink { Drink }
 import ./physics/latte { Handling }
 import ./physics/pour { Pour }
@@ -29,8 +29,7 @@ pub data Wishes {
 
 // `boundaries` has the heights of those that were counted at the latest survey. `touches` is where
 // the ice and the hand were last asked to be, which they may not have reached yet. `lands_at` is
-// where the jug was last aimed. `kept_at` is what Warmth read when Keep warm came on, if it's on.
-// `deeds` has what she has done since the latest survey.
+// where the jug was last aimed. `deeds` has what she has done since the latest survey.
 pub type Serving {
   pub readonly simulation: Simulation,
   pub readonly jug: Jug,
@@ -39,7 +38,7 @@ pub type Serving {
   pub readonly spoon: Spoon = Spoon {},
   pub readonly touches: Touches = Touches {},
   pub readonly lands_at: F32,
-  pub readonly kept_at: Warmth? = none,
+  pub readonly is_kept_warm: Bool = false,
   pub readonly story: Story = Story {},
   pub readonly boundaries: List<F32> = [],
   deeds: List<Deed> = [],
@@ -61,7 +60,7 @@ pub fn Serving.duplicate(self) -> Serving {
     spoon: @spoon,
     touches: @touches,
     lands_at: @lands_at,
-    kept_at: @kept_at,
+    is_kept_warm: @is_kept_warm,
     story: @story,
     boundaries: @boundaries,
     deeds: @deeds,
@@ -75,18 +74,16 @@ pub fn Serving.surveys_taken(self) -> Int { @ticks / ticks_per_survey }
 pub fn Serving.tick(edit self, wishes: Wishes) -> Entry? {
   claim never uses Drink.new
   claim never uses Drink.duplicate
+  claim never uses Drink.lose_heat except [cooling.cool]
   claim @ticks == old @ticks + 1 and (result is none) == (@ticks % ticks_per_survey != 0)
   claim if result is none { identical(@story, old @story) }
 
-  // The drink is kept warm just while she asks, and all that time at the reading when she began.
-  spec reading = (old @story.degrees * 1000.0).round().to_int_clamped()
-  claim (@kept_at is not none) == wishes.is_kept_warm
-  claim if @kept_at is some(warmth) { warmth == ((old @kept_at) else reading) }
+  // The drink is kept warm just while she asks.
+  claim @is_kept_warm == wishes.is_kept_warm
   claim Simulation.tick.calls.size == 1
-  claim every Simulation.tick(_, handling) returned _ { handling.kept_at == @kept_at }
+  claim every Simulation.tick(_, handling) returned _ { handling.is_kept_warm == @is_kept_warm }
 
-  (@touches, @lands_at) = (wishes.touches, wishes.pour.lands_at)
-  @kept_at = if wishes.is_kept_warm { @kept_at else @story.warmth() } else { none }
+  (@touches, @lands_at, @is_kept_warm) = (wishes.touches, wishes.pour.lands_at, wishes.is_kept_warm)
   @jug.tick(wishes.pour, wishes.is_pouring)
   @hand.tick(wishes.touches.hand)
   @ice.tick(wishes.touches.ice)
@@ -95,7 +92,7 @@ pub fn Serving.tick(edit self, wishes: Wishes) -> Entry? {
     pour: if @jug.is_pouring() { wishes.pour } else { none },
     stir: @spoon.stir(F32(ticks_per_second)),
     touches: Touches { hand: @hand.touching_at(), ice: @ice.touching_at() },
-    kept_at: @kept_at,
+    is_kept_warm: @is_kept_warm,
   }
 
   for deed in Deed.all {
@@ -119,6 +116,6 @@ fn is_done(deed: Deed, handling: Handling) -> Bool {
     :stir => handling.stir is not none
     :ice => handling.touches.ice is not none
     :hand => handling.touches.hand is not none
-    :warm => handling.kept_at is not none
+    :warm => handling.is_kept_warm
   }
 }

@@ -3,8 +3,7 @@
 import ./layers/census { Census, Change, Event }
 import ./layers/tracing
 import ./physics/blend { Blend, weight_of }
-import ./physics/cooling { has_kept_warm }
-import ./physics/drink { Drink, milk_served, shot }
+import ./physics/drink { Drink, has_kept_its_heat, milk_served, shot }
 import ./physics/grid { cell_count, columns, rows }
 import ./physics/latte { Handling, Latte }
 
@@ -54,9 +53,7 @@ export fn Simulation.tick(edit self, handling: Handling) {
   claim never uses Drink.duplicate
   claim before Latte.step(_, given) { identical(given, handling) }
   claim if handling.pour is none { @latte.drink.in_jug == old @latte.drink.in_jug }
-  claim if handling.kept_at is some(warmth) {
-    has_kept_warm(old @latte.drink, @latte.drink, warmth)
-  }
+  claim if handling.is_kept_warm { has_kept_its_heat(old @latte.drink, @latte.drink) }
 
   for _ in 0..steps_per_tick { @latte.step(handling) }
 }

@@ -1,5 +1,5 @@
 // What there is to tell about the glass, as of its latest survey.
-import ./physics/cooling { Warmth, hand_degrees, hand_reach, ice_reach, room_degrees }
+import ./physics/cooling { hand_degrees, hand_reach, ice_reach, room_degrees }
 import ./physics/drink { milk_degrees }
 import ./physics/latte { Handling }
 import ./simulation { Survey }
@@ -40,7 +40,7 @@ pub fn Story.follow(edit self, survey: Survey, handling: Handling) {
 
 fn chapter_for(handling: Handling, survey: Survey) -> Chapter? {
   if handling.pour is not none { return :pouring }
-  if handling.kept_at is not none { return :kept_warm }
+  if handling.is_kept_warm { return :kept_warm }
   chapter_of_touches(
     place_of(handling.touches.ice, ice_reach, survey.level),
     place_of(handling.touches.hand, hand_reach, survey.level),
@@ -76,8 +76,6 @@ fn chapter_of(survey: Survey, seconds_since_last: F64) -> Chapter {
   if (survey.degrees - F64(room_degrees)).abs() < 4.0 { return :cold }
   if survey.layer_count == 0 { :blended } else { :layered }
 }
-
-pub fn Story.warmth(self) -> Warmth { (@degrees * 1000.0).round().to_int_clamped() }
 
 pub fn Story.clock(self) -> Text { clock_text(@seconds.to_int_clamped()) }
 

@@ -40,9 +40,9 @@ test "a drink that's kept warm is said to be, whatever state it's in, unless the
   )
 
   var story = Story {}
-  story.follow(survey, Handling { kept_at: 40_000 })
+  story.follow(survey, Handling { is_kept_warm: true })
   expect story.chapter == :kept_warm
-  story.follow(survey, Handling { kept_at: 40_000, pour: Pour {} })
+  story.follow(survey, Handling { is_kept_warm: true, pour: Pour {} })
   expect story.chapter == :pouring
 }
 

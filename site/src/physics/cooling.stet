@@ -1,7 +1,7 @@
 // The heat that crosses the glass and the surface. The base is thick enough to pass none.
 import shading { smoothstep }
-import ./drink { Cell, Drink, Edge, coffee_degrees, full_cell }
-import ./grid { Column, columns, rows }
+import ./drink { Cell, Drink, Edge, full_cell }
+import ./grid { columns, rows }
 
 // Something outside the drink. Its `contact` is how many millimeters of liquid it would bring to
 // its own temperature in a second.
@@ -51,36 +51,6 @@ spec fn only_edges_differ(before: [Cell], after: [Cell]) -> Bool {
       and after[i].milk == before[i].milk
       and (is_at_edge or after[i].heat == before[i].heat)
   }
-}
-
-// A warmth that the drink can be kept at, in thousandths of a degree. Nothing is hotter than
-// coffee.
-pub type Warmth = Int where 0 <= it <= 1000 * coffee_degrees
-
-// Coffee that has just landed would warm a drink that's being kept as it is. So the heat that's
-// too much leaves through the surface there, up to all that this coffee brought.
-pub fn temper(edit drink: Drink, column: Column, poured: Size, kept_at: Warmth) {
-  // Nothing changes but the heat of that cell at the surface.
-  claim drink.in_jug == old drink.in_jug
-  claim drink.lost_through_glass == old drink.lost_through_glass
-  claim only_edges_differ(old drink.cells, drink.cells)
-  claim every i in 0..drink.cells.size { i == column or drink.cells[i] == (old drink.cells)[i] }
-
-  too_much = (1000 * drink.heat() - kept_at * drink.volume()) / 1000
-  drink.lose_heat(:surface(column), too_much.clamp(0, poured * coffee_degrees))
-}
-
-// How much more heat there is than there would be at that warmth, in thousandths of a unit.
-pub spec fn surplus(drink: Drink, kept_at: Warmth) -> Int {
-  1000 * drink.cells.sum(cell => cell.heat)
-    - kept_at * (drink.cells.sum(cell => cell.milk) + drink.cells.sum(cell => cell.coffee))
-}
-
-// The drink has lost no heat, and is no further from that warmth, apart from rounding to a unit.
-pub spec fn has_kept_warm(before: Drink, after: Drink, kept_at: Warmth) -> Bool {
-  after.cells.sum(cell => cell.heat) >= before.cells.sum(cell => cell.heat)
-    and min(surplus(before, kept_at), 0) <= surplus(after, kept_at)
-    and surplus(after, kept_at) <= max(surplus(before, kept_at), 1000)
 }
 
 // How much of the wall at this height is covered by something that reaches so far each way.

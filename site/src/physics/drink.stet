@@ -76,21 +76,8 @@ pub fn Drink.duplicate(self) -> Drink {
   }
 }
 
-pub fn Drink.volume(self) -> Int {
-  claim result == @cells.sum(cell => cell.milk) + @cells.sum(cell => cell.coffee)
-
-  milk_served + shot - @in_jug
-}
-
-// The books are much quicker to read than the cells.
-pub fn Drink.heat(self) -> Int {
-  claim result == @cells.sum(cell => cell.heat)
-
-  brought = milk_served * milk_degrees + (shot - @in_jug) * coffee_degrees
-  brought - @lost_through_glass - @lost_through_surface
-}
-
-// No heat has crossed the glass or the surface, and the drink has gained all that any coffee brought.
+// No heat has crossed the glass or the surface, and the drink has gained all that any coffee
+// brought.
 pub spec fn has_kept_its_heat(before: Drink, after: Drink) -> Bool {
   after.lost_through_glass == before.lost_through_glass
     and after.lost_through_surface == before.lost_through_surface

@@ -1,7 +1,8 @@
 // The whole shot lies on the milk, at one warmth, and goes evenly into it over so many rows.
 pub fn floated(depth: Int) -> Drink {
   cells = List.filled_by(cell_count, i => {
-    coffee = (full_cell / 2 + (67 - 2 * (i / columns)) * full_cell / (2 * depth)).clamp(0, full_cell)
+    coffee =
+      (full_cell / 2 + (67 - 2 * (i / columns)) * full_cell / (2 * depth)).clamp(0, full_cell)
     Cell { coffee, milk: full_cell - coffee, heat: full_cell / 2 * 85 }
   })
 

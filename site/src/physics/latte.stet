@@ -1,6 +1,6 @@
 // The whole glass, moved on one step at a time.
 import ./blend { Blend }
-import ./cooling { Touches, Warmth, has_kept_warm }
+import ./cooling { Touches }
 import ./currents { Currents }
 import ./drink { Drink, full_cell, has_kept_its_heat }
 import ./grid { cell_count, rows }
@@ -23,7 +23,7 @@ pub data Handling {
   pour: Pour? = none,
   stir: Stir? = none,
   touches: Touches = Touches {},
-  kept_at: Warmth? = none,
+  is_kept_warm: Bool = false,
 }
 
 pub type Latte {
@@ -63,19 +63,12 @@ pub fn Latte.step(edit self, handling: Handling) {
   claim never uses Drink.duplicate
   claim never uses Drink.pour except [Pour.land]
   claim never uses Drink.lose_heat except [cooling.cool]
-
-  // A drink that's kept warm stays so, and no heat comes or goes unless coffee is being poured.
-  claim if handling.kept_at is some(warmth) { has_kept_warm(old @drink, @drink, warmth) }
-  claim if handling.kept_at is not none and handling.pour is none {
-    @drink.cells.sum(cell => cell.heat) == (old @drink.cells).sum(cell => cell.heat)
-  }
-
-  claim if handling.kept_at is not none { has_kept_its_heat(old @drink, @drink) }
+  claim if handling.is_kept_warm { has_kept_its_heat(old @drink, @drink) }
 
   // The drink is moved once, and cooled once unless it's kept warm, for just as long as the clock
   // goes on.
   claim Flow.carry.calls.size == 1
-  claim cooling.cool.calls.size == (if handling.kept_at is none { 1 } else { 0 })
+  claim cooling.cool.calls.size == (if handling.is_kept_warm { 0 } else { 1 })
   claim every Flow.carry(flow, _, _) returned _ {
     identical(@seconds, old @seconds + F64(flow.seconds))
   }
@@ -95,14 +88,14 @@ pub fn Latte.step(edit self, handling: Handling) {
     min(min(@step_seconds * step_growth, longest_step), cells_per_step / max(speed, 1))
 
   // With no cooling to drive them, currents can fade into subnormal floats, which are very slow.
-  if handling.kept_at is not none and 0 < speed < faintest_speed { @currents = Currents() }
+  if handling.is_kept_warm and 0 < speed < faintest_speed { @currents = Currents() }
 
   // The currents count on the stream for the whole step, so the step ends if the jug runs dry.
   seconds = min(@step_seconds, stream?.seconds_left(@drink) else longest_step)
   var flow = Flow.of(@currents, @cell_height(), seconds)
-  if stream is some(pour) { pour.land(edit @drink, edit flow, handling.kept_at) }
+  if stream is some(pour) { pour.land(edit @drink, edit flow) }
   flow.carry(edit @drink, @currents.spin)
-  if handling.kept_at is none {
+  if not handling.is_kept_warm {
     cooling.cool(edit @drink, handling.touches, @cell_height(), seconds)
   }
 

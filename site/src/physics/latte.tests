@@ -79,43 +79,23 @@ test "rough handling keeps the cells level, and between the temperatures of ice 
   }
 }
 
-fn degrees_of(latte: Latte) -> F64 {
-  F64(latte.drink.cells.sum(cell => cell.heat)) / F64(latte.drink.cells.sum(cell => cell.volume()))
-}
-
 test "no heat crosses the glass or the surface while it's kept warm, and then it cools again" {
   var latte = Latte()
-  for _ in 0..200 { latte.step(Handling { kept_at: 40_000 }) }
+  for _ in 0..200 { latte.step(Handling { is_kept_warm: true }) }
   expect latte.drink.cells == Drink().cells and latte.seconds > 1.0
   latte.step(Handling {})
   expect latte.drink.lost_through_glass > 0 and latte.drink.lost_through_surface > 0
 }
 
-test "coffee that's poured into milk that's kept warm comes in at the milk's warmth" {
+test "coffee that's poured into milk that's kept warm loses no heat" {
   set_time_limit(2m)
   pour = each(Pour { height: 50, speed: 35, lands_at: -9 }, Pour { height: 1, speed: 35 })
   var latte = Latte()
-  while latte.drink.in_jug > 0 { latte.step(Handling { pour, kept_at: 40_000 }) }
+  while latte.drink.in_jug > 0 { latte.step(Handling { pour, is_kept_warm: true }) }
   expect latte.drink.cells.all(cell => cell.volume() == full_cell)
-  expect Blend.of(latte.drink.cells).degrees.all(degrees => (degrees - 40).abs() < 0.01)
-
-  // A quarter of the drink has come in ten degrees cooler.
-  expect latte.drink.lost_through_surface == 10 * full_cell * cell_count / 4
-  expect latte.drink.lost_through_glass == 0
-}
-
-// Warmth is only read at a survey, so the drink may be a little past the reading when she presses.
-test "a pour that has run ahead of the reading is brought back to it within a few steps" {
-  set_time_limit(2m)
-  pour = Pour { height: each(1, 50), speed: 35 }
-  var latte = Latte()
-  while degrees_of(latte) < 40.65 { latte.step(Handling { pour }) }
-  for _ in 0..24 {
-    latte.step(Handling { pour, kept_at: 40_500 })
-    expect Blend.of(latte.drink.cells).degrees.all(degrees => 0 < degrees < 50.1)
-  }
-
-  expect (degrees_of(latte) - 40.5).abs() < 0.001
+  expect Blend.of(latte.drink.cells).degrees.all(degrees => 39.9 < degrees < 50.1)
+  expect latte.drink.lost_through_surface == 0 and latte.drink.lost_through_glass == 0
+  expect 2 * latte.drink.cells.sum(cell => cell.heat) == 85 * full_cell * cell_count
 }
 
 // Plain milk that has been stirred gets this calm after about an hour of being kept warm.
@@ -123,6 +103,6 @@ test "currents that have all but died in a drink that's kept warm stop, and fain
   (push, is_stopped) = each((1e-10, true), (1e-6, false))
   var latte = Latte()
   latte.currents.push_down(30, 60, F32(push))
-  for _ in 0..10 { latte.step(Handling { kept_at: 40_000 }) }
+  for _ in 0..10 { latte.step(Handling { is_kept_warm: true }) }
   expect (latte.currents == Currents()) == is_stopped
 }

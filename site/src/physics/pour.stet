@@ -1,6 +1,5 @@
 // The stream of coffee: how much it brings, where it lands, and how hard it drives down.
 import shading { smoothstep }
-import ./cooling { Warmth, has_kept_warm }
 import ./currents { Currents }
 import ./drink { Drink, full_cell, shot }
 import ./grid { cell_count, columns, rows }
@@ -58,11 +57,10 @@ pub fn Pour.drive(self, edit currents: Currents, drink: Drink, seconds: F32) {
 }
 
 // Adds one step's coffee, and has the flow spread its volume so that every cell gains the same.
-pub fn Pour.land(self, edit drink: Drink, edit flow: Flow, kept_at: Warmth?) {
+pub fn Pour.land(self, edit drink: Drink, edit flow: Flow) {
   claim drink.in_jug == old drink.in_jug - flow.rise * cell_count
   claim flow.rise >= 0 and (flow.rise > 0 or old drink.in_jug < cell_count)
   claim identical(flow.seconds, old flow.seconds)
-  claim if kept_at is some(warmth) { has_kept_warm(old drink, drink, warmth) }
 
   wanted = (@rate() * flow.seconds * F32(full_cell) / F32(cell_count)).to_int_clamped(1, full_cell)
   flow.rise = min(wanted, drink.in_jug / cell_count)
@@ -70,13 +68,11 @@ pub fn Pour.land(self, edit drink: Drink, edit flow: Flow, kept_at: Warmth?) {
   var landed = 0
   for x in 1..=columns {
     invariant drink.in_jug == old drink.in_jug - landed and 0 <= landed <= total
-    invariant if kept_at is some(warmth) { has_kept_warm(old drink, drink, warmth) }
 
     // Whatever the rounding, it has all landed by the right wall.
     least = if x == columns { total } else { landed }
     so_far = (F64(total) * F64(@share_left_of(x))).to_int_clamped(least, total)
     drink.pour(x - 1, so_far - landed)
-    if kept_at is some(warmth) { cooling.temper(edit drink, x - 1, so_far - landed, warmth) }
     flow.stream[x] = flow.rise * rows * x - so_far
     landed = so_far
   }
