@@ -16,10 +16,11 @@ pub fn Color.is_blue(self) -> Bool { @b > 130 and @b > @r + 30 }
 pub fn Color.is_pink(self) -> Bool { @r > 200 and @b > @g + 30 }
 pub fn Color.is_skin(self) -> Bool { @r > 160 and @r > @g + 35 }
 
-pub fn open_cafe() -> BrowserTab {
+pub fn open_cafe(width: Int = 1000, height: Int = 560, has_touch: Bool = false) -> BrowserTab {
   tab = open_blank_tab()
   tab.add_gpu()
-  tab.resize(1000, 560)
+  if has_touch { tab.add_touch_screen() }
+  tab.resize(width, height)
   tab.set_frame_rate(10)
   tab.visit("/")
   wait(300ms)

@@ -1,0 +1,41 @@
+// How the page is laid out on phones and tablets, whose buttons and words are larger than a
+// mouse's.
+import test_tabs { BoundingBox, BrowserTab, css, wait }
+import ./visitor { is_looking_back, last_try, look_back_at, open_cafe, run_to, seconds_on_clock }
+
+with test_tabs
+
+const screens: List<(Int, Int)> = [
+  (390, 800), (360, 640), (412, 780), (768, 1024), (1024, 768), (1180, 750), (844, 390),
+]
+
+// `x` and `y` are in the window.
+fn tap_at(tab: BrowserTab, x: F64, y: F64) {
+  tab.finger_down(css("main"), x, y)
+  tab.finger_up()
+  wait(100ms)
+}
+
+test "a second tap on Look back chooses another moment, and looking back moves nothing" {
+  set_time_limit(15m)
+  tab = open_cafe(width: 390, height: 800, has_touch: true)
+  run_to(tab, 10, 0)
+  (now, slider) = (seconds_on_clock(tab), tab.bounding_box("Look back"))
+  under_track = slider.y + slider.height / 2.0 + 9.0
+  tap_at(tab, slider.x + 0.3 * slider.width, under_track)
+  expect tab.texts(css(".clock")) == ["3:02"]
+  tap_at(tab, slider.x + 0.4 * slider.width, under_track)
+  expect is_looking_back(tab) and seconds_on_clock(tab) > 182
+  tab.tap("Back to now")
+  expect seconds_on_clock(tab) == now and last_try(tab) is none
+
+  parts = ["Look back", css("canvas"), "Hurry"]
+  for (width, height) in screens {
+    tab.resize(width, height)
+    present = parts.map(part => tab.bounding_box(part))
+    look_back_at(tab, 3, 0)
+    expect is_looking_back(tab) and parts.map(part => tab.bounding_box(part)) == present
+    tab.tap("Back to now")
+    expect parts.map(part => tab.bounding_box(part)) == present
+  }
+}
