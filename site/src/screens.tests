@@ -1,5 +1,6 @@
 // How the page is laid out on phones and tablets, whose buttons and words are larger than a
 // mouse's.
+import random
 import test_tabs { BoundingBox, BrowserTab, css, wait }
 import ./visitor { is_looking_back, last_try, look_back_at, open_cafe, run_to, seconds_on_clock }
 
@@ -37,5 +38,41 @@ test "a second tap on Look back chooses another moment, and looking back moves n
     expect is_looking_back(tab) and parts.map(part => tab.bounding_box(part)) == present
     tab.tap("Back to now")
     expect parts.map(part => tab.bounding_box(part)) == present
+  }
+}
+
+// Where the scene and all the lasting controls are on the page, however far it has been scrolled.
+fn places(tab: BrowserTab) -> List<BoundingBox> {
+  top = tab.bounding_box(css("main")).y
+  tab.bounding_boxes(css("canvas, input, .bars-key, .controls > .row button"))
+    .map(box => BoundingBox { ..box, y: box.y - top })
+}
+
+// From a small phone to a large tablet, either way up.
+fn some_screens(count: Int) -> List<(Int, Int)> {
+  var dice = random.new(1), found: List<(Int, Int)> = [(320, 568), (820, 1180)]
+  for _ in 0..count { found.push((320 + dice.below(1000), 360 + dice.below(1000))) }
+  screens + found
+}
+
+test "no button, caption or look back moves the scene or a control, on any screen" {
+  set_time_limit(15m)
+  tab = open_cafe(has_touch: each(true, false))
+  tab.click("Fresh glass")
+  run_to(tab, 0, 32)
+  for (width, height) in some_screens(12) {
+    tab.resize(width, height)
+    present = places(tab)
+    for label in ["Keep warm", "Warm hand", "Ice", "Pour"] {
+      tab.click(label)
+      wait(200ms)
+      expect places(tab) == present
+      look_back_at(tab, 0, 30)
+      expect places(tab) == present
+      slider = tab.bounding_box("Look back")
+      expect tab.bounding_boxes(css("button")).all(box => not box.overlaps(slider))
+      tab.click(if label is "Keep warm" | "Ice" { "Back to now" } else { "Go on from here" })
+      expect places(tab) == present
+    }
   }
 }
