@@ -3,7 +3,7 @@
 
 :root { --font-heading: "Iowan Old Style", Palatino, Georgia, serif; }
 body { margin: 0; background: #140d09; }
-main { display: grid; grid-template: minmax(14rem, 1fr) auto / minmax(0, 1fr); height: 100dvh; color: #f4e8d5; }
+main { display: grid; grid-template: minmax(13.5rem, 1fr) auto / minmax(0, 1fr); height: 100dvh; color: #f4e8d5; }
 
 .stage { position: relative; overflow: hidden; }
 .stage > * { position: absolute; margin: 0; }
@@ -27,11 +27,15 @@ canvas:not(:focus-visible) ~ .for-keys { display: none; }
 .controls [aria-pressed="true"] { color: #1c110a; background: #f4e8d5; }
 .pour { min-width: 4rem; }
 
-/* The buttons' room is kept for them, so that the slider and the strip don't move as they appear. */
+/* Things that take turns in one place all keep their room, so that nothing else moves as they come and go. */
+.in-one-place { display: grid; }
+.in-one-place > * { grid-area: 1 / 1; }
+.unseen { visibility: hidden; }
+
 .look-back { display: flex; flex: 100%; flex-wrap: wrap; align-items: center; justify-content: center; gap: 0.3rem 1.5rem; }
 .look-back label { display: flex; flex: 1 1 10rem; align-items: center; gap: 0.7rem; max-width: 35rem; }
-.look-back .row { width: 19rem; min-height: 2.25rem; }
-.look-back p { margin: 0; color: #a9a290; font-size: 0.8rem; }
+.look-back .row { min-width: min(19rem, 100vw - 1.4rem); min-height: 2.25rem; }
+.look-back p { place-self: center; margin: 0; color: #a9a290; font-size: 0.8rem; }
 
 .bars-key { display: flex; flex-wrap: wrap; gap: 0 0.8rem; margin: 0; padding: 0; color: #dccfba; font-size: 0.8rem; list-style: none; }
 .bars-key li { margin: 0; }
@@ -52,7 +56,9 @@ canvas:not(:focus-visible) ~ .for-keys { display: none; }
 .heading .last-try::after { content: ""; display: inline-block; width: 1.25em; margin-left: 0.4em; border-top: 3px dashed #ff5c9e; vertical-align: middle; }
 .heading p { margin: 0; color: #dccfba; }
 .heading .hint { margin-top: 0.6rem; color: #a9a290; font-size: 0.8rem; }
-.heading .hint.unseen { visibility: hidden; }
+.heading [data-words]::before { content: attr(data-words); }
+/* Over the scene, there's nothing under the heading to move, and spare room would only take presses. */
+.heading .unseen { position: absolute; }
 
 .beside p { position: absolute; margin: 0; font-size: 0.85rem; white-space: nowrap; text-shadow: 0 1px 4px #000; }
 .key { bottom: 103%; display: flex; flex-wrap: wrap; gap: 0 1.2rem; line-height: 1.3; }
@@ -73,7 +79,7 @@ canvas:not(:focus-visible) ~ .for-keys { display: none; }
   .heading { position: static; width: auto; padding: 0.7rem 1rem 0; background: #0c1517; }
   .heading h1 { font-size: 1.5rem; }
   .heading dl { --room: calc(100vw - 2rem); margin: 0.3rem 0; }
-  .heading p { min-height: 2lh; }
+  .heading .unseen { position: static; }
   .look-back label { flex-basis: 14rem; }
   .bars-key { flex: 100%; order: -1; justify-content: end; margin-top: -0.4rem; }
 }

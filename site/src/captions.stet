@@ -20,15 +20,15 @@ pub view Heading(shown: Stop, is_looking_back: Bool, is_touching: Bool) {
       <div><dt>"Warmth"</dt><dd class="degrees">"{story.degrees.to_fixed(1)} °C"</dd></div>
       <div><dt>"Time"</dt><dd class="clock">{story.clock()}</dd></div>
     </dl>
-    <p role="status">{chapter.words}</p>
 
-    // The hint keeps its room while she looks back, so that the scene doesn't move under her
-    // finger.
-    if not is_touching {
-      <p class="hint wide-only" class.unseen={is_looking_back}>
-        "Drag the hand or the ice to the glass, or drag through the drink to stir it."
-      </p>
-    }
+    // Every caption keeps its room, and so does the hint, or the scene under them would move.
+    <div class="in-one-place">
+      <p role="status">{chapter.words}</p>
+      for other in Chapter.all { <p class="unseen" data-words={other.words}></p> }
+    </div>
+    <p class="hint wide-only" class.unseen={is_looking_back or is_touching}>
+      "Drag the hand or the ice to the glass, or drag through the drink to stir it."
+    </p>
   </header>
 }
 

@@ -22,8 +22,9 @@ pub view LookBack(stops: [Stop], on.go_on: Size) {
         on.input={if value < present { controls.look_at(value) } else { controls.back_to_now() }}
       />
     </label>
-    <div class="row">
-      if controls.is_looking_back {
+    // The buttons keep their room in the present, so that nothing moves as they appear.
+    <div class="in-one-place">
+      <div class="row" class.unseen={not controls.is_looking_back}>
         <button
           on.click={
             controls.back_to_now()
@@ -34,6 +35,7 @@ pub view LookBack(stops: [Stop], on.go_on: Size) {
         </button>
         <button
           class="primary"
+          disabled={not controls.is_looking_back}
           on.click={
             on.go_on(chosen)
             Window.focus("look-back")
@@ -41,9 +43,8 @@ pub view LookBack(stops: [Stop], on.go_on: Size) {
         >
           <Icon name={icons.play}/>"Go on from here"
         </button>
-      } else {
-        <p>"Or press the strip, to see an earlier moment."</p>
-      }
+      </div>
+      <p class.unseen={controls.is_looking_back}>"Or press the strip, to see an earlier moment."</p>
     </div>
     <ul class="bars-key" aria-label="The bars along the strip's foot">
       for deed in Deed.all { <li class="bar-{deed.name}">{deed.label}</li> }

@@ -1,7 +1,7 @@
 // How the page is laid out on phones and tablets, whose buttons and words are larger than a
 // mouse's.
 import random
-import test_tabs { BoundingBox, BrowserTab, css, wait }
+import test_tabs { BoundingBox, BrowserTab, css, role, wait }
 import ./visitor { is_looking_back, last_try, look_back_at, open_cafe, run_to, seconds_on_clock }
 
 with test_tabs
@@ -50,7 +50,7 @@ fn places(tab: BrowserTab) -> List<BoundingBox> {
 
 // From a small phone to a large tablet, either way up.
 fn some_screens(count: Int) -> List<(Int, Int)> {
-  var dice = random.new(1), found: List<(Int, Int)> = [(320, 568), (820, 1180)]
+  var dice = random.new(1), found: List<(Int, Int)> = [(820, 1180), (320, 568)]
   for _ in 0..count { found.push((320 + dice.below(1000), 360 + dice.below(1000))) }
   screens + found
 }
@@ -58,8 +58,13 @@ fn some_screens(count: Int) -> List<(Int, Int)> {
 test "no button, caption or look back moves the scene or a control, on any screen" {
   set_time_limit(15m)
   tab = open_cafe(has_touch: each(true, false))
-  tab.click("Fresh glass")
+
+  // Half a pour leaves coffee in the jug, and the blend has one of the longest captions.
+  tab.set_gpu_drawing(false)
+  wait(3s)
+  tab.click("Stop")
   run_to(tab, 0, 32)
+  expect tab.has_text(role(:status), "A smooth blend")
   for (width, height) in some_screens(12) {
     tab.resize(width, height)
     present = places(tab)
