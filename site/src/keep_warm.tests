@@ -163,6 +163,19 @@ test "case 6: plain milk stays warm, until a fresh glass turns Keep warm off" {
   expect reads(tab, 37.7)
 }
 
+test "a drink that's kept warm from 1:00 gains layers, and the caption says that it may" {
+  set_time_limit(15m)
+  tab = open_cafe(width: 390, height: 800, has_touch: true)
+  run_to(tab, 12, 10)
+  go_on_from(tab, 1, 0)
+  scene = tab.bounding_box(css("canvas"))
+  tab.click("Keep warm")
+  run_to(tab, 5, 0)
+  expect reads(tab, 42.0) and figure(tab, ".layers") == 5.0 and says_kept_warm(tab)
+  expect tab.has_text(role(:status), "Layers which the cooling has begun may still appear")
+  expect tab.bounding_box(css("canvas")) == scene
+}
+
 // The colors that Heat shows down the middle of the drink, which is where the coffee goes.
 fn heat_of_stream(tab: BrowserTab) -> List<Color> {
   List.filled_by(57, k => color(tab, F32(k % 3 * 3 - 4), F32(k / 3 * -5 - 8)))
