@@ -18,7 +18,7 @@ pub table Chapter | words: Str {
   ice_above       | "The ice is above the drink. Lower it to chill the liquid at the wall."
   hand_above      | "Your hand is above the drink. Lower it until it's beside the liquid."
   both_above      | "The ice and your hand are above the drink. Lower them until they're beside the liquid."
-  kept_warm       | "The drink is being kept warm. Press Keep warm again to let it cool."
+  kept_warm       | "The drink is being kept warm. Layers which the cooling has begun may still appear."
   looking_back    | "You're looking back. Go on from here to try it another way, or go back to now."
 }
 
