@@ -1,8 +1,12 @@
 // How the page is laid out on phones and tablets, whose buttons and words are larger than a
 // mouse's.
 import random
+import shading { vec2 }
 import test_tabs { BoundingBox, BrowserTab, css, role, wait }
-import ./visitor { is_looking_back, last_try, look_back_at, open_cafe, run_to, seconds_on_clock }
+import ./scene/layout { full_level, strip_left, strip_margin }
+import ./visitor {
+  is_looking_back, last_try, look_back_at, open_cafe, pixel, run_to, seconds_on_clock, watch,
+}
 
 with test_tabs
 
@@ -79,5 +83,26 @@ test "no button, caption or look back moves the scene or a control, on any scree
       tab.click(if label is "Keep warm" | "Ice" { "Back to now" } else { "Go on from here" })
       expect places(tab) == present
     }
+  }
+}
+
+// Expects both counts to be within the scene, above the strip's frame and clear of the heading.
+fn expect_whole_counts(tab: BrowserTab) {
+  watch(tab, 200ms)
+  (scene, heading) = (tab.bounding_box(css("canvas")), tab.bounding_box(css(".heading")))
+  (_, frame) = pixel(tab, vec2(strip_left, -full_level - strip_margin))
+  for selector in [".births", ".mergers"] {
+    count = tab.bounding_box(css(selector))
+    expect scene.y <= count.y and count.y + count.height <= scene.y + frame
+    expect count.x + count.width <= scene.x + scene.width and not count.overlaps(heading)
+  }
+}
+
+test "both counts are whole on a small phone" {
+  set_time_limit(15m)
+  tab = open_cafe(width: 360, height: 640, has_touch: true)
+  for minutes in [1, 10] {
+    run_to(tab, minutes, 0)
+    expect_whole_counts(tab)
   }
 }
