@@ -106,3 +106,14 @@ test "both counts are whole on a small phone" {
     expect_whole_counts(tab)
   }
 }
+
+// The camera is at its closest once the jug has gone, which leaves the least room above the strip.
+test "both counts are whole on any screen" {
+  set_time_limit(15m)
+  tab = open_cafe(has_touch: true)
+  run_to(tab, 0, 30)
+  for (width, height) in some_screens(12) {
+    tab.resize(width, height)
+    expect_whole_counts(tab)
+  }
+}
