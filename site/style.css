@@ -60,8 +60,10 @@ canvas:not(:focus-visible) ~ .for-keys { display: none; }
 /* Over the scene, there's nothing under the heading to move, and spare room would only take presses. */
 .heading .unseen { position: absolute; }
 
+.beside { container-type: size; }
 .beside p { position: absolute; margin: 0; font-size: 0.85rem; white-space: nowrap; text-shadow: 0 1px 4px #000; }
-.key { bottom: 103%; display: flex; flex-wrap: wrap; gap: 0 1.2rem; line-height: 1.3; }
+/* There's 16% of the drink's height above the counts' foot. They shrink until two lines fit in that, or one fits across the strip. */
+.beside .key { bottom: 103%; display: flex; flex-wrap: wrap; gap: 0 1.4em; font-size: min(0.85rem, max(6.6cqh, 7cqw)); line-height: 1.2; }
 /* The size is in pixels, since axis.stet leaves each time room by those. */
 .beside .axis { top: 108%; width: 100%; height: 16px; color: #f4e8d5; font-size: 12px; line-height: 18px; font-variant-numeric: tabular-nums; }
 .axis span { position: absolute; translate: -50%; }
