@@ -1,10 +1,12 @@
 import shading { vec2 }
 import test_tabs { BrowserTab, css, open_tab, role, wait }
-import ./scene/layout
-import ./visitor {
-  camera_of, color, figure, is_looking_back, is_one_glass_for, open_cafe, point, runs_down,
-  seconds_on_clock, slide, touch, watch, watch_for_next,
+import ./page_tests/helpers/pixels { color, runs_down }
+import ./page_tests/helpers/pointing { camera_of, point, slide, touch }
+import ./page_tests/helpers/reading { figure, is_looking_back, seconds_on_clock }
+import ./page_tests/helpers/visitor {
+  is_one_glass_for, open_cafe, press_times, watch, watch_for_next,
 }
+import ./scene/layout
 
 with test_tabs
 
@@ -359,10 +361,6 @@ test "a spoon that's dragged down through the blend pulls darker liquid after it
   tab.pointer_up()
   watch(tab, 400ms)
   expect color(tab, -15, -24).r > color(tab, -15, -24).b
-}
-
-fn press_times(tab: BrowserTab, key: Str, count: Int) {
-  for _ in 0..count { tab.press(key) }
 }
 
 test "the keyboard can stir, place the ice and the hand, and aim the jug, as a mouse can" {

@@ -2,10 +2,13 @@
 import shading { vec2 }
 import test_tabs { BrowserTab, css, role, wait }
 import ./chart { Deed }
-import ./visitor {
-  along_strip, bars_at, Color, color, expect_apart_within, figure, first_births, pixel, runs_down,
-  glass_box, figures, go_on_from, last_try, look_back_at, open_cafe, point, run_to,
-  seconds_on_clock, slide, times_of_next, touch, watch, x_of,
+import ./page_tests/helpers/boxes { expect_apart_within, glass_box }
+import ./page_tests/helpers/first_glass { first_births, x_of }
+import ./page_tests/helpers/pixels { Color, bars_at, color, runs_down }
+import ./page_tests/helpers/pointing { along_strip, pixel, point, slide, touch }
+import ./page_tests/helpers/reading { figure, figures, last_try, seconds_on_clock }
+import ./page_tests/helpers/visitor {
+  go_on_from, look_back_at, open_cafe, run_to, times_of_next, watch,
 }
 
 with test_tabs

@@ -2,11 +2,15 @@
 import shading { vec2 }
 import test_tabs { BrowserTab, css, role, wait }
 import ./chart { Deed }
-import ./visitor {
-  Color, along_strip, bars_at, color, expect_apart_within, figure, first_births, first_mergers,
-  glass_box, figures, go_on_from, last_try, seconds_on_clock, is_looking_back, is_one_glass_for,
-  open_cafe, pixel, point, point_in_close_up, times_of_next, run_to, runs_down, slide, surveys_by,
-  touch, x_of, watch,
+import ./page_tests/helpers/boxes { expect_apart_within, glass_box }
+import ./page_tests/helpers/first_glass { first_births, first_mergers, surveys_by, x_of }
+import ./page_tests/helpers/pixels { Color, bars_at, color, runs_down }
+import ./page_tests/helpers/pointing { along_strip, pixel, point, point_in_close_up, slide, touch }
+import ./page_tests/helpers/reading {
+  figure, figures, is_looking_back, last_try, moment_count, seconds_on_clock,
+}
+import ./page_tests/helpers/visitor {
+  go_on_from, is_one_glass_for, open_cafe, run_to, times_of_next, watch,
 }
 
 with test_tabs
@@ -21,10 +25,6 @@ fn count_marks(tab: BrowserTab, times: [Int], now: Int, matches: fn(Color) -> Bo
   }
 
   heights.size
-}
-
-fn moment_count(tab: BrowserTab) -> Int {
-  (tab.attribute("Look back", "max") else panic("there's no max")).to_int() else panic("no number")
 }
 
 // Samples of the whole scene, with most of them in the glass.

@@ -3,10 +3,10 @@
 import random
 import shading { vec2 }
 import test_tabs { BoundingBox, BrowserTab, css, role, wait }
+import ./page_tests/helpers/pointing { pixel }
+import ./page_tests/helpers/reading { is_looking_back, last_try, seconds_on_clock }
+import ./page_tests/helpers/visitor { look_back_at, open_cafe, run_to, watch }
 import ./scene/layout { full_level, strip_left, strip_margin }
-import ./visitor {
-  is_looking_back, last_try, look_back_at, open_cafe, pixel, run_to, seconds_on_clock, watch,
-}
 
 with test_tabs
 
