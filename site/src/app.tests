@@ -1,10 +1,12 @@
 import shading { vec2 }
-import test_tabs { BrowserTab, css, open_tab, role, wait }
+import test_tabs { BrowserTab, css, open_tab, wait }
 import ./page_tests/helpers/pixels { color, runs_down }
 import ./page_tests/helpers/pointing { camera_of, point, slide, touch }
-import ./page_tests/helpers/reading { figure, is_looking_back, seconds_on_clock }
+import ./page_tests/helpers/reading {
+  buttons_on, figure, is_looking_back, is_on, says, seconds_on_clock,
+}
 import ./page_tests/helpers/visitor {
-  is_one_glass_for, open_cafe, press_times, watch, watch_for_next,
+  is_one_glass_for, open_cafe, pour_fresh_glass, press_times, watch, watch_for_next,
 }
 import ./scene/layout
 
@@ -124,7 +126,7 @@ fn press_does_nothing(tab: BrowserTab) -> Bool {
   tab.pointer_down()
   is_pouring = tab.is_visible("Stop")
   tab.pointer_up()
-  not is_pouring and not is_looking_back(tab) and tab.texts(css("[aria-pressed=true]")) == ["Latte"]
+  not is_pouring and not is_looking_back(tab) and buttons_on(tab) == ["Latte"]
 }
 
 test "only a mouse's main button takes hold" {
@@ -133,18 +135,18 @@ test "only a mouse's main button takes hold" {
   tab.click("Fresh glass")
   tab.right_click(css("canvas"))
   watch(tab, 1s)
-  expect color(tab, 64, 5).is_blue() and tab.texts(css("[aria-pressed=true]")) == ["Latte"]
-  expect tab.is_visible("Pour") and tab.has_text(role(:status), "Warm milk")
+  expect color(tab, 64, 5).is_blue() and buttons_on(tab) == ["Latte"]
+  expect tab.is_visible("Pour") and says(tab, "Warm milk")
 
   // These are the hand, the drink and the jug.
   for place in [vec2(-55, -40), vec2(0, -40), vec2(0, -167)] {
     point(tab, place.x, place.y)
     tab.right_click(css("canvas"))
-    expect tab.value("Height") == "36" and tab.texts(css("[aria-pressed=true]")) == ["Latte"]
+    expect tab.value("Height") == "36" and buttons_on(tab) == ["Latte"]
   }
 
   tab.click(css("canvas"))
-  expect tab.attribute("Ice", "aria-pressed") == "true"
+  expect is_on(tab, "Ice")
 }
 
 test "layers form, and the glass, the strip and the figures agree about them" {
@@ -152,7 +154,7 @@ test "layers form, and the glass, the strip and the figures agree about them" {
   tab = open_cafe()
   expect tab.texts(css("dd")) == ["0", "40.0 °C", "0:00"]
   watch(tab, 14s)
-  expect tab.has_text(role(:status), "A smooth blend") and figure(tab, ".layers") == 0.0
+  expect says(tab, "A smooth blend") and figure(tab, ".layers") == 0.0
   expect color(tab, 78, -60).r > 200 and color(tab, 78, -125).r < 40
 
   // After twenty seconds, the newest survey is at the right end of the strip.
@@ -168,7 +170,7 @@ test "layers form, and the glass, the strip and the figures agree about them" {
   pointers = runs_down(tab, 42, seen => seen.is_white())
   expect pointers.size >= 3 and figure(tab, ".layers") == F64(pointers.size + 1)
   expect figure(tab, ".births") - figure(tab, ".mergers") == F64(pointers.size)
-  expect tab.has_text(role(:status), "each band circles")
+  expect says(tab, "each band circles")
   for y in pointers {
     expect color(tab, 18, y + 3).r > color(tab, 18, y - 3).r + 4
     expect color(tab, now_x - 0.3, y).b > color(tab, now_x - 0.3, y - 2).b + 40
@@ -178,17 +180,12 @@ test "layers form, and the glass, the strip and the figures agree about them" {
 test "black coffee that lies on white milk is two layers for as long as it's watched" {
   set_time_limit(15m)
   tab = open_cafe()
-  tab.set_gpu_drawing(false)
-  tab.click("Fresh glass")
-  tab.type("Height", "1")
-  tab.type("Speed", "5")
-  wait(each(1s, 3s))
-  tab.click("Pour")
+  pour_fresh_glass(tab, 1, speed: 5, after: each(1s, 3s))
   watch_for_next(tab, ".births")
 
   tab.set_gpu_drawing(false)
   while not tab.texts(css(".clock"))[0].starts_with("22:") {
-    expect figure(tab, ".layers") == 2.0 and not tab.has_text(role(:status), "A smooth blend")
+    expect figure(tab, ".layers") == 2.0 and not says(tab, "A smooth blend")
     wait(200ms)
   }
 
@@ -201,17 +198,12 @@ test "black coffee that lies on white milk is two layers for as long as it's wat
 test "the deep edge that a low, fast pour leaves is counted by 2:00, and stays so" {
   set_time_limit(15m)
   tab = open_cafe()
-  tab.set_gpu_drawing(false)
-  tab.click("Fresh glass")
-  tab.type("Height", "1")
-  tab.type("Speed", "35")
-  wait(1s)
-  tab.click("Pour")
+  pour_fresh_glass(tab, 1, speed: 35)
   while figure(tab, ".layers") == 0.0 { wait(200ms) }
   expect seconds_on_clock(tab) <= 2 * 60
 
   while seconds_on_clock(tab) < 10 * 60 {
-    expect figure(tab, ".layers") >= 2.0 and not tab.has_text(role(:status), "A smooth blend")
+    expect figure(tab, ".layers") >= 2.0 and not says(tab, "A smooth blend")
     if seconds_on_clock(tab) <= 6 * 60 {
       expect figure(tab, ".layers") == 2.0 and figure(tab, ".mergers") == 0.0
     }
@@ -223,12 +215,7 @@ test "the deep edge that a low, fast pour leaves is counted by 2:00, and stays s
 test "the strip shows one merger for a layer whose boundaries hover at four rows apart" {
   set_time_limit(15m)
   tab = open_cafe()
-  tab.set_gpu_drawing(false)
-  tab.click("Fresh glass")
-  tab.type("Height", "10")
-  tab.type("Speed", "5")
-  wait(1s)
-  tab.click("Pour")
+  pour_fresh_glass(tab, 10, speed: 5)
   while seconds_on_clock(tab) < 5 * 60 + 39 { wait(200ms) }
   expect figure(tab, ".births") == 6.0
   while seconds_on_clock(tab) < 18 * 60 { wait(1s) }
@@ -247,12 +234,12 @@ test "ice stays where it's held and chills the drink, until it's put back on the
   expect color(tab, 57, -34).is_blue() and not color(tab, 64, 5).is_blue()
 
   // The air alone would have taken about 0.6 degrees.
-  expect 37.5 < figure(tab, ".degrees") < 39.1 and tab.has_text(role(:status), "Ice makes")
+  expect 37.5 < figure(tab, ".degrees") < 39.1 and says(tab, "Ice makes")
   tab.pointer_down()
   point(tab, 55, 8)
   tab.pointer_up()
   watch(tab, 1s)
-  expect color(tab, 57, -34).is_wall() and tab.attribute("Ice", "aria-pressed") == "false"
+  expect color(tab, 57, -34).is_wall() and not is_on(tab, "Ice")
 }
 
 test "the hand comes to the glass by its button, and can be slid down it" {
@@ -262,7 +249,7 @@ test "the hand comes to the glass by its button, and can be slid down it" {
   tab.click("Fresh glass")
   tab.click("Warm hand")
   watch(tab, 1s)
-  expect color(tab, -50, -83).is_skin() and tab.has_text(role(:status), "warmer than your hand")
+  expect color(tab, -50, -83).is_skin() and says(tab, "warmer than your hand")
   point(tab, -50, -30)
   tab.pointer_down()
   watch(tab, 1s)
@@ -289,9 +276,9 @@ test "the caption says when the ice or the hand is above the drink, until it's l
   tab.set_gpu_drawing(false)
   tab.click("Fresh glass")
   hold_at(tab, F32(x), 140)
-  expect tab.has_text(role(:status), above)
+  expect says(tab, above)
   hold_at(tab, F32(x), 80)
-  expect tab.has_text(role(:status), usual)
+  expect says(tab, usual)
 }
 
 test "the caption is about whichever is beside the drink, unless there's a pour" {
@@ -301,12 +288,12 @@ test "the caption is about whichever is beside the drink, unless there's a pour"
   tab.click("Fresh glass")
   hold_at(tab, 55, 140)
   hold_at(tab, -55, 80)
-  expect tab.has_text(role(:status), "warmer than your hand")
+  expect says(tab, "warmer than your hand")
   hold_at(tab, -55, 140)
-  expect tab.has_text(role(:status), "The ice and your hand are above the drink. Lower them")
+  expect says(tab, "The ice and your hand are above the drink. Lower them")
   tab.click("Pour")
   wait(1s)
-  expect tab.has_text(role(:status), "The coffee plunges")
+  expect says(tab, "The coffee plunges")
 }
 
 test "the other lenses show cooled milk sinking down both walls, and the flecks that ride it" {
@@ -399,9 +386,7 @@ test "the keyboard can stir, place the ice and the hand, and aim the jug, as a m
 test "a glass that she poured is still there after eleven minutes, and so is its Height" {
   set_time_limit(15m)
   tab = open_cafe()
-  tab.click("Fresh glass")
-  tab.type("Height", "3")
-  tab.click("Pour")
+  pour_fresh_glass(tab, 3)
   expect is_one_glass_for(tab, 11) and tab.value("Height") == "3"
 }
 

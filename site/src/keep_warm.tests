@@ -6,18 +6,16 @@ import ./page_tests/helpers/boxes { expect_apart_within, glass_box }
 import ./page_tests/helpers/first_glass { first_births, x_of }
 import ./page_tests/helpers/pixels { Color, bars_at, color, runs_down }
 import ./page_tests/helpers/pointing { along_strip, pixel, point, slide, touch }
-import ./page_tests/helpers/reading { figure, figures, last_try, seconds_on_clock }
+import ./page_tests/helpers/reading {
+  buttons_on, figure, figures, is_on, last_try, says, seconds_on_clock,
+}
 import ./page_tests/helpers/visitor {
   go_on_from, look_back_at, open_cafe, run_to, times_of_next, watch,
 }
 
 with test_tabs
 
-fn is_on(tab: BrowserTab, label: Str) -> Bool { tab.attribute(label, "aria-pressed") == "true" }
-
-fn says_kept_warm(tab: BrowserTab) -> Bool {
-  tab.has_text(role(:status), "The drink is being kept warm")
-}
+fn says_kept_warm(tab: BrowserTab) -> Bool { says(tab, "The drink is being kept warm") }
 
 // The ticket lets each Warmth be a tenth of a degree out.
 fn reads(tab: BrowserTab, degrees: F64) -> Bool { (figure(tab, ".degrees") - degrees).abs() < 0.11 }
@@ -42,7 +40,7 @@ test "case 1: a blend that's kept warm stays smooth, and makes layers once it ma
   tab.click("Keep warm")
   run_to(tab, 16, 0)
   expect reads(tab, 39.4) and figure(tab, ".layers") >= 6.0
-  expect not is_on(tab, "Keep warm") and tab.has_text(role(:status), "each band circles")
+  expect not is_on(tab, "Keep warm") and says(tab, "each band circles")
 }
 
 // How much of the drink Currents shows to be turning, in either direction's color.
@@ -175,7 +173,7 @@ test "a drink that's kept warm from 1:00 gains layers, and the caption says that
   tab.click("Keep warm")
   run_to(tab, 5, 0)
   expect reads(tab, 42.0) and figure(tab, ".layers") == 5.0 and says_kept_warm(tab)
-  expect tab.has_text(role(:status), "Layers which the cooling has begun may still appear")
+  expect says(tab, "Layers which the cooling has begun may still appear")
   expect tab.bounding_box(css("canvas")) == scene
 }
 
@@ -225,7 +223,7 @@ test "a press in the middle of a pour chills nothing, and the pour is still told
   for _ in 0..4 {
     watch(tab, 300ms)
     expect not heat_of_stream(tab).any(seen => seen.is_ice_blue())
-    expect tab.has_text(role(:status), "The coffee plunges")
+    expect says(tab, "The coffee plunges")
   }
 
   run_to(tab, 1, 0)
@@ -253,7 +251,7 @@ test "the ice or the hand turns Keep warm off, by its button, a finger or the ke
   tab.set_gpu_drawing(false)
   for way in ["button", "finger", "keys"] {
     tab.click("Keep warm")
-    expect tab.texts(css("[aria-pressed=true]")) == ["Keep warm", "Latte"]
+    expect buttons_on(tab) == ["Keep warm", "Latte"]
     match way {
       "button" => tab.click(label)
       "finger" => touch(tab, 1, vec2(F32(x), -40))
@@ -263,7 +261,7 @@ test "the ice or the hand turns Keep warm off, by its button, a finger or the ke
       }
     }
 
-    expect tab.texts(css("[aria-pressed=true]")) == [label, "Latte"]
+    expect buttons_on(tab) == [label, "Latte"]
   }
 }
 
@@ -276,7 +274,7 @@ test "Keep warm takes the ice and the hand from fingers that hold them, but not 
   for i, place in places { touch(tab, i + 1, place) }
   tab.press_in("Keep warm", "enter")
   for i, place in places { slide(tab, i + 1, place + vec2(0, -10)) }
-  expect tab.texts(css("[aria-pressed=true]")) == ["Keep warm", "Latte"]
+  expect buttons_on(tab) == ["Keep warm", "Latte"]
   expect tab.is_visible("Stop") and tab.value("Height") == "20"
 }
 

@@ -1,13 +1,14 @@
 // The numbered cases are those of the ticket "Let me go back, and try the same glass another way".
 import shading { vec2 }
-import test_tabs { BrowserTab, css, role, wait }
+import test_tabs { BrowserTab, css, wait }
 import ./chart { Deed }
 import ./page_tests/helpers/boxes { expect_apart_within, glass_box }
 import ./page_tests/helpers/first_glass { first_births, first_mergers, surveys_by, x_of }
 import ./page_tests/helpers/pixels { Color, bars_at, color, runs_down }
 import ./page_tests/helpers/pointing { along_strip, pixel, point, point_in_close_up, slide, touch }
 import ./page_tests/helpers/reading {
-  figure, figures, is_looking_back, last_try, moment_count, seconds_on_clock,
+  buttons_on, figure, figures, is_looking_back, is_on, last_try, moment_count, says,
+  seconds_on_clock,
 }
 import ./page_tests/helpers/visitor {
   go_on_from, is_one_glass_for, open_cafe, run_to, times_of_next, watch,
@@ -113,7 +114,7 @@ test "looking back lets go of whatever fingers and keys hold, and nothing can be
   expect tab.is_visible("Stop") and tab.count(css(".ring.holding")) == 1
 
   touch(tab, 5, vec2(120, -40))
-  expect tab.count(css(".ring.holding")) == 0 and tab.attribute("Ice", "aria-pressed") == "false"
+  expect tab.count(css(".ring.holding")) == 0 and not is_on(tab, "Ice")
   tab.press_in(css("canvas"), "space")
   touch(tab, 3, vec2(-55, -40))
   touch(tab, 4, vec2(0, -190))
@@ -122,7 +123,7 @@ test "looking back lets go of whatever fingers and keys hold, and nothing can be
   slide(tab, 2, vec2(55, 8))
   slide(tab, 5, vec2(100, -40))
   expect not is_looking_back(tab) and tab.is_visible("Pour") and tab.value("Height") == "10"
-  expect tab.texts(css("[aria-pressed=true]")) == ["Ice", "Latte"]
+  expect buttons_on(tab) == ["Ice", "Latte"]
   expect tab.count(css(".ring.holding")) == 0
 }
 
@@ -279,14 +280,14 @@ test "case 4 and case 8: the iced glass is compared with the plain one, on a pho
 
   go_on_from(tab, 8, 0)
   watch(tab, 200ms)
-  expect tab.attribute("Ice", "aria-pressed") == "true" and color(tab, 57, -72).is_blue()
+  expect is_on(tab, "Ice") and color(tab, 57, -72).is_blue()
   expect dashes_near(tab, x_of(tab, 450, 482)).is_empty()
   run_to(tab, 8, 50)
   expect figure(tab, ".layers") == iced_layers and last_try(tab) == iced_layers
 
   go_on_from(tab, 4, 0)
   watch(tab, 200ms)
-  expect tab.attribute("Ice", "aria-pressed") == "false" and color(tab, 64, 5).is_blue()
+  expect not is_on(tab, "Ice") and color(tab, 64, 5).is_blue()
   expect bars_at(tab, along_strip(tab, 0.99)).is_empty()
 }
 
@@ -345,7 +346,7 @@ test "case 6: the same milk can be poured another way" {
   go_on_from(tab, 0, 0)
   watch(tab, 2s)
   expect color(tab, -20, -130).is_wall() and color(tab, 31, -153).is_coffee()
-  expect tab.has_text(role(:status), "Warm milk") and tab.is_enabled("Pour")
+  expect says(tab, "Warm milk") and tab.is_enabled("Pour")
 }
 
 test "case 7: moments slide off with the strip, outlast interruptions, and go with the glass" {
@@ -409,7 +410,7 @@ test "going on puts the ice, the hand and the jug's aim back, and leaves her oth
   wait(300ms)
 
   go_on_from(tab, 0, 30)
-  expect tab.texts(css("[aria-pressed=true]")) == ["Ice", "Currents", "Hurry"]
+  expect buttons_on(tab) == ["Ice", "Currents", "Hurry"]
   expect tab.is_visible("Pour") and tab.value("Height") == "10" and tab.is_focused("Look back")
   tab.click("Latte")
   watch(tab, 600ms)

@@ -2,9 +2,9 @@
 // mouse's.
 import random
 import shading { vec2 }
-import test_tabs { BoundingBox, BrowserTab, css, role, wait }
+import test_tabs { BoundingBox, BrowserTab, css, wait }
 import ./page_tests/helpers/pointing { pixel }
-import ./page_tests/helpers/reading { is_looking_back, last_try, seconds_on_clock }
+import ./page_tests/helpers/reading { is_looking_back, last_try, says, seconds_on_clock }
 import ./page_tests/helpers/visitor { look_back_at, open_cafe, run_to, watch }
 import ./scene/layout { full_level, strip_left, strip_margin }
 
@@ -68,7 +68,7 @@ test "no button, caption or look back moves the scene or a control, on any scree
   wait(3s)
   tab.click("Stop")
   run_to(tab, 0, 32)
-  expect tab.has_text(role(:status), "A smooth blend")
+  expect says(tab, "A smooth blend")
   for (width, height) in some_screens(12) {
     tab.resize(width, height)
     present = places(tab)

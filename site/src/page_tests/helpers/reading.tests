@@ -21,6 +21,16 @@ pub fn moment_count(tab: BrowserTab) -> Int {
   (tab.attribute("Look back", "max") else panic("there's no max")).to_int() else panic("no number")
 }
 
-pub fn is_looking_back(tab: BrowserTab) -> Bool {
-  tab.has_text(role(:status), "You're looking back")
+pub fn is_looking_back(tab: BrowserTab) -> Bool { says(tab, "You're looking back") }
+
+pub fn is_on(tab: BrowserTab, label: Str) -> Bool {
+  state = tab.attribute(label, "aria-pressed") else panic("that button has no state")
+  expect state is "true" | "false"
+  state == "true"
 }
+
+// The labels of the buttons that are on, in the page's order.
+pub fn buttons_on(tab: BrowserTab) -> List<Text> { tab.texts(css("[aria-pressed=true]")) }
+
+// Whether the caption has these words in it.
+pub fn says(tab: BrowserTab, words: Str) -> Bool { tab.has_text(role(:status), words) }

@@ -13,6 +13,16 @@ pub fn open_cafe(width: Int = 1000, height: Int = 560, has_touch: Bool = false) 
   tab
 }
 
+// The milk stands for a while first, and that changes the layers a little.
+pub fn pour_fresh_glass(tab: BrowserTab, height: Int, speed: Int = 20, after: Duration = 1s) {
+  tab.set_gpu_drawing(false)
+  tab.click("Fresh glass")
+  tab.type("Height", "{height}")
+  tab.type("Speed", "{speed}")
+  wait(after)
+  tab.click("Pour")
+}
+
 // A moment is named by the half minute that it begins.
 pub fn look_back_at(tab: BrowserTab, minutes: Int, seconds: Int) {
   tab.type("Look back", "{2 * minutes + seconds / 30}")
