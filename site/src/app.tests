@@ -475,12 +475,11 @@ test "a glass, its figures and its strip outlast whatever interrupts the watchin
   }
 }
 
-test "the café fits a phone, and comes back after the GPU is lost" {
+test "a phone's scene comes back after the GPU is lost" {
   set_time_limit(15m)
   tab = open_cafe()
   tab.resize(360, 700)
   tab.lose_gpu(missing_for: 1s)
   wait(2500ms)
-  expect not tab.overflows_horizontally(css("html"))
   expect color(tab, -20, -50).is_milk() and color(tab, 64, 5).is_blue()
 }

@@ -2,7 +2,6 @@
 import shading { vec2 }
 import test_tabs { BrowserTab, css, wait }
 import ./chart { Deed }
-import ./page_tests/helpers/boxes { expect_apart_within, glass_box }
 import ./page_tests/helpers/first_glass { first_births, first_mergers, surveys_by, x_of }
 import ./page_tests/helpers/pixels { Color, bars_at, color, runs_down }
 import ./page_tests/helpers/pointing { along_strip, pixel, point, point_in_close_up, slide, touch }
@@ -235,18 +234,6 @@ test "case 3: left alone again, a glass has the same births and mergers at the s
   expect births == first_births and mergers == first_mergers and moment_count(tab) == 26
 }
 
-// Expects the glass and everything new to be in the window, and none of them to overlap.
-fn expect_to_fit(tab: BrowserTab, width: Int, height: Int) {
-  tab.resize(width, height)
-  watch(tab, 200ms)
-  times = tab.bounding_boxes(css(".axis span"))
-  parts = ["Back to now", "Go on from here", "Look back", css(".last-try"), css(".bars-key")]
-  boxes = [glass_box(tab)] + times + parts.map(part => tab.bounding_box(part))
-  expect times.size >= 2 and parts.all(part => tab.is_visible(part))
-  expect color(tab, -20, -130).is_coffee() and not tab.overflows_horizontally(css("html"))
-  expect_apart_within(boxes, width, height)
-}
-
 test "case 4 and case 8: the iced glass is compared with the plain one, on a phone too" {
   set_time_limit(20m)
   tab = open_cafe()
@@ -272,11 +259,6 @@ test "case 4 and case 8: the iced glass is compared with the plain one, on a pho
   }
 
   expect bars_at(tab, along_strip(tab, 0.04)) == [:pour]
-
-  tab.type("Look back", "20")
-  for (width, height) in [(390, 800), (360, 640), (844, 390), (1000, 560)] {
-    expect_to_fit(tab, width, height)
-  }
 
   go_on_from(tab, 8, 0)
   watch(tab, 200ms)

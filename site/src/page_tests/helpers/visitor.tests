@@ -37,6 +37,13 @@ pub fn press_times(tab: BrowserTab, key: Str, count: Int) {
   for _ in 0..count { tab.press(key) }
 }
 
+// Watches the first glass until 15:00, and then goes on from 5:00 with one more button pressed.
+pub fn try_again_with(tab: BrowserTab, label: Str) {
+  run_to(tab, 15, 0)
+  go_on_from(tab, 5, 0)
+  tab.click(label)
+}
+
 // Drawing in software is slow, so only the last two frames are drawn.
 pub fn watch(tab: BrowserTab, time: Duration) {
   tab.set_gpu_drawing(false)

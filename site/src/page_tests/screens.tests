@@ -1,12 +1,12 @@
-// How the page is laid out on phones and tablets, whose buttons and words are larger than a
-// mouse's.
+// How the page is laid out on screens of each size. With touch, its buttons and words are larger.
 import random
 import shading { vec2 }
-import test_tabs { BoundingBox, BrowserTab, css, wait }
-import ./page_tests/helpers/pointing { pixel }
-import ./page_tests/helpers/reading { is_looking_back, last_try, says, seconds_on_clock }
-import ./page_tests/helpers/visitor { look_back_at, open_cafe, run_to, watch }
-import ./scene/layout { full_level, strip_left, strip_margin }
+import test_tabs { BoundingBox, BrowserTab, css, role, wait }
+import ../scene/layout { counter_y, full_level, outer_half_width, rim_y, strip_left, strip_margin }
+import ./helpers/pixels { color }
+import ./helpers/pointing { pixel }
+import ./helpers/reading { is_looking_back, last_try, says, seconds_on_clock }
+import ./helpers/visitor { go_on_from, look_back_at, open_cafe, run_to, try_again_with, watch }
 
 with test_tabs
 
@@ -21,7 +21,7 @@ fn tap_at(tab: BrowserTab, x: F64, y: F64) {
   wait(100ms)
 }
 
-test "a second tap on Look back chooses another moment, and looking back moves nothing" {
+test "a second tap on Look back chooses another moment, and presses no button" {
   set_time_limit(15m)
   tab = open_cafe(width: 390, height: 800, has_touch: true)
   run_to(tab, 10, 0)
@@ -33,7 +33,12 @@ test "a second tap on Look back chooses another moment, and looking back moves n
   expect is_looking_back(tab) and seconds_on_clock(tab) > 182
   tab.tap("Back to now")
   expect seconds_on_clock(tab) == now and last_try(tab) is none
+}
 
+test "looking back by touch moves neither the slider, the scene nor the buttons" {
+  set_time_limit(15m)
+  tab = open_cafe(width: 390, height: 800, has_touch: true)
+  run_to(tab, 10, 0)
   parts = ["Look back", css("canvas"), "Hurry"]
   for (width, height) in screens {
     tab.resize(width, height)
@@ -83,6 +88,80 @@ test "no button, caption or look back moves the scene or a control, on any scree
       tab.click(if label is "Keep warm" | "Ice" { "Back to now" } else { "Go on from here" })
       expect places(tab) == present
     }
+  }
+}
+
+test "the caption about keeping warm leaves a phone's scene where it was" {
+  set_time_limit(15m)
+  tab = open_cafe(width: 390, height: 800, has_touch: true)
+  run_to(tab, 5, 10)
+  go_on_from(tab, 1, 0)
+  scene = tab.bounding_box(css("canvas"))
+  tab.click("Keep warm")
+  run_to(tab, 5, 0)
+  expect says(tab, "may still appear") and tab.bounding_box(css("canvas")) == scene
+}
+
+// Where the whole glass is in the window.
+fn glass_box(tab: BrowserTab) -> BoundingBox {
+  top = tab.bounding_box(css("canvas")).y
+  (left, rim) = pixel(tab, vec2(-outer_half_width, rim_y))
+  (right, base) = pixel(tab, vec2(outer_half_width, counter_y))
+  BoundingBox { x: left, y: top + rim, width: right - left, height: base - rim }
+}
+
+// Expects the glass and these parts to be in a window of this size, and none of them to overlap.
+fn expect_to_fit(tab: BrowserTab, width: Int, height: Int, parts: [Text]) {
+  tab.resize(width, height)
+  watch(tab, 200ms)
+  expect color(tab, -20, -130).is_coffee() and not tab.overflows_horizontally(css("html"))
+  expect parts.all(part => tab.is_visible(part))
+  boxes = [glass_box(tab)] + parts.flat_map(part => tab.bounding_boxes(part))
+  for i, box in boxes {
+    expect box.x >= 0.0 and box.x + box.width <= F64(width)
+    expect box.y >= 0.0 and box.y + box.height <= F64(height)
+    expect boxes[..i].all(other => not box.overlaps(other))
+  }
+}
+
+test "the café is no wider than a phone, even once it has lost a GPU" {
+  set_time_limit(15m)
+  tab = open_cafe()
+  tab.resize(360, 700)
+  tab.lose_gpu(missing_for: 1s)
+  wait(2500ms)
+  expect not tab.overflows_horizontally(css("html"))
+}
+
+test "the four figures keep to one line, clear of the glass, the caption and the controls" {
+  set_time_limit(30m)
+  tab = open_cafe()
+  try_again_with(tab, "Keep warm")
+  run_to(tab, 14, 0)
+
+  // 1024 by 768 and 1000 by 790 have the least room beside the glass.
+  for (width, height) in [
+    (1280, 760), (390, 800), (1000, 560), (1024, 768), (1000, 790), (844, 390), (320, 700),
+  ] {
+    parts = [css("dl > div"), css(".bars-key li"), "Keep warm", role(:status)]
+    expect_to_fit(tab, width, height, parts)
+    shown = tab.bounding_boxes(css("dl > div"))
+    expect shown.size == 4 and shown.all(box => box.y == shown[0].y)
+    expect tab.bounding_boxes(css(".bars-key li")).size == 5
+  }
+}
+
+test "the controls for going back fit a phone, with the last try and the strip's times" {
+  set_time_limit(20m)
+  tab = open_cafe()
+  try_again_with(tab, "Ice")
+  run_to(tab, 14, 0)
+  look_back_at(tab, 10, 0)
+  controls: List<Text> = ["Back to now", "Go on from here", "Look back"]
+  words = [css(".last-try"), css(".bars-key"), css(".axis span")]
+  for (width, height) in [(390, 800), (360, 640), (844, 390), (1000, 560)] {
+    expect_to_fit(tab, width, height, controls + words)
+    expect tab.bounding_boxes(css(".axis span")).size >= 2
   }
 }
 
