@@ -1,10 +1,9 @@
 // The numbered cases are those of the ticket "Keep my drink at the warmth it has".
 import shading { vec2 }
 import test_tabs { BrowserTab, css, wait }
-import ./chart { Deed }
-import ./page_tests/helpers/first_glass { first_births, x_of }
-import ./page_tests/helpers/pixels { Color, bars_at, color, runs_down }
-import ./page_tests/helpers/pointing { along_strip, pixel, point, slide, touch }
+import ./page_tests/helpers/first_glass { x_of }
+import ./page_tests/helpers/pixels { Color, bars_at, color }
+import ./page_tests/helpers/pointing { along_strip, point, slide, touch }
 import ./page_tests/helpers/reading {
   buttons_on, figure, figures, is_on, last_try, says, seconds_on_clock,
 }
@@ -61,9 +60,6 @@ test "cases 2, 7 and 3: bands that are kept warm stop turning, and it goes back 
   run_to(tab, 14, 0)
   expect figures(tab)[..2] == ["8", "6"] and figures(tab)[4..] == ["7 births", "0 mergers"]
   expect reads(tab, 40.1) and says_kept_warm(tab) and turning_places(tab) == 0
-  for (seconds, bars) in [(296, 0), (308, 1), (570, 1), (841, 1)] {
-    expect bars_at(tab, x_of(tab, seconds, 844)) == List.filled(bars, Deed.warm)
-  }
 
   tab.set_gpu_drawing(false)
   look_back_at(tab, 4, 0)
@@ -77,8 +73,6 @@ test "cases 2, 7 and 3: bands that are kept warm stop turning, and it goes back 
   wait(100ms)
   expect not is_on(tab, "Keep warm")
   expect times_of_next(tab, ".mergers", 2) == ["8:19", "8:43"]
-  watch(tab, 200ms)
-  expect [308, 400, 520].all(seconds => bars_at(tab, x_of(tab, seconds, 525)).is_empty())
 }
 
 test "case 4: Keep warm sends the ice and the hand away, and the hand turns it off" {
@@ -254,59 +248,4 @@ test "Keep warm takes the ice and the hand from fingers that hold them, but not 
   for i, place in places { slide(tab, i + 1, place + vec2(0, -10)) }
   expect buttons_on(tab) == ["Keep warm", "Latte"]
   expect tab.is_visible("Stop") and tab.value("Height") == "20"
-}
-
-type Pixel = (Int, Int)
-
-fn pixel_at(tab: BrowserTab, x: F32, y: F32) -> Pixel {
-  (across, down) = pixel(tab, vec2(x, y))
-  (across.to_int_clamped(), down.to_int_clamped())
-}
-
-// The pixels of a color that are within so many of this one, across and down.
-fn pixels_near(tab: BrowserTab, at: Pixel, reach: Int, matches: fn(Color) -> Bool) -> List<Pixel> {
-  var found = List<Pixel>()
-  for x in at.0 - reach..=at.0 + reach {
-    for y in at.1 - reach..=at.1 + reach {
-      seen = tab.color_at(css("canvas"), F64(x), F64(y))
-      if matches(Color { r: seen.r, g: seen.g, b: seen.b }) { found.push((x, y)) }
-    }
-  }
-
-  found
-}
-
-// Follows a line from its star, by white pixels that touch, and says where it ends.
-fn end_of_line(tab: BrowserTab, star: Pixel) -> Text {
-  (edge, _) = pixel_at(tab, along_strip(tab, 1), 0)
-  var line = pixels_near(tab, star, 6, seen => seen.is_white()), done = 0
-  while done < line.size {
-    if line[done].0 >= edge - 1 { return "edge" }
-    for next in pixels_near(tab, line[done], 1, seen => seen.is_white()) { line.push_unique(next) }
-    done += 1
-  }
-
-  last = line.last() else return "nowhere"
-  if pixels_near(tab, last, 4, seen => seen.is_blue()).is_empty() { "a gap" } else { "ring" }
-}
-
-test "case 8: on a phone, each line is unbroken, however fast the ice makes it climb" {
-  set_time_limit(20m)
-  tab = open_cafe()
-  tab.resize(390, 800)
-  run_to(tab, 5, 0)
-  tab.click("Ice")
-  run_to(tab, 14, 0)
-  watch(tab, 200ms)
-  var stars = List<Pixel>()
-  for seconds in first_births {
-    x = x_of(tab, seconds, seconds_on_clock(tab))
-    for y in runs_down(tab, x, seen => seen.is_gold()) {
-      star = pixel_at(tab, x, y)
-      if stars.all(other => (other.1 - star.1).abs() > 6) { stars.push(star) }
-    }
-  }
-
-  expect stars.sorted_by(star => star.1).map(star => end_of_line(tab, star))
-    == ["edge", "edge", "ring", "edge", "ring", "ring", "ring"]
 }

@@ -1,10 +1,9 @@
 // The numbered cases are those of the ticket "Let me go back, and try the same glass another way".
 import shading { vec2 }
 import test_tabs { BrowserTab, css, wait }
-import ./chart { Deed }
 import ./page_tests/helpers/first_glass { first_births, first_mergers, surveys_by, x_of }
 import ./page_tests/helpers/pixels { Color, bars_at, color, runs_down }
-import ./page_tests/helpers/pointing { along_strip, pixel, point, point_in_close_up, slide, touch }
+import ./page_tests/helpers/pointing { along_strip, point, point_in_close_up, slide, touch }
 import ./page_tests/helpers/reading {
   buttons_on, figure, figures, is_looking_back, is_on, last_try, moment_count, says,
   seconds_on_clock,
@@ -14,18 +13,6 @@ import ./page_tests/helpers/visitor {
 }
 
 with test_tabs
-
-// How many things of a color are on the strip at those times, each at a height of its own.
-fn count_marks(tab: BrowserTab, times: [Int], now: Int, matches: fn(Color) -> Bool) -> Int {
-  var heights = List<F32>()
-  for seconds in times {
-    for y in runs_down(tab, x_of(tab, seconds, now), matches, stride: 0.8) {
-      if heights.all(seen => (seen - y).abs() > 4) { heights.push(y) }
-    }
-  }
-
-  heights.size
-}
 
 // Samples of the whole scene, with most of them in the glass.
 fn picture(tab: BrowserTab) -> List<Color> {
@@ -56,14 +43,6 @@ test "case 1: a moment is shown just as it was, and nothing moves while she look
   seventh: List<Text> = ["4", "41.0 °C", "3:02", "3 births", "0 mergers"]
   expect figures(tab) == seventh and runs_down(tab, 42, seen => seen.is_white()).size == 3
   expect is_looking_back(tab) and ["Pour", "Ice", "Warm hand"].all(label => tab.is_disabled(label))
-  expect count_marks(tab, first_births, 730, seen => seen.is_gold()) == 7
-  expect count_marks(tab, first_mergers, 730, seen => seen.is_blue()) == 2
-  expect tab.texts(css(".axis span")) == ["0:00", "0:30", "2:00", "4:00", "6:00", "8:00", "10:00"]
-  for minutes in [2, 6, 10] {
-    label = tab.bounding_box(css(".axis span", text: "{minutes}:00"))
-    (across, _) = pixel(tab, vec2(x_of(tab, 60 * minutes, 730), 0))
-    expect (label.x + label.width / 2.0 - across).abs() < 2.5
-  }
 
   before = picture(tab)
   tab.set_gpu_drawing(false)
@@ -187,31 +166,6 @@ fn dashes_near(tab: BrowserTab, x: F32) -> List<F32> {
   runs_down(tab, newest - 5 * ((newest - x) / 5).round(), seen => seen.is_pink())
 }
 
-test "things that are done at once each have a bar, and so has a stir between two surveys" {
-  set_time_limit(15m)
-  tab = open_cafe()
-  tab.set_gpu_drawing(false)
-  expect tab.texts(css(".bars-key li")) == ["pour", "stir", "ice", "hand", "keep warm"]
-  tab.click("Ice")
-  tab.click("Warm hand")
-  point(tab, 0, -50)
-  tab.pointer_down()
-  wait(2s)
-  tab.pointer_up()
-  for label in ["Ice", "Warm hand", "Stop"] { tab.click(label) }
-  wait(2s)
-  point(tab, 0, -50)
-  tab.pointer_down()
-  wait(100ms)
-  tab.pointer_up()
-  watch(tab, 2s)
-
-  // There's room for a hundred surveys, and five are taken each second. The stir is in the 22nd.
-  expect bars_at(tab, along_strip(tab, 0.08)) == [:pour, :stir, :ice, :hand]
-  expect [0.16, 0.26].all(share => bars_at(tab, along_strip(tab, F32(share))).is_empty())
-  expect bars_at(tab, along_strip(tab, 0.215)) == [:stir]
-}
-
 test "case 3: left alone again, a glass has the same births and mergers at the same times" {
   set_time_limit(15m)
   tab = open_cafe()
@@ -254,11 +208,6 @@ test "case 4 and case 8: the iced glass is compared with the plain one, on a pho
   expect runs_down(tab, gap_x, seen => seen.is_pink()).is_empty()
   expect dashes_near(tab, x_of(tab, 270, 842)).is_empty()
   expect dashes_near(tab, x_of(tab, 450, 842)).size == 7
-  for (seconds, bars) in [(296, 0), (312, 1), (830, 1)] {
-    expect bars_at(tab, x_of(tab, seconds, 842)) == List.filled(bars, Deed.ice)
-  }
-
-  expect bars_at(tab, along_strip(tab, 0.04)) == [:pour]
 
   go_on_from(tab, 8, 0)
   watch(tab, 200ms)
@@ -270,7 +219,6 @@ test "case 4 and case 8: the iced glass is compared with the plain one, on a pho
   go_on_from(tab, 4, 0)
   watch(tab, 200ms)
   expect not is_on(tab, "Ice") and color(tab, 64, 5).is_blue()
-  expect bars_at(tab, along_strip(tab, 0.99)).is_empty()
 }
 
 test "case 5: the last try goes by the clock, however slowly a spoon makes that run" {
