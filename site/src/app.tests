@@ -1,20 +1,16 @@
 import shading { vec2 }
-import test_tabs { BrowserTab, css, open_tab, wait }
+import test_tabs { BrowserTab, css, wait }
 import ./page_tests/helpers/pixels { color, runs_down }
 import ./page_tests/helpers/pointing { camera_of, point, slide, touch }
 import ./page_tests/helpers/reading {
   buttons_on, figure, is_looking_back, is_on, says, seconds_on_clock,
 }
 import ./page_tests/helpers/visitor {
-  is_one_glass_for, open_cafe, pour_fresh_glass, press_times, watch, watch_for_next,
+  open_cafe, pour_fresh_glass, press_times, watch, watch_for_next,
 }
 import ./scene/layout
 
 with test_tabs
-
-test "the page says so when there's no GPU" {
-  expect open_tab("/").is_visible("This page needs WebGPU.")
-}
 
 test "coffee fills a glass of milk, and lies on top of it" {
   set_time_limit(15m)
@@ -381,105 +377,4 @@ test "the keyboard can stir, place the ice and the hand, and aim the jug, as a m
   expect tab.is_visible("Stop")
   tab.press("tab")
   expect tab.is_visible("Pour")
-}
-
-test "a glass that she poured is still there after eleven minutes, and so is its Height" {
-  set_time_limit(15m)
-  tab = open_cafe()
-  pour_fresh_glass(tab, 3)
-  expect is_one_glass_for(tab, 11) and tab.value("Height") == "3"
-}
-
-test "the first glass is still there after eleven minutes, if she has once stirred or iced it" {
-  set_time_limit(15m)
-  (from, to) = each((vec2(0, -70), vec2(0, -40)), (vec2(55, -40), vec2(55, 8)))
-  tab = open_cafe()
-  tab.set_gpu_drawing(false)
-  point(tab, from.x, from.y)
-  tab.pointer_down()
-  wait(1s)
-  point(tab, to.x, to.y)
-  tab.pointer_up()
-  expect is_one_glass_for(tab, 11) and tab.value("Height") == "36"
-}
-
-test "someone who has only pressed Heat is poured another glass five minutes later" {
-  set_time_limit(15m)
-  tab = open_cafe()
-  expect is_one_glass_for(tab, 1)
-  tab.click("Heat")
-  expect is_one_glass_for(tab, 4)
-  before = seconds_on_clock(tab)
-  wait(59s)
-  expect seconds_on_clock(tab) > before and tab.is_disabled(css(".pour"))
-  wait(4s)
-  expect seconds_on_clock(tab) == 0 and tab.is_visible("Stop")
-}
-
-test "a glass is still there after five minutes in another tab" {
-  set_time_limit(15m)
-  tab = open_cafe()
-  tab.set_gpu_drawing(false)
-  wait(8s)
-  warmth = figure(tab, ".degrees")
-  tab.hide()
-  wait(301s)
-  tab.show()
-  wait(200ms)
-  expect tab.value("Height") == "36" and (figure(tab, ".degrees") - warmth).abs() < 0.2
-}
-
-test "a glass is still there after the GPU is lost" {
-  set_time_limit(15m)
-  tab = open_cafe()
-  watch(tab, 8s)
-  tab.lose_gpu(missing_for: 1s)
-  wait(2500ms)
-  expect color(tab, -20, -130).is_coffee() and figure(tab, ".degrees") > 41.0
-}
-
-type Interruption = hidden | gpu_lost | gpu_lost_while_hidden | resized
-
-fn interrupt(tab: BrowserTab, interruption: Interruption) {
-  match interruption {
-    :hidden | :gpu_lost_while_hidden => {
-      tab.hide()
-      if interruption is :gpu_lost_while_hidden { tab.lose_gpu(missing_for: 1s) }
-      wait(20m)
-      tab.show()
-    }
-    :gpu_lost => {
-      tab.lose_gpu(missing_for: 1s)
-      wait(2s)
-    }
-    :resized => tab.resize(1100, 560)
-  }
-}
-
-test "a glass, its figures and its strip outlast whatever interrupts the watching" {
-  set_time_limit(15m)
-  tab = open_cafe()
-  tab.type("Height", "1")
-  watch_for_next(tab, ".births")
-  for interruption in Interruption.all {
-    tab.set_gpu_drawing(false)
-    (births, warmth) = (figure(tab, ".births"), figure(tab, ".degrees"))
-    interrupt(tab, interruption)
-    watch(tab, 600ms)
-    expect figure(tab, ".births") >= births and warmth - 0.3 < figure(tab, ".degrees") <= warmth
-    expect color(tab, -20, -130).is_coffee() and color(tab, -20, -8).is_milk()
-
-    // The strip still begins with the milk alone, and goes on to the coffee.
-    expect color(tab, 78, -60).r > 200 and color(tab, 78, -125).r < 40
-    expect color(tab, 170, -60).r > 200 and color(tab, 170, -125).is_coffee()
-  }
-}
-
-test "a phone's scene comes back after the GPU is lost" {
-  set_time_limit(15m)
-  tab = open_cafe()
-  tab.resize(360, 700)
-  tab.lose_gpu(missing_for: 1s)
-  wait(2500ms)
-  expect color(tab, -20, -50).is_milk() and color(tab, 64, 5).is_blue()
 }

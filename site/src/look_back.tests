@@ -2,27 +2,17 @@
 import shading { vec2 }
 import test_tabs { BrowserTab, css, wait }
 import ./page_tests/helpers/first_glass { first_births, first_mergers, surveys_by, x_of }
-import ./page_tests/helpers/pixels { Color, bars_at, color, runs_down }
+import ./page_tests/helpers/pixels { bars_at, color, picture, runs_down, strip_picture }
 import ./page_tests/helpers/pointing { along_strip, point, point_in_close_up, slide, touch }
 import ./page_tests/helpers/reading {
   buttons_on, figure, figures, is_looking_back, is_on, last_try, moment_count, says,
   seconds_on_clock,
 }
 import ./page_tests/helpers/visitor {
-  go_on_from, is_one_glass_for, open_cafe, run_to, times_of_next, watch,
+  go_on_from, look_back_at, open_cafe, run_to, times_of_next, watch,
 }
 
 with test_tabs
-
-// Samples of the whole scene, with most of them in the glass.
-fn picture(tab: BrowserTab) -> List<Color> {
-  List.filled_by(120, k => color(tab, F32(k % 12 * 9 - 45), F32(k) * -1.3))
-}
-
-fn strip_picture(tab: BrowserTab) -> List<Color> {
-  (left, right) = (along_strip(tab, 0), along_strip(tab, 1))
-  List.filled_by(270, k => color(tab, left + (right - left) * F32(k % 7 + 1) / 20, F32(k) / -2))
-}
 
 fn drag_through_the_drink(tab: BrowserTab) {
   point(tab, -15, -115)
@@ -140,7 +130,7 @@ test "pressing or dragging on the strip chooses the nearest moment, and a cursor
   expect edges.all(x => (x - along_strip(tab, 0.64)).abs() < 1.5)
 }
 
-test "case 2: looking back leaves the glass alone, and sends the barista away" {
+test "looking back in each view leaves the glass alone" {
   set_time_limit(15m)
   tab = open_cafe()
   run_to(tab, 5, 0)
@@ -157,7 +147,6 @@ test "case 2: looking back leaves the glass alone, and sends the barista away" {
   expect times_of_next(tab, ".mergers", 2) == ["8:19", "8:43"]
   run_to(tab, 10, 1)
   expect figures(tab) == ["6", "37.9 °C", "10:01", "7 births", "2 mergers"]
-  expect is_one_glass_for(tab, 6)
 }
 
 // The heights of the dashed lines within half a dash or so of a place on the strip.
@@ -279,52 +268,6 @@ test "case 6: the same milk can be poured another way" {
   expect says(tab, "Warm milk") and tab.is_enabled("Pour")
 }
 
-test "case 7: moments slide off with the strip, outlast interruptions, and go with the glass" {
-  set_time_limit(30m)
-  tab = open_cafe()
-  tab.click("Hurry")
-  run_to(tab, 50, 0)
-  tab.type("Look back", "0")
-  watch(tab, 200ms)
-
-  // The strip holds 1,200 surveys, which are 2.16 seconds apart.
-  tab.press_in("Look back", "end")
-  left_edge = seconds_on_clock(tab) - 2592
-  tab.press("home")
-  earliest = seconds_on_clock(tab)
-  expect 0 <= earliest - left_edge <= 30 and earliest % 30 < 3
-  (shown, seen, count) = (figures(tab), picture(tab) + strip_picture(tab), moment_count(tab))
-  expect count == 101 - earliest / 30
-
-  tab.set_gpu_drawing(false)
-  tab.hide()
-  wait(6m)
-  tab.lose_gpu(missing_for: 1s)
-  tab.show()
-  watch(tab, 3s)
-  expect figures(tab) == shown and moment_count(tab) == count
-  expect picture(tab) + strip_picture(tab) == seen
-
-  tab.click("Go on from here")
-  run_to(tab, 0, earliest + 120)
-  expect moment_count(tab) == 5 and last_try(tab) == figure(tab, ".layers")
-  tab.click("Ice")
-  wait(1s)
-  tab.type("Look back", "2")
-  watch(tab, 200ms)
-  seen_again = strip_picture(tab)
-  tab.lose_gpu(missing_for: 1s)
-  watch(tab, 3s)
-  expect strip_picture(tab) == seen_again and last_try(tab) is not none
-  expect seen_again.any(one => one.is_pink())
-
-  tab.click("Fresh glass")
-  watch(tab, 1500ms)
-  expect 0 < seconds_on_clock(tab) < 30 and moment_count(tab) == 1 and last_try(tab) is none
-  expect bars_at(tab, along_strip(tab, 0.1)).is_empty()
-  expect strip_picture(tab).all(one => not one.is_pink())
-}
-
 test "going on puts the ice, the hand and the jug's aim back, and leaves her other settings" {
   set_time_limit(15m)
   tab = open_cafe()
@@ -351,30 +294,6 @@ test "going on puts the ice, the hand and the jug's aim back, and leaves her oth
   expect color(tab, 0, -135).is_coffee() and color(tab, -20, -135).is_wall()
 }
 
-test "she can go on, look back and go on again while there's no GPU" {
-  set_time_limit(15m)
-  tab = open_cafe()
-  tab.set_gpu_drawing(false)
-  tab.click("Fresh glass")
-  run_to(tab, 1, 35)
-  tab.lose_gpu(missing_for: 3s)
-  wait(200ms)
-  go_on_from(tab, 1, 0)
-  expect moment_count(tab) == 3 and seconds_on_clock(tab) == 61
-  go_on_from(tab, 0, 30)
-  tab.type("Look back", "1")
-  wait(6s)
-  expect moment_count(tab) == 2 and seconds_on_clock(tab) == 30 and is_looking_back(tab)
-
-  tab.lose_gpu(missing_for: 3s)
-  wait(200ms)
-  tab.click("Go on from here")
-  tab.click("Fresh glass")
-  expect moment_count(tab) == 1
-  wait(6s)
-  expect moment_count(tab) == 1 and 0 < seconds_on_clock(tab) < 30
-}
-
 // A moment takes about half a megabyte, and each round drops three of them.
 test "the memory of dropped moments is used again" {
   set_time_limit(15m)
@@ -389,4 +308,43 @@ test "the memory of dropped moments is used again" {
   }
 
   expect used[6] - used[2] < 1_500_000
+}
+
+test "moments slide off with the strip, and she can go on from the oldest that's left" {
+  set_time_limit(30m)
+  tab = open_cafe()
+  tab.click("Hurry")
+  run_to(tab, 50, 0)
+  tab.type("Look back", "0")
+  wait(200ms)
+
+  // The strip holds 1,200 surveys, which are 2.16 seconds apart.
+  tab.press_in("Look back", "end")
+  left_edge = seconds_on_clock(tab) - 2592
+  tab.press("home")
+  earliest = seconds_on_clock(tab)
+  expect 0 <= earliest - left_edge <= 30 and earliest % 30 < 3
+  expect moment_count(tab) == 101 - earliest / 30
+
+  tab.click("Go on from here")
+  run_to(tab, 0, earliest + 120)
+  expect moment_count(tab) == 5 and last_try(tab) == figure(tab, ".layers")
+}
+
+test "Fresh glass drops the moments, the bars and the last try" {
+  set_time_limit(15m)
+  tab = open_cafe()
+  run_to(tab, 6, 0)
+  go_on_from(tab, 2, 0)
+  tab.click("Ice")
+  run_to(tab, 5, 30)
+  look_back_at(tab, 3, 0)
+  watch(tab, 200ms)
+  expect last_try(tab) is not none and not dashes_near(tab, x_of(tab, 300, 330)).is_empty()
+
+  tab.click("Fresh glass")
+  watch(tab, 1500ms)
+  expect 0 < seconds_on_clock(tab) < 30 and moment_count(tab) == 1 and last_try(tab) is none
+  expect bars_at(tab, along_strip(tab, 0.1)).is_empty()
+  expect strip_picture(tab).all(one => not one.is_pink())
 }

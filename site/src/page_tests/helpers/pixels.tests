@@ -2,7 +2,7 @@
 import shading { vec2 }
 import test_tabs { BrowserTab, css }
 import ../../chart { Deed }
-import ./pointing { pixel }
+import ./pointing { along_strip, pixel }
 
 pub data Color { r: Int, g: Int, b: Int }
 
@@ -56,4 +56,14 @@ pub fn bars_at(tab: BrowserTab, x: F32) -> List<Deed> {
       :warm => seen.g > 150 and seen.g > seen.r + 50 and seen.g > seen.b + 50
     }
   })
+}
+
+// Samples of the whole scene, with most of them in the glass.
+pub fn picture(tab: BrowserTab) -> List<Color> {
+  List.filled_by(120, k => color(tab, F32(k % 12 * 9 - 45), F32(k) * -1.3))
+}
+
+pub fn strip_picture(tab: BrowserTab) -> List<Color> {
+  (left, right) = (along_strip(tab, 0), along_strip(tab, 1))
+  List.filled_by(270, k => color(tab, left + (right - left) * F32(k % 7 + 1) / 20, F32(k) / -2))
 }

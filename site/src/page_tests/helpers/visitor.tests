@@ -79,17 +79,3 @@ pub fn times_of_next(tab: BrowserTab, selector: Str, count: Int) -> List<Text> {
 
   times
 }
-
-// Waits in view, and returns whether the glass's clock went on all the while. With so few frames,
-// the world runs slowly.
-pub fn is_one_glass_for(tab: BrowserTab, minutes: Int) -> Bool {
-  tab.set_gpu_drawing(false)
-  tab.set_frame_rate(1)
-  for _ in 0..minutes {
-    before = seconds_on_clock(tab)
-    wait(1m)
-    if seconds_on_clock(tab) <= before { return false }
-  }
-
-  true
-}

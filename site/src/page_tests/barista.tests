@@ -1,12 +1,17 @@
-// The barista needs no GPU, and these tests wait far more quickly without one.
+// When the barista pours another glass, and what sends the barista away. That needs no GPU, so
+// the tests that don't look at the glass go without one, and wait far more quickly.
+import shading { vec2 }
 import test_tabs { BrowserTab, css, open_tab, wait }
+import ./helpers/pointing { along_strip, point, slide }
+import ./helpers/reading { buttons_on, seconds_on_clock }
+import ./helpers/visitor { open_cafe, pour_fresh_glass, run_to }
 
 with test_tabs
 
 const ways_of_looking: List<Text> = ["Latte", "Heat", "Currents", "Hurry"]
 
 fn settings(tab: BrowserTab) -> (Text, Text, List<Text>) {
-  (tab.value("Height"), tab.value("Speed"), tab.texts(css(".pour, [aria-pressed=true]")))
+  (tab.value("Height"), tab.value("Speed"), tab.texts(css(".pour")) + buttons_on(tab))
 }
 
 // The barista picks a height at random, and gets two turns to pick a new one.
@@ -114,4 +119,62 @@ test "the five idle minutes start again when the tab comes back into view" {
   wait(6m)
   tab.show()
   expect tab.value("Height") == "36" and is_served_in_five_minutes(tab)
+}
+
+// Waits in view, and returns whether the glass's clock went on all the while. With so few frames,
+// the world runs slowly.
+fn is_one_glass_for(tab: BrowserTab, minutes: Int) -> Bool {
+  tab.set_gpu_drawing(false)
+  tab.set_frame_rate(1)
+  for _ in 0..minutes {
+    before = seconds_on_clock(tab)
+    wait(1m)
+    if seconds_on_clock(tab) <= before { return false }
+  }
+
+  true
+}
+
+test "someone who has only pressed Heat is poured another glass five minutes later" {
+  set_time_limit(15m)
+  tab = open_cafe()
+  expect is_one_glass_for(tab, 1)
+  tab.click("Heat")
+  expect is_one_glass_for(tab, 4)
+  before = seconds_on_clock(tab)
+  wait(59s)
+  expect seconds_on_clock(tab) > before and tab.is_disabled(css(".pour"))
+  wait(4s)
+  expect seconds_on_clock(tab) == 0 and tab.is_visible("Stop")
+}
+
+test "a glass that she poured is still there after eleven minutes, and so is its Height" {
+  set_time_limit(15m)
+  tab = open_cafe()
+  pour_fresh_glass(tab, 3)
+  expect is_one_glass_for(tab, 11) and tab.value("Height") == "3"
+}
+
+test "the first glass is still there after eleven minutes, if she has once stirred or iced it" {
+  set_time_limit(15m)
+  (from, to) = each((vec2(0, -70), vec2(0, -40)), (vec2(55, -40), vec2(55, 8)))
+  tab = open_cafe()
+  tab.set_gpu_drawing(false)
+  point(tab, from.x, from.y)
+  tab.pointer_down()
+  wait(1s)
+  point(tab, to.x, to.y)
+  tab.pointer_up()
+  expect is_one_glass_for(tab, 11) and tab.value("Height") == "36"
+}
+
+test "the first glass is still there after six minutes, if she has once pressed the strip" {
+  set_time_limit(15m)
+  tab = open_cafe()
+  run_to(tab, 5, 0)
+  point(tab, along_strip(tab, 0.7), -60)
+  tab.pointer_down()
+  tab.pointer_up()
+  tab.click("Back to now")
+  expect is_one_glass_for(tab, 6)
 }
