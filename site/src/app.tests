@@ -378,3 +378,12 @@ test "the keyboard can stir, place the ice and the hand, and aim the jug, as a m
   tab.press("tab")
   expect tab.is_visible("Pour")
 }
+
+test "Height and Speed each show their value" {
+  set_time_limit(15m)
+  tab = open_cafe()
+  expect tab.texts(css(".height, .speed")) == ["36", "20"]
+  tab.type("Height", "1")
+  tab.type("Speed", "5")
+  expect tab.texts(css(".height, .speed")) == ["1", "5"]
+}

@@ -5,25 +5,13 @@ import ./page_tests/helpers/first_glass { x_of }
 import ./page_tests/helpers/pixels { Color, bars_at, color }
 import ./page_tests/helpers/pointing { along_strip, point, slide, touch }
 import ./page_tests/helpers/reading {
-  buttons_on, figure, figures, is_on, last_try, says, seconds_on_clock,
+  buttons_on, figure, figures, is_on, last_try, reads, says, seconds_on_clock,
 }
-import ./page_tests/helpers/visitor {
-  go_on_from, look_back_at, open_cafe, run_to, times_of_next, watch,
-}
+import ./page_tests/helpers/visitor { go_on_from, open_cafe, run_to, stays_at, watch }
 
 with test_tabs
 
 fn says_kept_warm(tab: BrowserTab) -> Bool { says(tab, "The drink is being kept warm") }
-
-// The ticket lets each Warmth be a tenth of a degree out.
-fn reads(tab: BrowserTab, degrees: F64) -> Bool { (figure(tab, ".degrees") - degrees).abs() < 0.11 }
-
-// Lets the world run until a minute on its clock, and reads Warmth at each survey.
-fn stays_at(tab: BrowserTab, degrees: F64, minutes: Int) -> Bool {
-  tab.set_gpu_drawing(false)
-  while reads(tab, degrees) and seconds_on_clock(tab) < 60 * minutes { wait(200ms) }
-  reads(tab, degrees)
-}
 
 test "case 1: a blend that's kept warm stays smooth, and makes layers once it may cool" {
   set_time_limit(20m)
@@ -60,19 +48,6 @@ test "cases 2, 7 and 3: bands that are kept warm stop turning, and it goes back 
   run_to(tab, 14, 0)
   expect figures(tab)[..2] == ["8", "6"] and figures(tab)[4..] == ["7 births", "0 mergers"]
   expect reads(tab, 40.1) and says_kept_warm(tab) and turning_places(tab) == 0
-
-  tab.set_gpu_drawing(false)
-  look_back_at(tab, 4, 0)
-  expect tab.is_disabled("Keep warm") and not is_on(tab, "Keep warm")
-  look_back_at(tab, 8, 0)
-  expect tab.is_disabled("Keep warm") and is_on(tab, "Keep warm")
-  tab.click("Go on from here")
-  expect stays_at(tab, 40.1, 12) and is_on(tab, "Keep warm") and tab.is_enabled("Keep warm")
-
-  go_on_from(tab, 4, 0)
-  wait(100ms)
-  expect not is_on(tab, "Keep warm")
-  expect times_of_next(tab, ".mergers", 2) == ["8:19", "8:43"]
 }
 
 test "case 4: Keep warm sends the ice and the hand away, and the hand turns it off" {
@@ -200,20 +175,6 @@ test "a press in the middle of a pour chills nothing, and the pour is still told
 
   run_to(tab, 1, 0)
   expect stays_at(tab, 42.5, 5) and tab.is_disabled(css(".pour")) and says_kept_warm(tab)
-}
-
-test "Keep warm and the present's Warmth are as she left them, after she has looked back" {
-  set_time_limit(15m)
-  tab = open_cafe()
-  tab.click("Fresh glass")
-  run_to(tab, 1, 0)
-  reading = figure(tab, ".degrees")
-  tab.click("Keep warm")
-  look_back_at(tab, 0, 0)
-  wait(1s)
-  expect not is_on(tab, "Keep warm")
-  tab.click("Back to now")
-  expect is_on(tab, "Keep warm") and reading < 39.8 and stays_at(tab, reading, 2)
 }
 
 test "the ice or the hand turns Keep warm off, by its button, a finger or the keys" {

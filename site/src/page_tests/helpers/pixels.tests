@@ -67,3 +67,9 @@ pub fn strip_picture(tab: BrowserTab) -> List<Color> {
   (left, right) = (along_strip(tab, 0), along_strip(tab, 1))
   List.filled_by(270, k => color(tab, left + (right - left) * F32(k % 7 + 1) / 20, F32(k) / -2))
 }
+
+// The heights of the dashed lines within half a dash or so of a place on the strip.
+pub fn dashes_near(tab: BrowserTab, x: F32) -> List<F32> {
+  newest = along_strip(tab, 1) - 1.3
+  runs_down(tab, newest - 5 * ((newest - x) / 5).round(), seen => seen.is_pink())
+}

@@ -34,3 +34,8 @@ pub fn buttons_on(tab: BrowserTab) -> List<Text> { tab.texts(css("[aria-pressed=
 
 // Whether the caption has these words in it.
 pub fn says(tab: BrowserTab, words: Str) -> Bool { tab.has_text(role(:status), words) }
+
+// Whether Warmth is within a tenth of a degree of this.
+pub fn reads(tab: BrowserTab, degrees: F64) -> Bool {
+  (figure(tab, ".degrees") - degrees).abs() < 0.11
+}

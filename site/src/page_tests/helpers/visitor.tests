@@ -1,6 +1,6 @@
 // Opens the café, works its controls and lets time pass.
 import test_tabs { BrowserTab, becomes_true, css, open_blank_tab, wait }
-import ./reading { figure, seconds_on_clock }
+import ./reading { figure, reads, seconds_on_clock }
 
 pub fn open_cafe(width: Int = 1000, height: Int = 560, has_touch: Bool = false) -> BrowserTab {
   tab = open_blank_tab()
@@ -78,4 +78,11 @@ pub fn times_of_next(tab: BrowserTab, selector: Str, count: Int) -> List<Text> {
   }
 
   times
+}
+
+// Lets the world run until a minute on its clock, and reads Warmth at each survey.
+pub fn stays_at(tab: BrowserTab, degrees: F64, minutes: Int) -> Bool {
+  tab.set_gpu_drawing(false)
+  while reads(tab, degrees) and seconds_on_clock(tab) < 60 * minutes { wait(200ms) }
+  reads(tab, degrees)
 }
