@@ -1,19 +1,19 @@
-// The numbered cases are those of the ticket "Keep my drink at the warmth it has".
+// What Keep warm does to the drink, and how it and the ice and the hand turn each other off.
 import shading { vec2 }
 import test_tabs { BrowserTab, css, wait }
-import ./page_tests/helpers/first_glass { x_of }
-import ./page_tests/helpers/pixels { Color, bars_at, color }
-import ./page_tests/helpers/pointing { along_strip, point, slide, touch }
-import ./page_tests/helpers/reading {
+import ./helpers/first_glass { x_of }
+import ./helpers/pixels { Color, bars_at, color }
+import ./helpers/pointing { along_strip, point, slide, touch }
+import ./helpers/reading {
   buttons_on, figure, figures, is_on, last_try, reads, says, seconds_on_clock,
 }
-import ./page_tests/helpers/visitor { go_on_from, open_cafe, run_to, stays_at, watch }
+import ./helpers/visitor { go_on_from, open_cafe, run_to, stays_at, watch }
 
 with test_tabs
 
 fn says_kept_warm(tab: BrowserTab) -> Bool { says(tab, "The drink is being kept warm") }
 
-test "case 1: a blend that's kept warm stays smooth, and makes layers once it may cool" {
+test "a blend that's kept warm stays smooth, and makes layers once it may cool" {
   set_time_limit(20m)
   tab = open_cafe()
   run_to(tab, 12, 10)
@@ -38,7 +38,7 @@ fn turning_places(tab: BrowserTab) -> Int {
   seen.count(one => one.r > one.b + 40 or one.g > one.r + 40)
 }
 
-test "cases 2, 7 and 3: bands that are kept warm stop turning, and it goes back as Ice does" {
+test "bands that are kept warm stop turning, and none of them merges" {
   set_time_limit(30m)
   tab = open_cafe()
   run_to(tab, 15, 0)
@@ -50,7 +50,7 @@ test "cases 2, 7 and 3: bands that are kept warm stop turning, and it goes back 
   expect reads(tab, 40.1) and says_kept_warm(tab) and turning_places(tab) == 0
 }
 
-test "case 4: Keep warm sends the ice and the hand away, and the hand turns it off" {
+test "Keep warm sends the ice and the hand away, and the hand turns it off" {
   set_time_limit(15m)
   tab = open_cafe()
   run_to(tab, 5, 0)
@@ -79,7 +79,7 @@ test "case 4: Keep warm sends the ice and the hand away, and the hand turns it o
   expect not is_on(tab, "Warm hand") and color(tab, -50, -83).is_wall()
 }
 
-test "case 5: a stir merges the layers, and leaves the drink kept warm" {
+test "a stir merges the layers, and leaves the drink kept warm" {
   set_time_limit(15m)
   tab = open_cafe()
   run_to(tab, 5, 0)
@@ -98,7 +98,7 @@ test "case 5: a stir merges the layers, and leaves the drink kept warm" {
   expect bars_at(tab, along_strip(tab, 0.9)) == [:stir, :warm]
 }
 
-test "case 6: plain milk stays warm, until a fresh glass turns Keep warm off" {
+test "plain milk stays warm, until a fresh glass turns Keep warm off" {
   set_time_limit(15m)
   tab = open_cafe()
   expect not is_on(tab, "Keep warm")
