@@ -8,7 +8,7 @@ import ./helpers/reading {
   buttons_on, figure, figures, is_on, last_try, moment_count, says, seconds_on_clock,
 }
 import ./helpers/visitor {
-  go_on_from, look_back_at, open_cafe, run_to, stays_at, times_of_next, watch,
+  go_on_from, look_back_at, open_cafe, run_to, times_of_next, warmth_stays_at, watch,
 }
 
 with test_tabs
@@ -105,7 +105,7 @@ test "Keep warm is as it was at a moment, both while she looks at it and once sh
   look_back_at(tab, 8, 0)
   expect tab.is_disabled("Keep warm") and is_on(tab, "Keep warm")
   tab.click("Go on from here")
-  expect stays_at(tab, 40.1, 12) and is_on(tab, "Keep warm") and tab.is_enabled("Keep warm")
+  expect warmth_stays_at(tab, 40.1, 12) and is_on(tab, "Keep warm") and tab.is_enabled("Keep warm")
 
   go_on_from(tab, 4, 0)
   wait(100ms)

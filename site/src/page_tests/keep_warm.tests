@@ -5,9 +5,9 @@ import ./helpers/first_glass { x_of }
 import ./helpers/pixels { Color, bars_at, color }
 import ./helpers/pointing { along_strip, point, slide, touch }
 import ./helpers/reading {
-  buttons_on, figure, figures, is_on, last_try, reads, says, seconds_on_clock,
+  buttons_on, figure, figures, is_on, last_try, says, seconds_on_clock, warmth_is_near,
 }
-import ./helpers/visitor { go_on_from, open_cafe, run_to, stays_at, watch }
+import ./helpers/visitor { go_on_from, open_cafe, run_to, warmth_stays_at, watch }
 
 with test_tabs
 
@@ -20,12 +20,12 @@ test "a blend that's kept warm stays smooth, and makes layers once it may cool" 
   go_on_from(tab, 0, 30)
   tab.click("Keep warm")
   wait(100ms)
-  expect stays_at(tab, 42.2, 10)
+  expect warmth_stays_at(tab, 42.2, 10)
   expect figure(tab, ".layers") <= 2.0 and last_try(tab) == 6.0 and says_kept_warm(tab)
 
   tab.click("Keep warm")
   run_to(tab, 16, 0)
-  expect reads(tab, 39.4) and figure(tab, ".layers") >= 6.0
+  expect warmth_is_near(tab, 39.4) and figure(tab, ".layers") >= 6.0
   expect not is_on(tab, "Keep warm") and says(tab, "each band circles")
 }
 
@@ -47,7 +47,7 @@ test "bands that are kept warm stop turning, and none of them merges" {
   tab.click("Keep warm")
   run_to(tab, 14, 0)
   expect figures(tab)[..2] == ["8", "6"] and figures(tab)[4..] == ["7 births", "0 mergers"]
-  expect reads(tab, 40.1) and says_kept_warm(tab) and turning_places(tab) == 0
+  expect warmth_is_near(tab, 40.1) and says_kept_warm(tab) and turning_places(tab) == 0
 }
 
 test "Keep warm sends the ice and the hand away, and the hand turns it off" {
@@ -57,9 +57,9 @@ test "Keep warm sends the ice and the hand away, and the hand turns it off" {
   tab.click("Ice")
   run_to(tab, 8, 0)
   reading = figure(tab, ".degrees")
-  expect reads(tab, 37.0)
+  expect warmth_is_near(tab, 37.0)
   tab.click("Keep warm")
-  expect not is_on(tab, "Ice") and stays_at(tab, reading, 12)
+  expect not is_on(tab, "Ice") and warmth_stays_at(tab, reading, 12)
   watch(tab, 200ms)
   expect color(tab, 64, 5).is_blue() and not color(tab, 57, -72).is_blue()
 
@@ -89,7 +89,7 @@ test "a stir merges the layers, and leaves the drink kept warm" {
   for k in 0..50 {
     point(tab, F32(k % 2 * 30 - 15), F32(k % 5 * -25 - 20))
     wait(200ms)
-    expect reads(tab, 40.1) and says_kept_warm(tab)
+    expect warmth_is_near(tab, 40.1) and says_kept_warm(tab)
   }
 
   tab.pointer_up()
@@ -105,12 +105,12 @@ test "plain milk stays warm, until a fresh glass turns Keep warm off" {
   tab.click("Fresh glass")
   tab.click("Keep warm")
   wait(100ms)
-  expect stays_at(tab, 40.0, 5) and says_kept_warm(tab)
+  expect warmth_stays_at(tab, 40.0, 5) and says_kept_warm(tab)
 
   tab.click("Fresh glass")
   expect not is_on(tab, "Keep warm")
   run_to(tab, 5, 0)
-  expect reads(tab, 37.7)
+  expect warmth_is_near(tab, 37.7)
 }
 
 test "a drink that's kept warm from 1:00 gains layers, and the caption says that it may" {
@@ -120,7 +120,7 @@ test "a drink that's kept warm from 1:00 gains layers, and the caption says that
   go_on_from(tab, 1, 0)
   tab.click("Keep warm")
   run_to(tab, 5, 0)
-  expect reads(tab, 42.0) and figure(tab, ".layers") == 5.0 and says_kept_warm(tab)
+  expect warmth_is_near(tab, 42.0) and figure(tab, ".layers") == 5.0 and says_kept_warm(tab)
   expect says(tab, "Layers which the cooling has begun may still appear")
 }
 
@@ -139,7 +139,7 @@ test "coffee warms milk that's kept warm by all that it brings, and goes in hott
   watch(tab, 2s)
   expect heat_of_stream(tab).any(seen => seen.is_hot())
   run_to(tab, 1, 0)
-  expect stays_at(tab, 42.5, 5) and is_on(tab, "Keep warm")
+  expect warmth_stays_at(tab, 42.5, 5) and is_on(tab, "Keep warm")
 }
 
 test "coffee warms iced milk that's kept warm, which then stays at its new warmth" {
@@ -150,11 +150,11 @@ test "coffee warms iced milk that's kept warm, which then stays at its new warmt
   go_on_from(tab, 20, 0)
   tab.click("Keep warm")
   wait(400ms)
-  expect reads(tab, 21.6)
+  expect warmth_is_near(tab, 21.6)
   tab.type("Speed", "35")
   tab.click("Pour")
   run_to(tab, 21, 0)
-  expect stays_at(tab, 28.7, 22)
+  expect warmth_stays_at(tab, 28.7, 22)
 }
 
 test "a press in the middle of a pour chills nothing, and the pour is still told of" {
@@ -174,7 +174,7 @@ test "a press in the middle of a pour chills nothing, and the pour is still told
   }
 
   run_to(tab, 1, 0)
-  expect stays_at(tab, 42.5, 5) and tab.is_disabled(css(".pour")) and says_kept_warm(tab)
+  expect warmth_stays_at(tab, 42.5, 5) and tab.is_disabled(css(".pour")) and says_kept_warm(tab)
 }
 
 test "the ice or the hand turns Keep warm off, by its button, a finger or the keys" {

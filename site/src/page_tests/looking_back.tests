@@ -6,7 +6,7 @@ import ./helpers/pointing { along_strip, point, point_in_close_up, slide, touch 
 import ./helpers/reading {
   buttons_on, figure, figures, is_looking_back, is_on, last_try, moment_count, seconds_on_clock,
 }
-import ./helpers/visitor { look_back_at, open_cafe, run_to, stays_at, times_of_next, watch }
+import ./helpers/visitor { look_back_at, open_cafe, run_to, times_of_next, warmth_stays_at, watch }
 
 with test_tabs
 
@@ -156,7 +156,7 @@ test "Keep warm and the present's Warmth are as she left them, after she has loo
   wait(1s)
   expect not is_on(tab, "Keep warm")
   tab.click("Back to now")
-  expect is_on(tab, "Keep warm") and reading < 39.8 and stays_at(tab, reading, 2)
+  expect is_on(tab, "Keep warm") and reading < 39.8 and warmth_stays_at(tab, reading, 2)
 }
 
 test "moments slide off with the strip, and she can go on from the oldest that's left" {

@@ -36,6 +36,6 @@ pub fn buttons_on(tab: BrowserTab) -> List<Text> { tab.texts(css("[aria-pressed=
 pub fn says(tab: BrowserTab, words: Str) -> Bool { tab.has_text(role(:status), words) }
 
 // Whether Warmth is within a tenth of a degree of this.
-pub fn reads(tab: BrowserTab, degrees: F64) -> Bool {
+pub fn warmth_is_near(tab: BrowserTab, degrees: F64) -> Bool {
   (figure(tab, ".degrees") - degrees).abs() < 0.11
 }

@@ -1,6 +1,6 @@
 // Opens the café, works its controls and lets time pass.
 import test_tabs { BrowserTab, becomes_true, css, open_blank_tab, wait }
-import ./reading { figure, reads, seconds_on_clock }
+import ./reading { figure, seconds_on_clock, warmth_is_near }
 
 pub fn open_cafe(width: Int = 1000, height: Int = 560, has_touch: Bool = false) -> BrowserTab {
   tab = open_blank_tab()
@@ -81,8 +81,8 @@ pub fn times_of_next(tab: BrowserTab, selector: Str, count: Int) -> List<Text> {
 }
 
 // Lets the world run until a minute on its clock, and reads Warmth at each survey.
-pub fn stays_at(tab: BrowserTab, degrees: F64, minutes: Int) -> Bool {
+pub fn warmth_stays_at(tab: BrowserTab, degrees: F64, minutes: Int) -> Bool {
   tab.set_gpu_drawing(false)
-  while reads(tab, degrees) and seconds_on_clock(tab) < 60 * minutes { wait(200ms) }
-  reads(tab, degrees)
+  while warmth_is_near(tab, degrees) and seconds_on_clock(tab) < 60 * minutes { wait(200ms) }
+  warmth_is_near(tab, degrees)
 }
