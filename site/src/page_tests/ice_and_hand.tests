@@ -2,8 +2,8 @@
 import test_tabs { BrowserTab, wait }
 import ./helpers/pixels { color }
 import ./helpers/pointing { point }
-import ./helpers/reading { figure, is_on, says }
-import ./helpers/visitor { open_cafe, watch }
+import ./helpers/reading { figure, is_on, says, tally }
+import ./helpers/visitor { open_cafe, run_to, watch }
 
 with test_tabs
 
@@ -79,4 +79,16 @@ test "the caption is about whichever is beside the drink, unless there's a pour"
   tab.click("Pour")
   wait(1s)
   expect says(tab, "The coffee plunges")
+}
+
+test "the hand is only said to warm the drink once that has cooled below 37 °C" {
+  set_time_limit(15m)
+  tab = open_cafe()
+  run_to(tab, 5, 0)
+  tab.click("Warm hand")
+  run_to(tab, 8, 0)
+  expect tally(tab)[..2] == ["7", "38.6 °C"]
+  expect says(tab, "The drink is still warmer than your hand")
+  run_to(tab, 15, 0)
+  expect tally(tab)[..2] == ["6", "36.0 °C"] and says(tab, "Liquid climbs the wall by your hand")
 }

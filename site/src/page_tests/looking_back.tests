@@ -5,6 +5,7 @@ import ./helpers/pixels { color, picture, runs_down }
 import ./helpers/pointing { along_strip, point, point_in_close_up, slide, touch }
 import ./helpers/reading {
   buttons_on, figure, figures, is_looking_back, is_on, last_try, moment_count, seconds_on_clock,
+  tally,
 }
 import ./helpers/visitor { look_back_at, open_cafe, run_to, times_of_next, warmth_stays_at, watch }
 
@@ -178,4 +179,18 @@ test "moments slide off with the strip, and she can go on from the oldest that's
   tab.click("Go on from here")
   run_to(tab, 0, earliest + 120)
   expect moment_count(tab) == 5 and last_try(tab) == figure(tab, ".layers")
+}
+
+test "a pour waits while she looks back, and then goes on as if she hadn't" {
+  set_time_limit(15m)
+  tab = open_cafe()
+  tab.set_gpu_drawing(false)
+  wait(2s)
+  look_back_at(tab, 0, 0)
+  wait(5s)
+  expect tab.texts(css(".pour")) == ["Pour"]
+  tab.click("Back to now")
+  expect tab.texts(css(".pour, .degrees")) == ["40.5 °C", "Stop"]
+  run_to(tab, 10, 0)
+  expect tally(tab) == ["6", "37.9 °C", "7 births", "2 mergers"]
 }

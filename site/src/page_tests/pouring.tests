@@ -1,8 +1,9 @@
 // The jug, its sliders and its button.
-import test_tabs { css }
+import test_tabs { css, wait }
 import ./helpers/pixels { color }
 import ./helpers/pointing { point }
-import ./helpers/visitor { open_cafe, watch }
+import ./helpers/reading { buttons_on, figure, is_looking_back, says, tally }
+import ./helpers/visitor { look_back_at, open_cafe, pour_fresh_glass, run_to, watch }
 
 with test_tabs
 
@@ -68,4 +69,44 @@ test "the jug follows the pointer, and pours for as long as it's held" {
   tab.pointer_up()
   watch(tab, 1s)
   expect color(tab, -20, -135).is_wall()
+}
+
+test "a pour from halfway up makes more layers than one from the lowest or the highest" {
+  set_time_limit(15m)
+  (height, layers, warmth) = each((1, "3", "39.5 °C"), (25, "8", "39.6 °C"), (50, "7", "39.7 °C"))
+  tab = open_cafe()
+  pour_fresh_glass(tab, height)
+  run_to(tab, 6, 0)
+  expect tally(tab)[..2] == [layers, warmth] and figure(tab, ".mergers") == 0.0
+}
+
+test "the rest of a stopped pour tears the first part's boundary, and makes layers of its own" {
+  set_time_limit(15m)
+  tab = open_cafe()
+  tab.set_gpu_drawing(false)
+  wait(2s)
+  tab.click("Stop")
+  run_to(tab, 5, 0)
+  expect tally(tab) == ["2", "38.3 °C", "1 birth", "0 mergers"]
+  tab.click("Pour")
+  run_to(tab, 5, 30)
+  expect tally(tab) == ["0", "40.5 °C", "1 birth", "1 merger"] and says(tab, "A smooth blend")
+  run_to(tab, 10, 0)
+  expect tally(tab) == ["7", "38.5 °C", "7 births", "1 merger"]
+}
+
+test "Fresh glass ends a look back and puts the ice down, but leaves the sliders and the view" {
+  set_time_limit(15m)
+  tab = open_cafe()
+  run_to(tab, 1, 0)
+  tab.type("Height", "7")
+  tab.type("Speed", "9")
+  for label in ["Heat", "Hurry", "Ice"] { tab.click(label) }
+  look_back_at(tab, 0, 30)
+  tab.click("Fresh glass")
+  wait(300ms)
+  expect not is_looking_back(tab) and says(tab, "Warm milk")
+  expect tab.texts(css("dd, .pour")) == ["0", "40.0 °C", "0:00", "Pour"]
+  expect buttons_on(tab) == ["Heat", "Hurry"]
+  expect tab.value("Height") == "7" and tab.value("Speed") == "9"
 }

@@ -139,3 +139,23 @@ test "the keyboard can stir, place the ice and the hand, and aim the jug, as a m
   tab.press("tab")
   expect tab.is_visible("Pour")
 }
+
+test "the ring ignores an arrow with Ctrl, and stops short of the strip" {
+  set_time_limit(15m)
+  tab = open_cafe()
+  tab.set_gpu_drawing(false)
+  tab.press_in(css("canvas"), "down")
+  var ring = tab.bounding_box(css(".ring"))
+  tab.press("ctrl+right")
+  expect tab.bounding_box(css(".ring")) == ring
+  for presses in 1..=40 {
+    tab.press("right")
+    moved = tab.bounding_box(css(".ring"))
+    expect if presses <= 18 { moved.x > ring.x } else { moved == ring }
+    ring = moved
+  }
+
+  tab.press("space")
+  wait(200ms)
+  expect is_on(tab, "Ice") and not is_looking_back(tab)
+}

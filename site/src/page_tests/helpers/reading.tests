@@ -39,3 +39,6 @@ pub fn says(tab: BrowserTab, words: Str) -> Bool { tab.has_text(role(:status), w
 pub fn warmth_is_near(tab: BrowserTab, degrees: F64) -> Bool {
   (figure(tab, ".degrees") - degrees).abs() < 0.11
 }
+
+// Layers, Warmth, the births and the mergers, which are the figures that tell of the drink.
+pub fn tally(tab: BrowserTab) -> List<Text> { tab.texts(css(".layers, .degrees, .key span")) }
