@@ -21,7 +21,7 @@ var status = Status {}
 // The moments that she has gone on from since the last frame. Only a frame can reach the world.
 var goings_on = List<Size>()
 
-live shown = @status.shown(controls.wishes.looking_at)
+live shown = @status.shown(controls.looking_at)
 
 // A browser may take its GPU away, as after a long sleep, and then have none for a while.
 task find_gpu {
@@ -57,13 +57,18 @@ task play {
     for moment in @goings_on.take() { world.go_on_from(moment) }
 
     // The gap is limited, so that a slow machine runs the world slowly and doesn't fall behind.
-    pace = if controls.wishes.is_hurried { 3.0 } else { 1.0 }
+    pace = if controls.is_hurried { 3.0 } else { 1.0 }
     ticks_due += min((now - last_frame) * pace, 100.0) / 1000.0 * F64(ticks_per_second)
     last_frame = now
-    world.advance(ticks_due.to_int_clamped(), controls.wishes)
+    world.advance(
+      ticks_due.to_int_clamped(),
+      controls.wishes,
+      controls.looking_at,
+      controls.is_holding_strip,
+    )
     ticks_due -= ticks_due.floor()
     graphics.resize_to_display(canvas, most_pixels: 2_500_000)
-    world.draw(canvas, controls.wishes.lens)
+    world.draw(canvas, controls.lens)
     @status = world.status(F32(canvas.width) / F32(canvas.height), F32(canvas.client_width))
   }
 }
@@ -71,7 +76,7 @@ task play {
 // The later moments go from the page at once, since without a GPU the next frame may be far off.
 fn go_on_from(moment: Size) {
   stop = copy @status.stops[moment]
-  controls.go_on_from(stop)
+  controls.go_on_with(stop.arrangement)
   @status.stops = @status.stops[..=moment] + [stop]
   @goings_on.push(moment)
 }
@@ -102,7 +107,7 @@ view Page() {
       if @has_gpu == true {
         <StripCaptions story={@shown.story} times={@status.times} camera={@status.camera}/>
       }
-      <Scale lens={controls.wishes.lens} camera={@status.camera}/>
+      <Scale lens={controls.lens} camera={@status.camera}/>
       if @has_gpu == false { <p class="alert">"This page needs WebGPU."</p> }
     </div>
     <Controls shown={@shown}>

@@ -3,10 +3,10 @@ import icons { Icon }
 import shading { Vec2 }
 import ./history { Stop }
 import ./physics/cooling { Touches }
-import ./physics/pour { Pour, fastest, highest, lowest, slowest }
+import ./physics/pour { fastest, highest, lowest, slowest }
 import ./scene/layout { full_level, half_width, is_on_strip, lowest_spout_y, rim_y, strip_left }
 import ./scene/lens { Lens }
-import ./serving { Wishes }
+import ./wishes { Arrangement, Wishes }
 import ./world { Status }
 
 type Grip = jug | hand | ice | spoon | strip
@@ -15,6 +15,10 @@ type Grip = jug | hand | ice | spoon | strip
 const middle_height: F32 = 78
 
 pub var wishes = Wishes {}
+pub var lens = Lens.latte
+pub var is_hurried = false
+pub var looking_at: Size? = none
+pub var is_holding_strip = false
 pub var glasses_served = 1
 var is_in_view = true
 
@@ -24,13 +28,13 @@ var has_had_a_hand = false
 // What each pointer has hold of, by its id. No two hold the same thing.
 var grips = Map<Int, Grip>()
 
-pub live is_touching = @wishes.touches != Touches {}
-pub live is_looking_back = @wishes.looking_at is not none
+pub live is_touching = @wishes.arrangement.is_touching()
+pub live is_looking_back = @looking_at is not none
 
 fn serve_fresh_glass() {
   @wishes.is_pouring = false
-  @wishes.touches = Touches {}
-  @wishes.is_kept_warm = false
+  @wishes.arrangement.touches = Touches {}
+  @wishes.arrangement.is_kept_warm = false
   back_to_now()
   @glasses_served += 1
 }
@@ -38,32 +42,30 @@ fn serve_fresh_glass() {
 // A finger lets go of the ice or the hand too, or its next move would bring that back.
 fn keep_warm() {
   let_go_of(held => held is :hand | :ice)
-  @wishes.touches = Touches {}
-  @wishes.is_kept_warm = true
+  @wishes.arrangement.touches = Touches {}
+  @wishes.arrangement.is_kept_warm = true
 }
 
 fn stop_keeping_warm_if_touched() {
-  if @is_touching { @wishes.is_kept_warm = false }
+  if @is_touching { @wishes.arrangement.is_kept_warm = false }
 }
 
 pub fn look_at(moment: Size) {
   @has_had_a_hand = true
   let_go_of(held => held != :strip)
-  @wishes.looking_at = moment
+  @looking_at = moment
 }
 
 pub fn back_to_now() {
   let_go_of(held => held == :strip)
-  @wishes.looking_at = none
+  @looking_at = none
 }
 
 // From here on, she's asking for what she was at that moment, but for no pour.
-pub fn go_on_from(moment: Stop) {
+pub fn go_on_with(arrangement: Arrangement) {
   back_to_now()
   @wishes.is_pouring = false
-  @wishes.pour.lands_at = moment.lands_at
-  @wishes.touches = moment.touches
-  @wishes.is_kept_warm = moment.is_kept_warm
+  @wishes.arrangement = arrangement
 }
 
 task notice_hiding {
@@ -76,12 +78,11 @@ task notice_hiding {
 // For someone who's only watching, the barista now and then pours another from a new height.
 task serve_when_idle {
   run while @is_in_view and not @has_had_a_hand
-  restart on @wishes, @glasses_served
+  restart on @lens, @is_hurried, @glasses_served
 
   await sleep(5m)
   serve_fresh_glass()
-  @wishes.pour = Pour { height: 20 + Random.below(25) }
-  @wishes.is_pouring = true
+  @wishes = Wishes { height: 20 + Random.below(25) }
 }
 
 fn grip_at(place: Vec2, status: Status) -> Grip? {
@@ -114,16 +115,16 @@ pub fn drag(pointer: Int, place: Vec2, status: Status) {
   held = @grips.get(pointer) else return
   match held {
     :jug => {
-      @wishes.pour.height = (lowest_spout_y - place.y).round().to_int_clamped(lowest, highest)
-      @wishes.pour.lands_at = half_width + place.x.clamp(-26, 26)
+      @wishes.height = (lowest_spout_y - place.y).round().to_int_clamped(lowest, highest)
+      @wishes.arrangement.lands_at = half_width + place.x.clamp(-26, 26)
       @wishes.is_pouring = true
     }
-    :hand => @wishes.touches.hand = height_held_at(place)
+    :hand => @wishes.arrangement.touches.hand = height_held_at(place)
     :spoon => @wishes.spoon_at = place
-    :ice => @wishes.touches.ice = height_held_at(place)
+    :ice => @wishes.arrangement.touches.ice = height_held_at(place)
     :strip => {
       look_at(status.moment_nearest(place.x) else return)
-      @wishes.is_holding_strip = true
+      @is_holding_strip = true
     }
   }
 
@@ -136,7 +137,7 @@ pub fn let_go(pointer: Int) {
   held = @grips.swap_remove(pointer) else return
   if held == :jug { @wishes.is_pouring = false }
   if held == :spoon { @wishes.spoon_at = none }
-  if held == :strip { @wishes.is_holding_strip = false }
+  if held == :strip { @is_holding_strip = false }
 }
 
 fn let_go_of(is_dropped: fn(Grip) -> Bool) {
@@ -146,20 +147,25 @@ fn let_go_of(is_dropped: fn(Grip) -> Bool) {
 }
 
 pub view Controls(shown: Stop, children: view()) {
-  touches = if @is_looking_back { shown.touches } else { @wishes.touches }
-  is_kept_warm = if @is_looking_back { shown.is_kept_warm } else { @wishes.is_kept_warm }
+  arrangement = if @is_looking_back { shown.arrangement } else { @wishes.arrangement }
 
   <footer class="controls">
     children()
     <PourControls can_pour={shown.has_coffee and not @is_looking_back}/>
     <div class="row">
-      <HoldButton height={edit @wishes.touches.hand} is_on={touches.hand is not none}>
+      <HoldButton
+        height={edit @wishes.arrangement.touches.hand}
+        is_on={arrangement.touches.hand is not none}
+      >
         <Icon name={icons.hand}/>"Warm hand"
       </HoldButton>
-      <HoldButton height={edit @wishes.touches.ice} is_on={touches.ice is not none}>
+      <HoldButton
+        height={edit @wishes.arrangement.touches.ice}
+        is_on={arrangement.touches.ice is not none}
+      >
         <Icon name={icons.snowflake}/>"Ice"
       </HoldButton>
-      <KeepWarmButton is_on={is_kept_warm}/>
+      <KeepWarmButton is_on={arrangement.is_kept_warm}/>
     </div>
     <ViewControls/>
   </footer>
@@ -168,24 +174,24 @@ pub view Controls(shown: Stop, children: view()) {
 view PourControls(can_pour: Bool) {
   <div class="row">
     <label>
-      <span>"Height" <b class="height" aria-hidden="true">{@wishes.pour.height}</b></span>
+      <span>"Height" <b class="height" aria-hidden="true">{@wishes.height}</b></span>
       <input
         aria-label="Height"
         type="range"
         min={lowest}
         max={highest}
-        value={edit @wishes.pour.height}
+        value={edit @wishes.height}
         on.input={@has_had_a_hand = true}
       />
     </label>
     <label>
-      <span>"Speed" <b class="speed" aria-hidden="true">{@wishes.pour.speed}</b></span>
+      <span>"Speed" <b class="speed" aria-hidden="true">{@wishes.speed}</b></span>
       <input
         aria-label="Speed"
         type="range"
         min={slowest}
         max={fastest}
-        value={edit @wishes.pour.speed}
+        value={edit @wishes.speed}
         on.input={@has_had_a_hand = true}
       />
     </label>
@@ -230,7 +236,11 @@ view KeepWarmButton(is_on: Bool) {
     disabled={@is_looking_back}
     on.click={
       @has_had_a_hand = true
-      if @wishes.is_kept_warm { @wishes.is_kept_warm = false } else { keep_warm() }
+      if @wishes.arrangement.is_kept_warm {
+        @wishes.arrangement.is_kept_warm = false
+      } else {
+        keep_warm()
+      }
     }
   >
     <Icon name={icons.thermometer}/>"Keep warm"
@@ -241,15 +251,10 @@ view ViewControls() {
   <div class="row">
     <div class="segmented" role="group" aria-label="What to show">
       for lens in Lens.all {
-        <button aria-pressed={@wishes.lens == lens} on.click={@wishes.lens = lens}>
-          {lens.label}
-        </button>
+        <button aria-pressed={@lens == lens} on.click={@lens = lens}>{lens.label}</button>
       }
     </div>
-    <button
-      aria-pressed={@wishes.is_hurried}
-      on.click={@wishes.is_hurried = not @wishes.is_hurried}
-    >
+    <button aria-pressed={@is_hurried} on.click={@is_hurried = not @is_hurried}>
       <Icon name={icons.fast_forward}/>"Hurry"
     </button>
   </div>

@@ -1,10 +1,9 @@
 // One glass's present, and the earlier moments that it has kept.
 import ./chart { Capacity, Chart, full_capacity }
 import ./last_try { LastTry }
-import ./physics/cooling { Touches }
-import ./physics/pour { Pour }
-import ./serving { Serving, Wishes }
+import ./serving { Serving }
 import ./story { Story }
+import ./wishes { Arrangement, Wishes }
 
 const seconds_between_moments = 30
 
@@ -39,17 +38,17 @@ pub type History {
 pub fn History.new(wishes: Wishes, capacity: Capacity = full_capacity) -> History {
   claim result.moments.size == 1 and identical(result.moments[0], result.now)
 
-  now = Serving(wishes.pour)
+  now = Serving(wishes.pour())
   History { moments: [now.duplicate()], now, chart: Chart(capacity) }
 }
 
-pub fn History.advance(edit self, ticks: Int, wishes: Wishes) {
+pub fn History.advance(edit self, ticks: Int, wishes: Wishes, looking_at: Size? = none) {
   // Looking back leaves the glass alone.
-  claim if wishes.looking_at is not none { identical(self, old self) }
+  claim if looking_at is not none { identical(self, old self) }
   claim never uses History.go_on_from
   claim never uses Serving.duplicate except [History.tick]
 
-  if wishes.looking_at is not none { return }
+  if looking_at is not none { return }
   for _ in 0..ticks { @tick(wishes) }
 }
 
@@ -117,9 +116,7 @@ pub data Stop {
   story: Story = Story {},
   last_try_layers: Int? = none,
   has_coffee: Bool = true,
-  touches: Touches = Touches {},
-  is_kept_warm: Bool = false,
-  lands_at: F32 = Pour {}.lands_at,
+  arrangement: Arrangement = Arrangement {},
 }
 
 // There's one for each moment, and then one for the present.
@@ -133,8 +130,6 @@ fn History.stop_at(self, serving: Serving) -> Stop {
     story: serving.story,
     last_try_layers: @last_try?.at(serving.story.seconds)?.layer_count,
     has_coffee: serving.jug.share > 0,
-    touches: serving.touches,
-    is_kept_warm: serving.is_kept_warm,
-    lands_at: serving.lands_at,
+    arrangement: serving.arrangement,
   }
 }

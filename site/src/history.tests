@@ -1,9 +1,16 @@
 import random
 import shading { vec2 }
 import ./chart { Deed, Entry }
+import ./physics/cooling { Touches }
+import ./physics/pour { Pour }
 import ./simulation { are_the_same, fingerprint, ticks_per_survey }
 
 const untouched = Wishes { is_pouring: false }
+
+fn pouring(pour: Pour, is_kept_warm: Bool = false) -> Wishes {
+  arrangement = Arrangement { is_kept_warm, lands_at: pour.lands_at }
+  Wishes { height: pour.height, speed: pour.speed, arrangement }
+}
 
 fn seconds_of_moments(history: History) -> List<F64> {
   history.moments.map(moment => moment.story.seconds)
@@ -30,15 +37,19 @@ test "a moment is kept at the first survey of each half minute, until it slides 
 // Pouring and stirring are rare and brief, since the clock hardly moves while they last.
 fn some_wishes(edit dice: random.Rng) -> (Wishes, Int) {
   is_rough = dice.below(5) == 0
+  (height, lands_at) = (1 + dice.below(50), F32(dice.below(72)))
   wishes = Wishes {
-    pour: Pour { height: 1 + dice.below(50), lands_at: F32(dice.below(72)) },
+    height,
     is_pouring: is_rough and dice.below(2) == 0,
     spoon_at: if is_rough { vec2(F32(dice.below(50) - 25), -60) } else { none },
-    touches: Touches {
-      hand: if dice.below(2) == 0 { F32(dice.below(100)) } else { none },
-      ice: if dice.below(2) == 0 { F32(dice.below(100)) } else { none },
+    arrangement: Arrangement {
+      touches: Touches {
+        hand: if dice.below(2) == 0 { F32(dice.below(100)) } else { none },
+        ice: if dice.below(2) == 0 { F32(dice.below(100)) } else { none },
+      },
+      is_kept_warm: dice.below(3) == 0,
+      lands_at,
     },
-    is_kept_warm: dice.below(3) == 0,
   }
 
   (wishes, dice.below(if is_rough { 45 } else { 200 }))
@@ -54,7 +65,7 @@ test "however often she goes back, she has the glass that the kept handling alon
       (wishes, ticks) = some_wishes(edit dice)
       history.advance(ticks, wishes)
       kept.grow_by(ticks, wishes)
-      history.advance(50, Wishes { ..wishes, looking_at: dice.below(history.moments.size) })
+      history.advance(50, wishes, looking_at: dice.below(history.moments.size))
     }
 
     moment = history.moments.size - 1 - dice.below(3)
@@ -67,7 +78,7 @@ test "however often she goes back, she has the glass that the kept handling alon
   history.advance(100, last_wishes)
   kept.grow_by(100, last_wishes)
 
-  var model = Serving(untouched.pour), entries = List<Entry>()
+  var model = Serving(untouched.pour()), entries = List<Entry>()
   for wishes in kept {
     if model.tick(wishes) is some(entry) { entries.push(entry) }
   }
@@ -75,7 +86,7 @@ test "however often she goes back, she has the glass that the kept handling alon
   now = history.now
   expect are_the_same(now.simulation, model.simulation) and history.chart.entries == entries
   expect (now.jug, now.hand, now.ice, now.spoon) == (model.jug, model.hand, model.ice, model.spoon)
-  expect now.is_kept_warm == model.is_kept_warm
+  expect now.arrangement == model.arrangement
   expect now.story == model.story and now.story.seconds > 60.0
 }
 
@@ -113,13 +124,13 @@ test "a stir that falls between two surveys is charted, unless it's gone back on
 // She presses just before a survey, when the reading is furthest behind the drink.
 test "Warmth rises with the fastest pour, and then stays through a stir" {
   set_time_limit(5m)
-  pouring = Wishes { pour: Pour { height: 1, speed: 35 } }
-  var history = History(pouring)
-  history.advance(each(0, 5 * ticks_per_survey - 1, 12 * ticks_per_survey - 1), pouring)
+  pour = Pour { height: 1, speed: 35 }
+  var history = History(pouring(pour))
+  history.advance(each(0, 5 * ticks_per_survey - 1, 12 * ticks_per_survey - 1), pouring(pour))
   for survey in 0..30 {
     (reading, was_empty) = (history.now.story.degrees, history.now.jug.gone > 0.1)
     spoon_at = if survey > 24 { vec2(F32(survey % 2 * 30 - 15), -60) } else { none }
-    history.advance(ticks_per_survey, Wishes { ..pouring, spoon_at, is_kept_warm: true })
+    history.advance(ticks_per_survey, Wishes { ..pouring(pour, is_kept_warm: true), spoon_at })
     expect history.now.story.degrees >= reading
     expect not was_empty or history.now.story.degrees == reading
   }
@@ -137,10 +148,10 @@ test "whenever she keeps a pour warm, no liquid is chilled, and the coffee bring
   pour =
     each(Pour {}, Pour { height: 1 + dice.below(50), speed: 35, lands_at: F32(dice.below(72)) })
   var serving = Serving(pour)
-  for _ in 0..dice.below(6000 / pour.speed) { _ = serving.tick(Wishes { pour }) }
+  for _ in 0..dice.below(6000 / pour.speed) { _ = serving.tick(pouring(pour)) }
   least = coldest(serving) - 0.1
   while serving.jug.gone < 0.5 {
-    _ = serving.tick(Wishes { pour, is_kept_warm: true })
+    _ = serving.tick(pouring(pour, is_kept_warm: true))
     expect coldest(serving) >= least
   }
 
@@ -152,11 +163,13 @@ test "a glass that's poured, iced, held and stirred, but never kept warm, is as 
   set_time_limit(10m)
   var serving = Serving(Pour {})
   for tick in 0..2400 {
+    touches = Touches {
+      ice: if 900 <= tick < 1500 { 60 } else { none },
+      hand: if 1200 <= tick < 1800 { 40 } else { none },
+    }
+
     _ = serving.tick(Wishes {
-      touches: Touches {
-        ice: if 900 <= tick < 1500 { 60 } else { none },
-        hand: if 1200 <= tick < 1800 { 40 } else { none },
-      },
+      arrangement: Arrangement { touches },
       spoon_at: if 1900 <= tick < 1930 { vec2(F32(tick - 1915), -60) } else { none },
     })
   }

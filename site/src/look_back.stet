@@ -7,7 +7,7 @@ import ./history { Stop }
 // There's a stop for each moment, and then one for the present.
 pub view LookBack(stops: [Stop], on.go_on: Size) {
   present = stops.size - 1
-  chosen = controls.wishes.looking_at else present
+  chosen = controls.looking_at else present
 
   <div class="look-back">
     <label>

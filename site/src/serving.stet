@@ -1,5 +1,4 @@
 // A glass of latte and the things around it, as they are at one instant.
-import shading { Vec2 }
 import ./chart { Deed, Entry }
 import ./physics/cooling { Touches }
 import ./physics/drink { Drink }
@@ -7,38 +6,23 @@ import ./physics/latte { Handling }
 import ./physics/pour { Pour }
 import ./scene/hold { Hold }
 import ./scene/jug { Jug }
-import ./scene/lens { Lens }
 import ./scene/spoon { Spoon }
 import ./simulation { Simulation, ticks_per_survey }
 import ./story { Story }
+import ./wishes { Arrangement, Wishes }
 
 pub const ticks_per_second = 60
 
-// What the person has asked for. `looking_at` is a position among the glass's moments.
-pub data Wishes {
-  pour: Pour = Pour {},
-  is_pouring: Bool = true,
-  touches: Touches = Touches {},
-  is_kept_warm: Bool = false,
-  spoon_at: Vec2? = none,
-  lens: Lens = :latte,
-  is_hurried: Bool = false,
-  looking_at: Size? = none,
-  is_holding_strip: Bool = false,
-}
-
-// `boundaries` has the heights of those that were counted at the latest survey. `touches` is where
-// the ice and the hand were last asked to be, which they may not have reached yet. `lands_at` is
-// where the jug was last aimed. `deeds` has what she has done since the latest survey.
+// `boundaries` has the heights of those that were counted at the latest survey. `arrangement` is
+// the one that was last asked for, which the jug, the ice and the hand may not have reached yet.
+// `deeds` has what she has done since the latest survey.
 pub type Serving {
   pub readonly simulation: Simulation,
   pub readonly jug: Jug,
   pub readonly hand: Hold = Hold {},
   pub readonly ice: Hold = Hold {},
   pub readonly spoon: Spoon = Spoon {},
-  pub readonly touches: Touches = Touches {},
-  pub readonly lands_at: F32,
-  pub readonly is_kept_warm: Bool = false,
+  pub readonly arrangement: Arrangement,
   pub readonly story: Story = Story {},
   pub readonly boundaries: List<F32> = [],
   deeds: List<Deed> = [],
@@ -46,7 +30,8 @@ pub type Serving {
 }
 
 pub fn Serving.new(pour: Pour) -> Serving {
-  Serving { simulation: simulation.start(), jug: Jug(pour), lands_at: pour.lands_at }
+  arrangement = Arrangement { lands_at: pour.lands_at }
+  Serving { simulation: simulation.start(), jug: Jug(pour), arrangement }
 }
 
 pub fn Serving.duplicate(self) -> Serving {
@@ -58,9 +43,7 @@ pub fn Serving.duplicate(self) -> Serving {
     hand: @hand,
     ice: @ice,
     spoon: @spoon,
-    touches: @touches,
-    lands_at: @lands_at,
-    is_kept_warm: @is_kept_warm,
+    arrangement: @arrangement,
     story: @story,
     boundaries: @boundaries,
     deeds: @deeds,
@@ -79,20 +62,22 @@ pub fn Serving.tick(edit self, wishes: Wishes) -> Entry? {
   claim if result is none { identical(@story, old @story) }
 
   // The drink is kept warm just while she asks.
-  claim @is_kept_warm == wishes.is_kept_warm
+  claim identical(@arrangement, wishes.arrangement)
   claim Simulation.tick.calls.size == 1
-  claim every Simulation.tick(_, handling) returned _ { handling.is_kept_warm == @is_kept_warm }
+  claim every Simulation.tick(_, handling) returned _ {
+    handling.is_kept_warm == @arrangement.is_kept_warm
+  }
 
-  (@touches, @lands_at, @is_kept_warm) = (wishes.touches, wishes.pour.lands_at, wishes.is_kept_warm)
-  @jug.tick(wishes.pour, wishes.is_pouring)
-  @hand.tick(wishes.touches.hand)
-  @ice.tick(wishes.touches.ice)
+  @arrangement = wishes.arrangement
+  @jug.tick(wishes.pour(), wishes.is_pouring)
+  @hand.tick(@arrangement.touches.hand)
+  @ice.tick(@arrangement.touches.ice)
   @spoon.tick(wishes.spoon_at)
   handling = Handling {
-    pour: if @jug.is_pouring() { wishes.pour } else { none },
+    pour: if @jug.is_pouring() { wishes.pour() } else { none },
     stir: @spoon.stir(F32(ticks_per_second)),
     touches: Touches { hand: @hand.touching_at(), ice: @ice.touching_at() },
-    is_kept_warm: @is_kept_warm,
+    is_kept_warm: @arrangement.is_kept_warm,
   }
 
   for deed in Deed.all {

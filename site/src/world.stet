@@ -15,7 +15,8 @@ import ./scene/lens { Lens }
 import ./scene/liquid
 import ./scene/steam
 import ./scene/strip { Strip }
-import ./serving { Wishes, ticks_per_second }
+import ./serving { ticks_per_second }
+import ./wishes { Wishes }
 
 // What the page needs to know about the world. A glass starts with one moment, and the present.
 pub data Status {
@@ -53,17 +54,23 @@ pub fn World.move_to_new_gpu(edit self) {
   @cut_to(@looking_at)
 }
 
-pub fn World.advance(edit self, ticks: Int, wishes: Wishes) {
+pub fn World.advance(
+  edit self,
+  ticks: Int,
+  wishes: Wishes,
+  looking_at: Size?,
+  is_holding_strip: Bool,
+) {
   claim never uses History.go_on_from
-  claim if wishes.looking_at is not none { identical(@history, old @history) }
+  claim if looking_at is not none { identical(@history, old @history) }
 
-  if wishes.looking_at != @looking_at { @cut_to(wishes.looking_at) }
-  @history.advance(ticks, wishes)
+  if looking_at != @looking_at { @cut_to(looking_at) }
+  @history.advance(ticks, wishes, looking_at: looking_at)
   @strip.catch_up(@history)
-  shown = @history.shown(wishes.looking_at)
+  shown = @history.shown(looking_at)
 
   // The camera keeps still while the strip is held, or the strip would move under the finger.
-  if not wishes.is_holding_strip { @closeness = smoothstep(0, 1, shown.jug.gone) }
+  if not is_holding_strip { @closeness = smoothstep(0, 1, shown.jug.gone) }
   snapshot = shown.simulation.snapshot()
   @fields.load(snapshot)
   ticks_passed = if @looking_at is none { ticks } else { 0 }
