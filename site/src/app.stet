@@ -6,6 +6,7 @@ import shading { Vec2, vec2 }
 import site
 import ./captions { Heading, Scale, StripCaptions }
 import ./controls { Controls }
+import ./history { MomentIndex }
 import ./keyboard { KeyboardPointer }
 import ./look_back { LookBack }
 import ./serving { ticks_per_second }
@@ -19,7 +20,7 @@ var gpus_found = 0
 var status = Status {}
 
 // The moments that she has gone on from since the last frame. Only a frame can reach the world.
-var goings_on = List<Size>()
+var goings_on = List<MomentIndex>()
 
 live shown = @status.shown(controls.looking_at)
 
@@ -54,7 +55,7 @@ task play {
     await until @has_gpu == true
     if gpu_in_use != @gpus_found { world.move_to_new_gpu() }
     gpu_in_use = @gpus_found
-    for moment in @goings_on.take() { world.go_on_from(moment) }
+    for index in @goings_on.take() { world.go_on_from(index) }
 
     // The gap is limited, so that a slow machine runs the world slowly and doesn't fall behind.
     pace = if controls.is_hurried { 3.0 } else { 1.0 }
@@ -74,11 +75,11 @@ task play {
 }
 
 // The later moments go from the page at once, since without a GPU the next frame may be far off.
-fn go_on_from(moment: Size) {
-  stop = copy @status.stops[moment]
+fn go_on_from(index: MomentIndex) {
+  stop = copy @status.stops[index]
   controls.go_on_with(stop.arrangement)
-  @status.stops = @status.stops[..=moment] + [stop]
-  @goings_on.push(moment)
+  @status.stops = @status.stops[..=index] + [stop]
+  @goings_on.push(index)
 }
 
 view Page() {

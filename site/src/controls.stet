@@ -1,7 +1,7 @@
 // What the person is asking for, by the controls under the scene or by taking hold of things in it.
 import icons { Icon }
 import shading { Vec2 }
-import ./history { Stop }
+import ./history { MomentIndex, Stop }
 import ./physics/cooling { Touches }
 import ./physics/pour { fastest, highest, lowest, slowest }
 import ./scene/layout { full_level, half_width, is_on_strip, lowest_spout_y, rim_y, strip_left }
@@ -17,7 +17,7 @@ const middle_height: F32 = 78
 pub var wishes = Wishes {}
 pub var lens = Lens.latte
 pub var is_hurried = false
-pub var looking_at: Size? = none
+pub var looking_at: MomentIndex? = none
 pub var is_holding_strip = false
 pub var glasses_served = 1
 var is_in_view = true
@@ -50,10 +50,10 @@ fn stop_keeping_warm_if_touched() {
   if @is_touching { @wishes.arrangement.is_kept_warm = false }
 }
 
-pub fn look_at(moment: Size) {
+pub fn look_at(index: MomentIndex) {
   @has_had_a_hand = true
   let_go_of(held => held != :strip)
-  @looking_at = moment
+  @looking_at = index
 }
 
 pub fn back_to_now() {
@@ -123,7 +123,7 @@ pub fn drag(pointer: Int, place: Vec2, status: Status) {
     :spoon => @wishes.spoon_at = place
     :ice => @wishes.arrangement.touches.ice = height_held_at(place)
     :strip => {
-      look_at(status.moment_nearest(place.x) else return)
+      look_at(status.index_nearest(place.x) else return)
       @is_holding_strip = true
     }
   }

@@ -7,6 +7,9 @@ import ./wishes { Arrangement, Wishes }
 
 const seconds_between_moments = 30
 
+// A moment is a Serving that has been kept. The page refers to one by its position in `moments`.
+pub type MomentIndex = Size
+
 // `moments` runs from the oldest on.
 pub type History {
   pub readonly now: Serving,
@@ -42,7 +45,7 @@ pub fn History.new(wishes: Wishes, capacity: Capacity = full_capacity) -> Histor
   History { moments: [now.duplicate()], now, chart: Chart(capacity) }
 }
 
-pub fn History.advance(edit self, ticks: Int, wishes: Wishes, looking_at: Size? = none) {
+pub fn History.advance(edit self, ticks: Int, wishes: Wishes, looking_at: MomentIndex? = none) {
   // Looking back leaves the glass alone.
   claim if looking_at is not none { identical(self, old self) }
   claim never uses History.go_on_from
@@ -86,10 +89,10 @@ fn half_minute_of(serving: Serving) -> Int {
   serving.story.seconds.to_int_clamped() / seconds_between_moments
 }
 
-pub fn History.go_on_from(edit self, moment: Size) {
-  require moment < @moments.size
-  claim identical(@now, (old @moments)[moment])
-  claim identical(@moments[..], (old @moments)[..moment + 1])
+pub fn History.go_on_from(edit self, index: MomentIndex) {
+  require index < @moments.size
+  claim identical(@now, (old @moments)[index])
+  claim identical(@moments[..], (old @moments)[..index + 1])
 
   // Just what's cut from the strip becomes the last try.
   claim any LastTry.new(parting, dropped) returned made {
@@ -98,16 +101,16 @@ pub fn History.go_on_from(edit self, moment: Size) {
       and identical(@last_try, some(made))
   }
 
-  @now = @moments[moment].duplicate()
-  @moments.truncate(moment + 1)
+  @now = @moments[index].duplicate()
+  @moments.truncate(index + 1)
   dropped = @chart.cut_back(@now.surveys_taken())
   @last_try = LastTry(@now, dropped)
 }
 
-pub fn History.shown(self, looking_at: Size?) -> read Serving {
-  claim identical(result, if looking_at is some(moment) { @moments[moment] } else { @now })
+pub fn History.shown(self, looking_at: MomentIndex?) -> read Serving {
+  claim identical(result, if looking_at is some(index) { @moments[index] } else { @now })
 
-  if looking_at is some(moment) { @moments[moment] } else { @now }
+  if looking_at is some(index) { @moments[index] } else { @now }
 }
 
 // What the page needs to know about a moment, or about the present. `place` is on the strip.

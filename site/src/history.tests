@@ -68,10 +68,10 @@ test "however often she goes back, she has the glass that the kept handling alon
       history.advance(50, wishes, looking_at: dice.below(history.moments.size))
     }
 
-    moment = history.moments.size - 1 - dice.below(3)
-    history.go_on_from(moment)
+    index = history.moments.size - 1 - dice.below(3)
+    history.go_on_from(index)
     kept.truncate(history.now.ticks)
-    expect history.moments.size == moment + 1
+    expect history.moments.size == index + 1
   }
 
   (last_wishes, _) = some_wishes(edit dice)

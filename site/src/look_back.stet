@@ -2,10 +2,10 @@
 import icons { Icon }
 import ./chart { Deed }
 import ./controls
-import ./history { Stop }
+import ./history { MomentIndex, Stop }
 
 // There's a stop for each moment, and then one for the present.
-pub view LookBack(stops: [Stop], on.go_on: Size) {
+pub view LookBack(stops: [Stop], on.go_on: MomentIndex) {
   present = stops.size - 1
   chosen = controls.looking_at else present
 

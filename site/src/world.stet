@@ -3,7 +3,7 @@ import browser
 import graphics
 import shading { Camera2d, black, smoothstep }
 import ./axis { Label }
-import ./history { History, Stop }
+import ./history { History, MomentIndex, Stop }
 import ./scene/cafe
 import ./scene/fields { Fields }
 import ./scene/flecks { Flecks }
@@ -25,10 +25,12 @@ pub data Status {
   times: List<Label> = [],
 }
 
-pub fn Status.shown(self, looking_at: Size?) -> Stop { @stops[looking_at else (@stops.size - 1)] }
+pub fn Status.shown(self, looking_at: MomentIndex?) -> Stop {
+  @stops[looking_at else (@stops.size - 1)]
+}
 
-// `x` is across the scene.
-pub fn Status.moment_nearest(self, x: F32) -> Size? {
+// The moment whose place on the strip is nearest to `x`, which is across the scene.
+pub fn Status.index_nearest(self, x: F32) -> MomentIndex? {
   distances = @stops[..@stops.size - 1].map(stop => (layout.strip_x(@camera, stop.place) - x).abs())
   distances.find(try distances.min())
 }
@@ -38,7 +40,7 @@ pub type World {
   fields: Fields,
   flecks: Flecks,
   strip: Strip,
-  looking_at: Size? = none,
+  looking_at: MomentIndex? = none,
   closeness: F32 = 0,
   seconds_in_glass: F64 = 0.0,
 }
@@ -58,7 +60,7 @@ pub fn World.advance(
   edit self,
   ticks: Int,
   wishes: Wishes,
-  looking_at: Size?,
+  looking_at: MomentIndex?,
   is_holding_strip: Bool,
 ) {
   claim never uses History.go_on_from
@@ -78,14 +80,14 @@ pub fn World.advance(
   @seconds_in_glass = snapshot.seconds
 }
 
-pub fn World.go_on_from(edit self, moment: Size) {
-  @history.go_on_from(moment)
+pub fn World.go_on_from(edit self, index: MomentIndex) {
+  @history.go_on_from(index)
   @strip.cut_back(@history.chart)
   @cut_to(none)
 }
 
 // The flecks can't ride the currents from one moment to another, so they're scattered afresh.
-fn World.cut_to(edit self, looking_at: Size?) {
+fn World.cut_to(edit self, looking_at: MomentIndex?) {
   @looking_at = looking_at
   snapshot = @history.shown(looking_at).simulation.snapshot()
   (@flecks, @seconds_in_glass) = (Flecks(level: snapshot.level), snapshot.seconds)

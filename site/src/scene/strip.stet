@@ -7,7 +7,7 @@ import shading {
   Quad, Rgb, Rgba, Vec2, abs, black, fract, rgba, smoothstep, sqrt, srgb, transparent, vec2, white,
 }
 import ../chart { Chart, Deed, full_capacity }
-import ../history { History }
+import ../history { History, MomentIndex }
 import ../layers/tracing { most_rows_moved }
 import ../physics/grid { rows }
 import ../simulation { Survey }
@@ -101,7 +101,7 @@ fn texel_at(survey: Survey, climbs: [Climb], last_try: [F32], height: F32) -> Rg
   rgba(survey.profile[row], line, if height < survey.level { 1 } else { 0 }, dashed)
 }
 
-pub fn Strip.draw(self, edit pass: RenderPass, history: History, looking_at: Size?) {
+pub fn Strip.draw(self, edit pass: RenderPass, history: History, looking_at: MomentIndex?) {
   (chart, shown) = (history.chart, history.shown(looking_at))
   right = strip_right(pass.camera)
   pitch = (right - strip_left) * chart.pitch()
