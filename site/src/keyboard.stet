@@ -1,7 +1,7 @@
 // The keyboard's own pointer. The arrow keys move it through the scene, and Space takes hold or
 // lets go, so it can do whatever a mouse can.
 import shading { Camera2d, Vec2, vec2 }
-import ./controls
+import ./pointers
 import ./scene/layout { counter_y, strip_left }
 import ./world { Status }
 
@@ -33,15 +33,15 @@ pub fn press(event: KeyEvent, status: Status) {
   if direction_of(event.key) is some(direction) {
     event.prevent_default()
     @place = kept_in_view(@place + direction * stride, status.camera)
-    controls.drag(pointer, @place, status)
+    pointers.drag(pointer, @place, status)
   } else if event.key == " " {
     event.prevent_default()
     if event.repeat { return }
-    if controls.is_holding(pointer) { let_go() } else { controls.grab(pointer, @place, status) }
+    if pointers.is_holding(pointer) { let_go() } else { pointers.grab(pointer, @place, status) }
   }
 }
 
-pub fn let_go() { controls.let_go(pointer) }
+pub fn let_go() { pointers.let_go(pointer) }
 
 // The style sheet shows these only while the scene has the keyboard's focus.
 pub view KeyboardPointer(camera: Camera2d) {
@@ -49,7 +49,7 @@ pub view KeyboardPointer(camera: Camera2d) {
 
   <div
     class="for-keys ring"
-    class.holding={controls.is_holding(pointer)}
+    class.holding={pointers.is_holding(pointer)}
     style.left="{at.x}%"
     style.top="{at.y}%"
   ></div>

@@ -1,13 +1,13 @@
 // The row under the strip, with the controls for going back and the key to the strip's bars.
 import icons { Icon }
 import ./chart { Deed }
-import ./controls
 import ./history { MomentIndex, Stop }
+import ./requests { ask }
 
 // There's a stop for each moment, and then one for the present.
 pub view LookBack(stops: [Stop], on.go_on: MomentIndex) {
   present = stops.size - 1
-  chosen = controls.looking_at else present
+  chosen = requests.looking_at else present
 
   <div class="look-back">
     <label>
@@ -19,15 +19,15 @@ pub view LookBack(stops: [Stop], on.go_on: MomentIndex) {
         max={present}
         value={chosen}
         aria-valuetext={if chosen == present { "Now" } else { stops[chosen].story.clock() }}
-        on.input={if value < present { controls.look_at(value) } else { controls.back_to_now() }}
+        on.input={ask(if value < present { :look_at(value) } else { :back_to_now })}
       />
     </label>
     // The buttons keep their room in the present, so that nothing moves as they appear.
     <div class="in-one-place">
-      <div class="row" class.unseen={not controls.is_looking_back}>
+      <div class="row" class.unseen={not requests.is_looking_back}>
         <button
           on.click={
-            controls.back_to_now()
+            ask(:back_to_now)
             Window.focus("look-back")
           }
         >
@@ -35,7 +35,7 @@ pub view LookBack(stops: [Stop], on.go_on: MomentIndex) {
         </button>
         <button
           class="primary"
-          disabled={not controls.is_looking_back}
+          disabled={not requests.is_looking_back}
           on.click={
             on.go_on(chosen)
             Window.focus("look-back")
@@ -44,7 +44,7 @@ pub view LookBack(stops: [Stop], on.go_on: MomentIndex) {
           <Icon name={icons.play}/>"Go on from here"
         </button>
       </div>
-      <p class.unseen={controls.is_looking_back}>"Or press the strip, to see an earlier moment."</p>
+      <p class.unseen={requests.is_looking_back}>"Or press the strip, to see an earlier moment."</p>
     </div>
     <ul class="bars-key" aria-label="The bars along the strip's foot">
       for deed in Deed.all { <li class="bar-{deed.name}">{deed.label}</li> }

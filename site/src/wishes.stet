@@ -13,6 +13,23 @@ pub data Arrangement {
 
 pub fn Arrangement.is_touching(self) -> Bool { @touches != Touches {} }
 
+// Keep warm excludes the ice and the hand, so whichever is asked for last turns the other off.
+pub fn Arrangement.toggle_keep_warm(edit self) {
+  @is_kept_warm = not @is_kept_warm
+  if @is_kept_warm { @touches = Touches {} }
+}
+
+pub fn Arrangement.hold_hand(edit self, height: F32?) {
+  @touch(Touches { ..@touches, hand: height })
+}
+
+pub fn Arrangement.hold_ice(edit self, height: F32?) { @touch(Touches { ..@touches, ice: height }) }
+
+fn Arrangement.touch(edit self, touches: Touches) {
+  @touches = touches
+  if @is_touching() { @is_kept_warm = false }
+}
+
 pub data Wishes {
   height: Height = Pour {}.height,
   speed: Speed = Pour {}.speed,
