@@ -1,6 +1,6 @@
 import shading { vec2 }
 import ./layers/census { Boundary }
-import ./layers/steps { share_a_step, span, span_apart }
+import ./layers/steps { share_a_step, breadth_without_scraps, breadth_apart }
 import ./physics/drink { floated }
 import ./physics/grid { corner_at }
 import ./physics/latte { at_rest, hurry_the_milk, undo_cooling }
@@ -37,12 +37,14 @@ fn checked_survey(edit simulation: Simulation) -> Survey {
     densities = weights.map(weight => i32((weight * 100).to_int_clamped()))
 
     // Two meet at four rows, and this one may have moved two to get there.
-    if 2 * span(densities, one.seam) <= columns or is_within(6, one, kept) { continue }
+    if 2 * breadth_without_scraps(densities, one.seam) <= columns or is_within(6, one, kept) {
+      continue
+    }
 
     // Or else it has run into another's step, and has too little of its own or no gap between.
     moved = tracing.retrace(densities_before, densities, one.seam)
     expect kept.any(other => {
-      2 * span_apart(densities, moved, other.seam) <= columns
+      2 * breadth_apart(densities, moved, other.seam) <= columns
         or share_a_step(densities, moved, other.seam)
     })
   }

@@ -3,8 +3,8 @@
 // or it meets another.
 import ../physics/grid { Column, Row, cell_count, columns }
 import ./steps {
-  Densities, Seam, breadth, breadth_shared, is_step, leaves_its_step, share_a_step, span,
-  span_apart, steepness,
+  Densities, Seam, breadth_with_scraps, breadth_shared, is_step, leaves_its_step, needs_the_step_of,
+  seam_runs_across, share_a_step, breadth_without_scraps, breadth_apart, steepness,
 }
 import ./tracing { most_rows_moved, retrace }
 
@@ -12,8 +12,11 @@ part census_rules
 
 const lasting_ms = 60_000
 
-// Depths are summed over the columns.
+// Depths are summed over the columns, and so are the distances here.
 const most_drift = most_rows_moved * columns
+
+// Any closer, and one line could be within the drift of both. So two that are this close have met.
+const meeting_distance = 2 * most_drift
 
 // A step has to be this broad until it's counted, so that one on the margin doesn't come and go.
 const breadth_to_qualify = columns * 5 / 6
@@ -157,8 +160,8 @@ fn Census.add_newcomers(
     }
 
     boundary = @follow_uncounted(seam, elapsed_ms)
-    if breadth(densities, seam) < breadth_to_qualify { continue }
-    if 2 * span(densities, seam) <= columns { continue }
+    if breadth_with_scraps(densities, seam) < breadth_to_qualify { continue }
+    if not seam_runs_across(densities, seam) { continue }
     if not has_room(found, boundary, densities) { continue }
     if kept.any(one => one.keeps_off(seam, densities)) { continue }
     if boundary.is_counted() { births.push(Event { change: :birth, depth: boundary.depth }) }
@@ -311,30 +314,37 @@ fn Census.find_again(self, earlier: Boundary, densities: Densities, proposed: [S
   proved require earlier.depth == earlier.seam.sum()
   claim match result {
     some(seam) => earlier.is_near(seam.sum())
-      and 2 * span(densities, seam) > columns
+      and 2 * breadth_without_scraps(densities, seam) > columns
       and keeps_to_its_step(earlier.seam, seam, densities)
     none => has_gone(earlier, densities, proposed)
   }
 
   // The tracer only proposes, so the old line stays if the new one has strayed from its step.
   retraced = retrace(@densities, densities, earlier.seam)
-  if 2 * span(densities, earlier.seam) > columns {
+  if seam_runs_across(densities, earlier.seam) {
     is_followed =
       earlier.could_be(retraced, densities) and not has_strayed(densities, earlier.seam, retraced)
     return if is_followed { retraced } else { earlier.seam }
   }
 
-  // A stirred drink is full of wisps that a line could hop between. So once the old line is off the
-  // step, a retraced one has to find five sixths of it again.
-  is_same_step = 6 * breadth(densities, retraced) >= 5 * breadth(@densities, earlier.seam)
+  is_same_step = is_found_again(
+    breadth_with_scraps(@densities, earlier.seam),
+    breadth_with_scraps(densities, retraced),
+  )
   if is_same_step and earlier.could_be(retraced, densities) { return retraced }
 
   // A step that has tilted may be out of reach of its old line, and yet be among those proposed.
   proposed.first_where(seam => earlier.could_be(seam, densities))
 }
 
+// A stirred drink is full of wisps that a line could hop between. So once the old line is off the
+// step, a retraced one has to find five sixths of it again.
+fn is_found_again(breadth_before: Int, breadth_now: Int) -> Bool {
+  6 * breadth_now >= 5 * breadth_before
+}
+
 fn Boundary.could_be(self, seam: Seam, densities: Densities) -> Bool {
-  @is_near(seam.sum()) and 2 * span(densities, seam) > columns
+  @is_near(seam.sum()) and seam_runs_across(densities, seam)
 }
 
 fn has_strayed(densities: Densities, from: Seam, to: Seam) -> Bool {
@@ -357,9 +367,9 @@ fn has_room(found: [Boundary], boundary: Boundary, densities: Densities) -> Bool
 fn Boundary.meets(self, seam: Seam, densities: Densities) -> Bool {
   claim result == are_together(densities, self, seam)
 
-  (@depth - seam.sum()).abs() <= 2 * most_drift
-    or 2 * span_apart(densities, seam, @seam) <= columns
-    or 2 * span_apart(densities, @seam, seam) <= columns
+  (@depth - seam.sum()).abs() <= meeting_distance
+    or needs_the_step_of(densities, seam, @seam)
+    or needs_the_step_of(densities, @seam, seam)
     or (@is_counted() and share_a_step(densities, @seam, seam))
 }
 

@@ -247,7 +247,7 @@ test "no steps that pass by can end or move two boundaries that stand apart" (
     // Enough of them in a row make a blend, and then a boundary's step isn't there any more.
     densities = densities_of(ledges)
     lines: List<Seam> = [List.filled(columns, 40), List.filled(columns, 40 + gap)]
-    if lines.any(line => breadth(densities, line) < columns) { return }
+    if lines.any(line => breadth_with_scraps(densities, line) < columns) { return }
 
     // They can also fill the gap, and then the two don't stand apart any more.
     is_filled = share_a_step(densities, lines[0], lines[1])

@@ -3,11 +3,13 @@
 part of census
 
 spec fn runs_across(densities: Densities, boundary: Boundary) -> Bool {
-  2 * span(densities, boundary.seam) > columns and boundary.depth == boundary.seam.sum()
+  2 * breadth_without_scraps(densities, boundary.seam) > columns
+    and boundary.depth == boundary.seam.sum()
 }
 
 spec fn qualifies(densities: Densities, seam: Seam) -> Bool {
-  6 * breadth(densities, seam) >= 5 * columns and 2 * span(densities, seam) > columns
+  6 * breadth_with_scraps(densities, seam) >= 5 * columns
+    and 2 * breadth_without_scraps(densities, seam) > columns
 }
 
 // Each is over four rows below the last, on average.
@@ -17,8 +19,8 @@ spec fn are_distinct(boundaries: [Boundary]) -> Bool {
 
 // Each of two lines would still run across the glass without the step that the other lies on.
 spec fn have_their_own_steps(densities: Densities, one: Seam, other: Seam) -> Bool {
-  2 * span_apart(densities, one, other) > columns
-    and 2 * span_apart(densities, other, one) > columns
+  2 * breadth_apart(densities, one, other) > columns
+    and 2 * breadth_apart(densities, other, one) > columns
 }
 
 spec fn none_borrows_a_step(densities: Densities, boundaries: [Boundary]) -> Bool {
@@ -173,8 +175,9 @@ spec fn is_a_true_merger(
 
 // The line where it lay is off the step, and no step was proposed within two rows of it.
 spec fn has_gone(ended: Boundary, densities: Densities, proposed: [Seam]) -> Bool {
-  2 * span(densities, ended.seam) <= columns and every seam in proposed {
-    (seam.sum() - ended.depth).abs() > 2 * columns or 2 * span(densities, seam) <= columns
+  2 * breadth_without_scraps(densities, ended.seam) <= columns and every seam in proposed {
+    (seam.sum() - ended.depth).abs() > 2 * columns
+      or 2 * breadth_without_scraps(densities, seam) <= columns
   }
 }
 
@@ -244,7 +247,7 @@ spec fn stays_counted(earlier: Boundary, later: Boundary, densities: Densities) 
 spec fn keeps_to_its_step(from: Seam, to: Seam, densities: Densities) -> Bool {
   opaque
 
-  2 * span(densities, from) <= columns
+  2 * breadth_without_scraps(densities, from) <= columns
     or every x in 0..columns { is_a_fair_move(densities, x, from[x], to[x]) }
 }
 

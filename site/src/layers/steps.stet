@@ -18,6 +18,9 @@ pub const strong_reach = 20
 // Every roll is full of scraps of step, which are narrower than this.
 const least_width = 8
 
+// Two seams that are within this many rows, in some column, are on the same piece of step there.
+const same_piece_rows = 2
+
 // An unbroken line from wall to wall, given by its row in each column.
 pub type Seam = List<Row>
   where it.size == columns and every x in 1..columns { (it[x] - it[x - 1]).abs() <= 1 }
@@ -42,8 +45,8 @@ pub fn is_step(densities: Densities, column: Column, row: Row) -> Bool {
     })
 }
 
-// In how many columns the seam lies on a step.
-pub fn breadth(densities: Densities, seam: Seam) -> Int {
+// In how many columns the seam lies on a step, however narrow.
+pub fn breadth_with_scraps(densities: Densities, seam: Seam) -> Int {
   claim result == range_list(0, columns).count(x => is_step(densities, x, seam[x]))
 
   var found = 0
@@ -65,8 +68,7 @@ pub fn runs_along(densities: Densities, seam: Seam, column: Column) -> Bool {
   }
 }
 
-// The seam's breadth, leaving out scraps.
-pub fn span(densities: Densities, seam: Seam) -> Int {
+pub fn breadth_without_scraps(densities: Densities, seam: Seam) -> Int {
   claim result == range_list(0, columns).count(x => runs_along(densities, seam, x))
 
   var found = 0
@@ -77,18 +79,30 @@ pub fn span(densities: Densities, seam: Seam) -> Int {
   found
 }
 
-// The part of that span where the seam is over two rows from another. Any closer, and the two are
-// on the same piece of step.
-pub fn span_apart(densities: Densities, seam: Seam, other: Seam) -> Int {
+// The seam's breadth without scraps, and without the columns where it's on another's piece of step.
+pub fn breadth_apart(densities: Densities, seam: Seam, other: Seam) -> Int {
   claim result == range_list(0, columns)
     .count(x => (seam[x] - other[x]).abs() > 2 and runs_along(densities, seam, x))
 
   var found = 0
   for x in 0..columns {
-    if (seam[x] - other[x]).abs() > 2 and runs_along(densities, seam, x) { found += 1 }
+    if (seam[x] - other[x]).abs() > same_piece_rows and runs_along(densities, seam, x) {
+      found += 1
+    }
   }
 
   found
+}
+
+fn is_most_of_the_glass(breadth: Int) -> Bool { 2 * breadth > columns }
+
+pub fn seam_runs_across(densities: Densities, seam: Seam) -> Bool {
+  is_most_of_the_glass(breadth_without_scraps(densities, seam))
+}
+
+// Whether the seam only runs across with the help of the step that another lies on.
+pub fn needs_the_step_of(densities: Densities, seam: Seam, other: Seam) -> Bool {
+  not is_most_of_the_glass(breadth_apart(densities, seam, other))
 }
 
 // The rises along a seam, added up over the columns where it lies on a step.
@@ -124,7 +138,7 @@ pub fn share_a_step(densities: Densities, one: Seam, other: Seam) -> Bool {
   // It doesn't matter which is which.
   claim result == (2 * breadth_shared(densities, other, one) > columns)
 
-  2 * breadth_shared(densities, one, other) > columns
+  is_most_of_the_glass(breadth_shared(densities, one, other))
 }
 
 // However steep a blend is, it has no step where it's even.

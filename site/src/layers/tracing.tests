@@ -7,7 +7,7 @@ test "a level step and an arched one each get one seam, from the top down" {
   [level, arched] = find_seams(densities) else panic("there should be two seams")
   expect level.all(row => row is 30 | 31)
   for x, row in arched { expect (row - arch(x)) is 0 | 1 }
-  expect steps.breadth(densities, arched) == columns
+  expect steps.breadth_with_scraps(densities, arched) == columns
 }
 
 test "there's no seam in a smooth blend, at a faint step or at one that's upside down" {
@@ -27,7 +27,7 @@ test "a seam is retraced along a step that has moved up to two rows, and no furt
   before = densities_by((x, y) => 900 * Int(y > arch(x)))
   densities = densities_by((x, y) => 900 * Int(y > arch(x) + moved))
   seam = retrace(before, densities, List.filled_by(columns, x => Row(arch(x))))
-  if moved.abs() <= 2 { expect steps.breadth(densities, seam) == columns }
+  if moved.abs() <= 2 { expect steps.breadth_with_scraps(densities, seam) == columns }
   for x, row in seam { expect (row - arch(x)).abs() <= 2 }
 }
 
