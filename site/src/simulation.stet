@@ -1,6 +1,7 @@
 // The latte and its census together. This is the part that runs as Wasm, so the page makes only a
 // few calls on it for each frame.
 import ./layers/census { Census, Change, Event }
+import ./layers/densities { densities_in }
 import ./layers/tracing
 import ./physics/blend { Blend, weight_of }
 import ./physics/drink { Drink, has_kept_its_heat, milk_served, shot }
@@ -98,7 +99,7 @@ export fn Simulation.survey(edit self) -> Survey {
   )
 
   blend = Blend.of(@latte.drink.cells)
-  densities = blend.weights().map(weight => i32((weight * 100).to_int_clamped()))
+  densities = densities_in(blend)
   now_ms = (@latte.seconds * 1000.0).to_int_clamped()
   events = @census.survey(densities, tracing.find_seams(densities), now_ms - @surveyed_at_ms)
   @surveyed_at_ms = now_ms

@@ -2,8 +2,9 @@
 // have been there at every survey for a minute. Once counted, one is followed until its step goes
 // or it meets another.
 import ../physics/grid { Column, Row, cell_count, columns }
+import ./densities { Densities }
 import ./steps {
-  Densities, Seam, breadth_with_scraps, breadth_shared, is_step, leaves_its_step, needs_the_step_of,
+  Seam, breadth_with_scraps, breadth_shared, is_step, leaves_its_step, needs_the_step_of,
   seam_runs_across, share_a_step, breadth_without_scraps, breadth_apart, steepness,
 }
 import ./tracing { most_rows_moved, retrace }
@@ -15,7 +16,7 @@ const lasting_ms = 60_000
 // Depths are summed over the columns, and so are the distances here.
 const most_drift = most_rows_moved * columns
 
-// Any closer, and one line could be within the drift of both. So two that are this close have met.
+// Two that are this close have met, since one line could be within the drift of both.
 const meeting_distance = 2 * most_drift
 
 // A step has to be this broad until it's counted, so that one on the margin doesn't come and go.

@@ -1,19 +1,19 @@
 // What it means for the density to have a step, and for a step to run across the glass.
-import ../physics/grid { Column, Row, all_columns, cell_at, cell_count, columns, rows }
+import ../physics/grid { Column, Row, all_columns, cell_at, columns, rows }
+import ./densities { Densities, black_to_white, nearly_black_to_white }
 
-// Each cell's weight, in hundredths of a mm/s².
-pub type Densities = List<i32> where it.size == cell_count
+// A rise is measured from the row above a cell to the row below it.
+const rows_per_rise = 2
 
-// This is as much as a difference of 0.4% in the coffee, or of a tenth of a degree.
-const least_rise = 60
+// This is as much as a difference of 0.375% in the coffee, or of a tenth of a degree.
+const least_rise = black_to_white * 375 / 100_000
 
-// A step has to level out within this many rows.
+// A step has to level out within this many rows above and below, unless its rise is a strong one.
 const usual_reach = 7
-
-// A rise that would go from pure coffee to pure milk in about 21 rows is an edge to any eye, and
-// has this many to level out in.
-const strong_rise = 1500
 pub const strong_reach = 20
+
+// A rise is strong if it would go nearly from black to white within that longer reach.
+const strong_rise = nearly_black_to_white * rows_per_rise / strong_reach
 
 // Every roll is full of scraps of step, which are narrower than this.
 const least_width = 8

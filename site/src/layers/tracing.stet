@@ -1,6 +1,7 @@
 // Looks for the seams that follow steps best. It only proposes them, and the census decides.
 import ../physics/grid { Column, Row, all_columns, cell_at, cell_count, columns, rows }
-import ./steps { Densities, Seam, is_one_step, is_step, leaves_its_step, rise, strong_reach }
+import ./densities { Densities, nearly_black_to_white }
+import ./steps { Seam, is_one_step, is_step, leaves_its_step, rise, strong_reach }
 
 const most_seams = 24
 
@@ -13,9 +14,6 @@ const taken = -100
 
 // No seam goes through a cell with this score, since any other way scores more.
 const out_of_reach = -1_000_000
-
-// Pure milk is 16,000 denser than pure coffee.
-const nearly_black_to_white = 15_000
 
 // A step is followed this far between one survey and the next.
 pub const most_rows_moved = 2

@@ -2,7 +2,7 @@
 import ./drink { Cell }
 
 // How hard liquid is pushed up, in mm/s², for being coffee and not milk, and for each degree.
-const coffee_lift: F32 = 160
+pub const coffee_lift: F32 = 160
 const degree_lift: F32 = 6
 
 // A strength is the share of a cell that's coffee.
