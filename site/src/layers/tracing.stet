@@ -5,10 +5,28 @@ import ./steps { Seam, is_one_step, is_step, leaves_its_step, rise, strong_reach
 
 const most_seams = 24
 
-// A seam scores for each column where it's on a step, and pays for bending or touching another.
-const on_step = 10
-const on_crest = 13
-const halfway_through = 14
+// What a new seam scores in a column for the cell that it lies on, from the best down.
+table Footing | score: Int {
+  halfway     | 14
+  crest       | 13
+  flank       | 10
+  off_step    | 0
+}
+
+// What a retraced seam scores in a column for its move there, from the best down. It makes for the
+// nearest crest. With none in reach, it climbs toward one a row at a time.
+table Move             | score: Int {
+  stay_on_crest        | 14
+  one_row_to_crest     | 13
+  two_rows_to_crest    | 12
+  climb_one_row        | 11
+  stay_on_flank        | 10
+  one_row_along_flank  | 9
+  two_rows_along_flank | 8
+  wander               | 0
+}
+
+// A seam pays for bending, and for touching a step that another has taken.
 const bend = -2
 const taken = -100
 
@@ -20,7 +38,8 @@ pub const most_rows_moved = 2
 
 // The seams come in order from the top of the glass.
 pub fn find_seams(densities: Densities) -> List<Seam> {
-  var scores = List.filled_by(cell_count, i => score(densities, i % columns, i / columns))
+  var scores =
+    List.filled_by(cell_count, i => footing_at(densities, i % columns, i / columns).score)
   var seams = List<Seam>()
   while seams.size < most_seams {
     seam = best_seam(scores)
@@ -32,11 +51,11 @@ pub fn find_seams(densities: Densities) -> List<Seam> {
   seams.sorted_by(seam => seam.sum())
 }
 
-fn score(densities: Densities, column: Column, row: Row) -> Int {
-  if not is_step(densities, column, row) { return 0 }
-  if is_halfway(densities, column, row) { return halfway_through }
+fn footing_at(densities: Densities, column: Column, row: Row) -> Footing {
+  if not is_step(densities, column, row) { return :off_step }
+  if is_halfway(densities, column, row) { return :halfway }
   beside = max(rise(densities, column, row - 1), rise(densities, column, row + 1))
-  if rise(densities, column, row) >= beside { on_crest } else { on_step }
+  if rise(densities, column, row) >= beside { :crest } else { :flank }
 }
 
 // Whether this cell is halfway from black to white. A deep edge has many low crests that come and
@@ -55,31 +74,41 @@ pub fn retrace(before: Densities, densities: Densities, seam: Seam) -> Seam {
   var scores = List.filled(cell_count, out_of_reach)
   for column, from in seam {
     for row in max(from - most_rows_moved, 0)..=min(from + most_rows_moved, rows - 1) {
-      scores[cell_at(column, row)] = score_move(before, densities, column, from, row)
+      if leaves_its_step(densities, column, from, row) { continue }
+      scores[cell_at(column, row)] = move_to(before, densities, column, from, row).score
     }
   }
 
   best_seam(scores)
 }
 
-// A seam makes for the nearest crest. With none in reach, it climbs toward one a row at a time.
-fn score_move(before: Densities, densities: Densities, column: Column, from: Row, row: Row) -> Int {
-  if leaves_its_step(densities, column, from, row) { return out_of_reach }
-  if not is_step(densities, column, row) { return 0 }
+fn move_to(before: Densities, densities: Densities, column: Column, from: Row, row: Row) -> Move {
+  if not is_step(densities, column, row) { return :wander }
   moved = (row - from).abs()
   above = rise(densities, column, row - 1)
   here = rise(densities, column, row)
   below = rise(densities, column, row + 1)
+  is_crest = here > above and here >= below
 
   // A sharp step keeps its seam, even where a steeper one beside it hides its crest.
-  is_held = moved == 0 and is_sharp(densities, column, row)
-  if is_held or (here > above and here >= below) { return on_crest + 1 - moved }
+  if moved == 0 {
+    return if is_crest or is_sharp(densities, column, row) {
+      :stay_on_crest
+    } else {
+      :stay_on_flank
+    }
+  }
+
+  if is_crest {
+    return if moved == 1 { :one_row_to_crest } else { :two_rows_to_crest }
+  }
 
   left_behind = if from < row { above } else { below }
-  if moved == 1 and here > left_behind { return on_step + 1 }
+  if moved == 1 and here > left_behind { return :climb_one_row }
 
   // The flank of some other step is no place to go.
-  if moved == 0 or is_one_step(before, column, from, row) { on_step - moved } else { 0 }
+  if not is_one_step(before, column, from, row) { return :wander }
+  if moved == 1 { :one_row_along_flank } else { :two_rows_along_flank }
 }
 
 // Whether the density jumps over twice as much just under this cell as it does a row to either
