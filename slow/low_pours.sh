@@ -1,15 +1,6 @@
 #!/bin/sh
-# Watches 42 low, fast pours for ten minutes each. As in glasses.sh, the test is added to a copy of
-# the project.
-set -e
-cd "$(dirname "$0")/.."
-copy=$(mktemp -d)
-trap 'rm -rf "$copy"' EXIT
-cp -R package.stet site "$copy"
-cd "$copy"
-
-cat >> site/src/simulation.tests <<'END'
-
+# Watches 42 low, fast pours for ten minutes each.
+exec "$(dirname "$0")/run_one.sh" "low, fast pours" <<'END'
 test "most low, fast pours are counted by 2:00, and none falls back to no layers" {
   set_time_limit(30m)
   pour = Pour { height: 1, speed: each(35, 28) }
@@ -25,5 +16,3 @@ test "most low, fast pours are counted by 2:00, and none falls back to no layers
   expect in_time >= 16
 }
 END
-
-stet test --optimized site/src/simulation.tests --only "low, fast pours"

@@ -7,15 +7,42 @@ import ./physics/latte { at_rest, hurry_the_milk, undo_cooling }
 import ./physics/pour { Pour }
 import ./physics/stir { Stir }
 
-// Returns the surveys of so many seconds of watching.
-fn watch(edit simulation: Simulation, seconds: Int, handling: Handling) -> List<Survey> {
-  var surveys = List<Survey>()
-  for _ in 0..seconds * 60 / ticks_per_survey {
-    for _ in 0..ticks_per_survey { simulation.tick(handling) }
+// A glass is watched for so many of a visitor's seconds, or until its own clock says so many.
+type Spell = for_seconds(Int) | until_clock(Int)
+
+// These are changes to the physics, which show what the layers need.
+type Meddling = cooling_undone | milk_hurried
+
+// Runs the glass, and returns its surveys. The handling only begins after `idle_ticks`.
+fn watch(
+  edit simulation: Simulation,
+  spell: Spell,
+  handling: Handling = Handling {},
+  idle_ticks: Int = 0,
+  meddling: Meddling? = none,
+) -> List<Survey> {
+  var surveys = List<Survey>(), ticks = 0
+  while not spell.is_over(ticks, simulation) {
+    for _ in 0..ticks_per_survey {
+      began = simulation.latte.seconds
+      simulation.tick(if ticks < idle_ticks { Handling {} } else { handling })
+      ticks += 1
+      seconds = F32(simulation.latte.seconds - began)
+      if meddling == :cooling_undone { undo_cooling(edit simulation.latte, seconds) }
+      if meddling == :milk_hurried { hurry_the_milk(edit simulation.latte, seconds) }
+    }
+
     surveys.push(checked_survey(edit simulation))
   }
 
   surveys
+}
+
+fn Spell.is_over(self, ticks: Int, simulation: Simulation) -> Bool {
+  match self {
+    :for_seconds(seconds) => ticks >= 60 * seconds
+    :until_clock(seconds) => simulation.latte.seconds >= F64(seconds)
+  }
 }
 
 // Expects a merger for each counted boundary that ends, and that it has gone or met another.
@@ -56,96 +83,75 @@ fn is_within(row_count: Int, boundary: Boundary, others: [Boundary]) -> Bool {
   others.any(other => (other.depth - boundary.depth).abs() <= row_count * columns)
 }
 
+// What the clock read at each birth, or at each merger.
+fn times_of(change: Change, surveys: [Survey]) -> List<Int> {
+  surveys.flat_map(seen => {
+    seen.happenings.filter(one => one.change == change).map(_ => seen.seconds.to_int_clamped())
+  })
+}
+
+fn usual_blend() -> Simulation {
+  var simulation = start()
+  _ = watch(edit simulation, :for_seconds(12), handling: Handling { pour: Pour {} })
+  simulation
+}
+
+// Leaves a fresh glass for so many ticks, and then pours. Returns each survey up to `seconds`.
+fn pour_after(ticks: Int, pour: Pour, seconds: Int) -> List<Survey> {
+  var simulation = start()
+  watch(edit simulation, :until_clock(seconds), handling: Handling { pour }, idle_ticks: ticks)
+}
+
 test "the usual pour leaves a smooth blend, which breaks into layers as it cools" {
   set_time_limit(5m)
   var simulation = start()
-  expect watch(edit simulation, 12, Handling { pour: Pour {} }).all(seen => seen.layer_count == 0)
+  expect watch(edit simulation, :for_seconds(12), handling: Handling { pour: Pour {} })
+    .all(seen => seen.layer_count == 0)
   blend = simulation.survey().profile
   expect blend[5] > blend[45] > blend[85] > blend[125]
   for row in 2..rows {
     expect (blend[row] - 2 * blend[row - 1] + blend[row - 2]).abs() < 0.02
   }
 
-  _ = watch(edit simulation, 24, Handling {})
+  _ = watch(edit simulation, :for_seconds(24))
   expect simulation.survey().layer_count >= 4
 }
 
 test "a gentle pour makes two layers, and stirring merges them" {
   set_time_limit(5m)
   var simulation = start()
-  _ = watch(edit simulation, 22, Handling { pour: Pour { height: 1, speed: 10 } })
+  _ = watch(edit simulation, :for_seconds(22), handling: Handling {
+    pour: Pour { height: 1, speed: 10 },
+  })
+
   expect simulation.survey().layer_count == 2
 
   // A spoon just under the edge only dents it, but one that's up in the coffee tears it.
   var dented = simulation.duplicate()
   under = Stir { at: vec2(15, -100), velocity: vec2(0, 120) }
-  expect watch(edit dented, 3, Handling { stir: under }).all(seen => seen.layer_count == 2)
-  surveys = watch(edit simulation, 3, Handling { stir: Stir { ..under, at: vec2(15, -110) } })
+  expect watch(edit dented, :for_seconds(3), handling: Handling { stir: under })
+    .all(seen => seen.layer_count == 2)
+  surveys = watch(edit simulation, :for_seconds(3), handling: Handling {
+    stir: Stir { ..under, at: vec2(15, -110) },
+  })
+
   expect surveys.flat_map(seen => seen.happenings.map(one => one.change)) == [:merger]
   expect simulation.survey().layer_count == 0
-}
-
-fn usual_blend() -> Simulation {
-  var simulation = start()
-  _ = watch(edit simulation, 12, Handling { pour: Pour {} })
-  simulation
-}
-
-// Leaves the glass until its clock says six minutes, and calls `meddle` with each tick's seconds.
-fn leave(edit simulation: Simulation, meddle: fn(edit Latte, F32)) -> List<Survey> {
-  var surveys = List<Survey>()
-  while simulation.latte.seconds < 360.0 {
-    for _ in 0..ticks_per_survey {
-      began = simulation.latte.seconds
-      simulation.tick(Handling {})
-      seconds = F32(simulation.latte.seconds - began)
-      meddle(edit simulation.latte, seconds)
-    }
-
-    surveys.push(checked_survey(edit simulation))
-  }
-
-  surveys
 }
 
 // The cooling ripples the edge, so that it's steepest now in one row and now in another.
 test "a drink with an even edge of 20 rows is counted as soon as it has stood for a minute" {
   set_time_limit(5m)
   var simulation = Simulation { latte: at_rest(floated(20)), census: Census() }
-  var surveys = List<Survey>()
-  while simulation.latte.seconds < 90.0 { surveys += watch(edit simulation, 1, Handling {}) }
+  surveys = watch(edit simulation, :until_clock(105))
   expect times_of(:birth, surveys) == [60] and simulation.census.layer_count() == 2
 }
 
 // This glass has six boundaries at 5:04. The one near row 65 is worn away by 8:00.
 test "a layer isn't counted after its step has worn away" {
   set_time_limit(10m)
-  var simulation = start()
-  for _ in 0..36 { simulation.tick(Handling {}) }
-  while simulation.latte.seconds < 480.0 {
-    _ = watch(edit simulation, 1, Handling { pour: Pour {} })
-  }
-
-  expect simulation.census.layer_count() == 6
-}
-
-// Leaves a fresh glass for so many ticks, and then pours. Returns each survey up to `seconds`.
-fn pour_after(ticks: Int, pour: Pour, seconds: Int) -> List<Survey> {
-  var simulation = start(), surveys = List<Survey>(), done = 0
-  while simulation.latte.seconds < F64(seconds) {
-    simulation.tick(Handling { pour: if done < ticks { none } else { pour } })
-    done += 1
-    if done % ticks_per_survey == 0 { surveys.push(checked_survey(edit simulation)) }
-  }
-
-  surveys
-}
-
-// What the clock read at each birth, or at each merger.
-fn times_of(change: Change, surveys: [Survey]) -> List<Int> {
-  surveys.flat_map(seen => {
-    seen.happenings.filter(one => one.change == change).map(_ => seen.seconds.to_int_clamped())
-  })
+  surveys = pour_after(36, Pour {}, 8 * 60 + 15)
+  expect surveys.filter(seen => seen.seconds >= 480.0).all(seen => seen.layer_count == 6)
 }
 
 test "a layer isn't counted after the gap between its boundaries has filled" {
@@ -192,7 +198,7 @@ fn crossing(stream: [F32], line: [Int]) -> F32 {
 test "each band circles by itself, and little crosses from one to the next" {
   set_time_limit(5m)
   var simulation = usual_blend()
-  _ = leave(edit simulation, (edit _, _) => {})
+  _ = watch(edit simulation, :until_clock(360))
   stream = simulation.latte.currents.stream
 
   // A sliver just under the surface has no room for a roll of its own.
@@ -212,7 +218,7 @@ test "each band circles by itself, and little crosses from one to the next" {
 test "the same blend makes no layers if it isn't cooled" {
   set_time_limit(5m)
   var simulation = usual_blend()
-  surveys = leave(edit simulation, undo_cooling)
+  surveys = watch(edit simulation, :until_clock(360), meddling: :cooling_undone)
   (first, last) = (surveys[0], surveys[surveys.size - 1])
   expect (first.degrees - last.degrees).abs() < 0.02 and last.profile[5] > last.profile[125] + 0.3
   expect surveys.all(seen => seen.layer_count == 0)
@@ -221,7 +227,7 @@ test "the same blend makes no layers if it isn't cooled" {
 test "the same blend makes no layers if milk spreads as fast as heat" {
   set_time_limit(5m)
   var simulation = usual_blend()
-  surveys = leave(edit simulation, hurry_the_milk)
+  surveys = watch(edit simulation, :until_clock(360), meddling: :milk_hurried)
   (first, last) = (surveys[0], surveys[surveys.size - 1])
   expect first.degrees - last.degrees > 1.0 and last.profile[5] > last.profile[125] + 0.3
   expect surveys.all(seen => seen.layer_count == 0)
