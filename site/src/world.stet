@@ -13,8 +13,9 @@ import ./scene/ice
 import ./scene/layout
 import ./scene/lens { Lens }
 import ./scene/liquid
+import ./scene/paper { Paper }
 import ./scene/steam
-import ./scene/strip { Strip }
+import ./scene/strip
 import ./serving { ticks_per_second }
 import ./wishes { Wishes }
 
@@ -39,20 +40,20 @@ pub type World {
   history: History,
   fields: Fields,
   flecks: Flecks,
-  strip: Strip,
+  paper: Paper,
   looking_at: MomentIndex? = none,
   closeness: F32 = 0,
   seconds_in_glass: F64 = 0.0,
 }
 
 pub fn World.new(wishes: Wishes) -> World {
-  World { history: History(wishes), fields: Fields(), flecks: Flecks(), strip: Strip() }
+  World { history: History(wishes), fields: Fields(), flecks: Flecks(), paper: Paper() }
 }
 
 // What a lost GPU held is only pictures, which can be made again.
 pub fn World.move_to_new_gpu(edit self) {
   @fields = Fields()
-  @strip = Strip()
+  @paper = Paper()
   @cut_to(@looking_at)
 }
 
@@ -68,7 +69,7 @@ pub fn World.advance(
 
   if looking_at != @looking_at { @cut_to(looking_at) }
   @history.advance(ticks, wishes, looking_at: looking_at)
-  @strip.catch_up(@history)
+  @paper.catch_up(@history)
   shown = @history.shown(looking_at)
 
   // The camera keeps still while the strip is held, or the strip would move under the finger.
@@ -82,7 +83,7 @@ pub fn World.advance(
 
 pub fn World.go_on_from(edit self, index: MomentIndex) {
   @history.go_on_from(index)
-  @strip.cut_back(@history.chart)
+  @paper.cut_back(@history.chart)
   @cut_to(none)
 }
 
@@ -112,7 +113,7 @@ pub fn World.draw(self, canvas: HTMLCanvasElement, lens: Lens) {
   frame.render_to_screen(black, (edit pass) => {
     pass.camera = camera
     cafe.draw(edit pass, time)
-    @strip.draw(edit pass, @history, @looking_at)
+    strip.draw(edit pass, @paper, @history, @looking_at)
     steam.draw(edit pass, @fields.level, degrees, time)
     liquid.draw(edit pass, @fields, lens, degrees)
     @flecks.draw(edit pass, @fields, lens)

@@ -32,6 +32,7 @@ pub fn strip_x(shown: Camera2d, place: F32) -> F32 { mix(strip_left, strip_right
 // The bars have this much room under the strip's paper, and its frame is within the margin of both.
 pub const strip_foot: F32 = 8
 pub const strip_margin: F32 = 3
+pub const strip_frame_gap: F32 = 2
 
 pub fn is_on_strip(shown: Camera2d, at: Vec2) -> Bool {
   strip_left - strip_margin <= at.x <= strip_right(shown) + strip_margin
